@@ -1,0 +1,43 @@
+// A pond is an oval whose bank swells in and out in smooth lobes. So it has no corners, and there's
+// open water in a straight line from anywhere in it to the middle.
+import ./plane { Point, angle_of, point }
+
+// How close to the bank the middle of a froglet can be.
+pub const bank_margin = 14.0
+
+// The bank swells `count` times on the way round, by `depth` of the oval's size.
+pub data Lobes { count: F64, depth: F64, phase: F64 = 0.0 }
+
+pub data Pond { half_width: F64, half_height: F64, lobes: List<Lobes> = [] }
+
+// The spot on the bank at a bearing, which runs once round the pond as an angle does.
+pub fn Pond.bank_at(self, bearing: F64) -> Point {
+  swell = 1.0 + @lobes.sum(lobes => lobes.depth * (lobes.count * bearing + lobes.phase).cos())
+  point(@half_width * bearing.cos(), @half_height * bearing.sin()) * swell
+}
+
+// The bearing of the bank that's straight out from the middle through `place`.
+pub fn Pond.bearing_of(self, place: Point) -> F64 {
+  angle_of(point(place.x / @half_width, place.y / @half_height))
+}
+
+// How far it is from `place` straight out to the bank. It's negative on land.
+pub fn Pond.room_at(self, place: Point) -> F64 {
+  @bank_at(@bearing_of(place)).length() - place.length()
+}
+
+pub fn Pond.is_water(self, place: Point) -> Bool { @room_at(place) > 0.0 }
+
+// Whether a froglet at `place` is in the pond, and clear of the bank.
+pub fn Pond.holds(self, place: Point) -> Bool { @room_at(place) >= bank_margin }
+
+// Where a froglet ends up if it's sent from one place to another. It slides along the bank.
+pub fn Pond.keep_in(self, from: Point, to: Point) -> Point {
+  claim if @holds(from) { @holds(result) }
+  claim if @holds(to) { identical(result, to) }
+
+  if @holds(to) { return to }
+  bank = @bank_at(@bearing_of(to))
+  beside_bank = bank - bank.normalize_or_zero() * (bank_margin + 0.01)
+  if @holds(beside_bank) { beside_bank } else { from }
+}
