@@ -1,0 +1,79 @@
+// The caiman: where it lies, where froglets can sit on it, and what wakes it.
+import ./plane { Point, direction, distance, nearest_on_line, point }
+
+// A footfall this close to the snout wakes it.
+pub const earshot = 88.0
+
+// Its body reaches this far on each side of its spine.
+pub const girth = 40.0
+
+pub const seat_count = 6
+pub type Seat = Int where 0 <= it < seat_count
+
+const glare_seconds = 0.9
+const dive_seconds = 3.2
+const sinking_seconds = 0.7
+
+// A waking mood holds how long it has lasted.
+pub type Mood = asleep | glaring(seconds: F64) | diving(seconds: F64)
+
+// `spin` is how fast it drifts round in its sleep, in radians a second.
+pub data Caiman { center: Point, angle: F64, spin: F64 = 0.0, mood: Mood = :asleep }
+
+// Turns a spot on the caiman into one on the pond. On the caiman, x runs from tail to snout.
+pub fn Caiman.spot(self, x: F64, y: F64) -> Point {
+  @center + point(x, y).rotate(direction(@angle))
+}
+
+pub fn Caiman.snout(self) -> Point { @spot(196, 0) }
+
+// The seats zigzag along its back.
+pub fn Caiman.seat(self, seat: Seat) -> Point {
+  @spot(F64(seat) * 29.0 - 82.0, if seat % 2 == 0 { -13.0 } else { 13.0 })
+}
+
+pub fn Caiman.nearest_on_spine(self, place: Point) -> Point {
+  nearest_on_line(place, @spot(-110, 0), @spot(120, 0))
+}
+
+// The thin snout and tail lie awash, so they don't count.
+pub fn Caiman.has_body_at(self, place: Point) -> Bool {
+  @is_afloat() and distance(place, @nearest_on_spine(place)) < girth
+}
+
+pub fn Caiman.is_asleep(self) -> Bool { @mood is :asleep }
+pub fn Caiman.is_afloat(self) -> Bool { @mood is not :diving(_) }
+
+// This runs from 0 at the surface to 1 on the bottom.
+pub fn Caiman.depth(self) -> F64 {
+  :diving(seconds) = @mood else return 0
+  (min(seconds, dive_seconds - seconds) / sinking_seconds).clamp(0, 1)
+}
+
+// Where it will have drifted to after a while.
+pub fn Caiman.after(self, seconds: F64) -> Caiman {
+  Caiman { ..self, angle: @angle + @spin * seconds }
+}
+
+// Returns whether the splash woke it.
+pub fn Caiman.hear(edit self, splash: Point) -> Bool {
+  claim result == (old @is_asleep() and distance(splash, old @snout()) < earshot)
+  claim if result { @mood is :glaring(_) } else { identical(self, old self) }
+
+  wakes = @is_asleep() and distance(splash, @snout()) < earshot
+  if wakes { @mood = :glaring(0) }
+  wakes
+}
+
+pub fn Caiman.step(edit self, seconds: F64) {
+  claim if old @is_asleep() { @is_asleep() }
+
+  @angle += @spin * seconds
+  @mood = match @mood {
+    :asleep => :asleep
+    :glaring(so_far) if so_far < glare_seconds => :glaring(so_far + seconds)
+    :glaring(_) => :diving(0)
+    :diving(so_far) if so_far < dive_seconds => :diving(so_far + seconds)
+    :diving(_) => :asleep
+  }
+}
