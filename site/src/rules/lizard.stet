@@ -1,0 +1,171 @@
+// The basilisk. It stays on top of the water for just as long as it keeps up its speed.
+import math { pi, tau }
+import ./plane { Point, angle_of, direction, distance, turn_between }
+import ./pond { Pond }
+import ./ripples { Footfall }
+
+pub const sprint_speed = 255.0
+pub const sinking_speed = 120.0
+const acceleration = 700.0
+const drag = 300.0
+const paddle_speed = 135.0
+
+// These are in radians a second.
+const turn_rate = 4.6
+const stroll_rate = 1.5
+
+// The distance between one footfall and the next, and from each to the line that it's running on.
+const stride_length = 40.0
+const straddle = 7.0
+
+// How long one dash can last.
+const breath_seconds = 14.0
+
+// How far up the bank it stands between dashes.
+const perch_distance = 16.0
+
+// The amount of a turn runs from -1, which is hard left, to 1.
+pub type Steering = turn(amount: F64) | toward(Point)
+pub data Controls { is_sprinting: Bool = false, steering: Steering = :turn(0) }
+
+pub type Gait = ashore | sprinting | paddling(landing: Point)
+
+pub data Lizard {
+  place: Point,
+  heading: F64,
+  gait: Gait = :ashore,
+  speed: F64 = 0.0,
+  breath: F64 = 1.0,
+  stride: F64 = 0.0,  // This runs from 0 at one footfall to 1 at the next.
+  is_on_left_foot: Bool = false,
+  can_set_off: Bool = true,  // Each dash takes a press of its own.
+}
+
+pub fn Lizard.new(pond: Pond, bearing: F64) -> Lizard {
+  place = perch_at(pond, bearing)
+  Lizard { place, heading: angle_of(-place) }
+}
+
+fn perch_at(pond: Pond, bearing: F64) -> Point {
+  bank = pond.bank_at(bearing)
+  bank + bank.normalize_or_zero() * perch_distance
+}
+
+// The foot that it's standing on.
+pub fn Lizard.foot(self) -> Point {
+  @place + direction(@heading + pi / 2.0) * (if @is_on_left_foot { -straddle } else { straddle })
+}
+
+// Returns the footfall, if a foot came down.
+pub fn Lizard.step(edit self, pond: Pond, controls: Controls, seconds: F64) -> Footfall? {
+  claim if result is some(footfall) {
+    (old @gait) is :sprinting and identical(footfall.place, @foot())
+  }
+
+  claim (result is not none) == (@is_on_left_foot != old @is_on_left_foot)
+
+  if not controls.is_sprinting { @can_set_off = true }
+  match @gait {
+    :ashore if controls.is_sprinting and @can_set_off => @set_off(controls.steering)
+    :ashore => @stroll(pond, controls.steering, seconds)
+    :paddling(landing) => @paddle(landing, seconds)
+    :sprinting => {
+      @sprint(pond, controls, seconds)
+      if @stride >= 1.0 { return @put_foot_down() }
+    }
+  }
+
+  none
+}
+
+fn Lizard.put_foot_down(edit self) -> Footfall {
+  @stride -= 1.0
+  @is_on_left_foot = not @is_on_left_foot
+  Footfall { place: @foot(), heading: direction(@heading) }
+}
+
+// A dash always starts out toward the water, wherever it's aimed.
+fn Lizard.launch_heading(self, steering: Steering) -> F64 {
+  inward = angle_of(-@place)
+  :toward(target) = steering else return inward
+  inward + turn_between(inward, angle_of(target - @place)).clamp(-0.9, 0.9)
+}
+
+fn Lizard.set_off(edit self, steering: Steering) {
+  @heading = @launch_heading(steering)
+  @gait = :sprinting
+  @speed = sprint_speed
+  @stride = 0
+  @can_set_off = false
+}
+
+// Between dashes it walks round the bank, to wherever on land it's sent.
+fn Lizard.stroll(edit self, pond: Pond, steering: Steering, seconds: F64) {
+  bearing = pond.bearing_of(@place)
+  furthest = stroll_rate * seconds
+  swing = match steering {
+    :turn(amount) => -amount * furthest * 0.6
+    :toward(target) if pond.is_water(target) => 0.0
+    :toward(target) => turn_between(bearing, pond.bearing_of(target)).clamp(-furthest, furthest)
+  }
+
+  next = perch_at(pond, bearing + swing)
+  is_walking = swing.abs() > furthest * 0.1
+  facing = if is_walking { angle_of(next - @place) } else { @launch_heading(steering) }
+  @face(facing, 3.0 * turn_rate * seconds)
+  @speed = if is_walking { distance(@place, next) / seconds } else { 0.0 }
+  @place = next
+}
+
+fn Lizard.sprint(edit self, pond: Pond, controls: Controls, seconds: F64) {
+  @breath = max(@breath - seconds / breath_seconds, 0.0)
+  effort = if controls.is_sprinting and @breath > 0.0 { acceleration } else { -drag }
+  @speed = min(@speed + effort * seconds, sprint_speed)
+  match controls.steering {
+    :turn(amount) => @heading += amount * turn_rate * seconds
+    :toward(target) => @face(angle_of(target - @place), turn_rate * seconds)
+  }
+
+  room_before = pond.room_at(@place)
+  @place += direction(@heading) * (@speed * seconds)
+  @stride += @speed * seconds / stride_length
+
+  room = pond.room_at(@place)
+  is_too_slow = @speed < sinking_speed
+  if room < min(room_before, -perch_distance) or (is_too_slow and room <= 0.0) {
+    @climb_out()
+  } else if is_too_slow {
+    @gait = :paddling(nearest_perch(pond, @place))
+  }
+}
+
+fn nearest_perch(pond: Pond, place: Point) -> Point {
+  var nearest = perch_at(pond, 0)
+  for step in 1..72 {
+    perch = perch_at(pond, tau * F64(step) / 72.0)
+    if distance(perch, place) < distance(nearest, place) { nearest = perch }
+  }
+
+  nearest
+}
+
+fn Lizard.paddle(edit self, landing: Point, seconds: F64) {
+  @speed = paddle_speed
+  @face(angle_of(landing - @place), turn_rate * seconds)
+  if distance(@place, landing) > paddle_speed * seconds {
+    @place += (landing - @place).normalize_or_zero() * (paddle_speed * seconds)
+  } else {
+    @place = landing
+    @climb_out()
+  }
+}
+
+fn Lizard.climb_out(edit self) {
+  @gait = :ashore
+  @speed = 0
+  @breath = 1
+}
+
+fn Lizard.face(edit self, angle: F64, furthest: F64) {
+  @heading += turn_between(@heading, angle).clamp(-furthest, furthest)
+}

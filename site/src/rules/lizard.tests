@@ -1,0 +1,68 @@
+import ./plane { origin, point }
+
+const oval = Pond { half_width: 500, half_height: 300 }
+const straight_on = Controls { is_sprinting: true }
+
+// Returns the footfalls. It stops early if the lizard comes back to the bank.
+fn run(edit lizard: Lizard, controls: Controls, tenths: Int) -> List<Footfall> {
+  var footfalls = List<Footfall>()
+  for _ in 0..tenths * 6 {
+    was_ashore = lizard.gait is :ashore
+    if lizard.step(oval, controls, 1.0 / 60.0) is some(footfall) { footfalls.push(footfall) }
+    if lizard.gait is :ashore and not was_ashore { break }
+  }
+
+  footfalls
+}
+
+test "a dash goes from bank to bank, on one foot and then the other" {
+  var lizard = Lizard(oval, pi)
+  footfalls = run(edit lizard, straight_on, 50)
+  expect lizard.gait is :ashore and lizard.place.x > 500.0
+  expect footfalls.size == 25
+  for index, footfall in footfalls {
+    expect footfall.place.y.is_near(if index % 2 == 0 { -7.0 } else { 7.0 }, 0.01)
+  }
+}
+
+test "a lizard that slows down sinks, and paddles to the nearest bank without a footfall" {
+  var lizard = Lizard(oval, pi)
+  _ = run(edit lizard, straight_on, 4)
+  _ = run(edit lizard, Controls {}, 5)
+  expect lizard.gait is :paddling(_)
+  expect run(edit lizard, straight_on, 20).is_empty()
+  expect lizard.gait is :ashore and distance(lizard.place, point(-516, 0)) < 1.0
+}
+
+test "it survives a short stumble" {
+  var lizard = Lizard(oval, pi)
+  for controls in [straight_on, Controls {}, straight_on] { _ = run(edit lizard, controls, 3) }
+  expect lizard.gait is :sprinting and lizard.speed == sprint_speed
+}
+
+test "it can't circle for ever, and gets its breath back on the bank" {
+  var lizard = Lizard(oval, pi)
+  circling = Controls { is_sprinting: true, steering: :toward(origin) }
+  _ = run(edit lizard, circling, 139)
+  expect lizard.gait is :sprinting
+  _ = run(edit lizard, circling, 7)
+  expect lizard.gait is :paddling(_)
+  _ = run(edit lizard, circling, 30)
+  expect lizard.gait is :ashore and lizard.breath == 1.0
+}
+
+test "between dashes it walks round the bank to a spot on land, and stays dry" {
+  var lizard = Lizard(oval, pi)
+  _ = run(edit lizard, Controls { steering: :toward(point(0, 100)) }, 10)
+  expect distance(lizard.place, point(-516, 0)) < 1.0
+  expect run(edit lizard, Controls { steering: :toward(point(0, 400)) }, 20).is_empty()
+  expect distance(lizard.place, point(0, 316)) < 1.0
+}
+
+test "a press that's still held at the far bank doesn't start another dash" {
+  var lizard = Lizard(oval, pi)
+  _ = run(edit lizard, straight_on, 50)
+  expect run(edit lizard, straight_on, 5).is_empty()
+  _ = run(edit lizard, Controls {}, 1)
+  expect not run(edit lizard, straight_on, 5).is_empty()
+}
