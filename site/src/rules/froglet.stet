@@ -1,0 +1,131 @@
+// One froglet, which floats, flies or sits on the caiman.
+import ./caiman { Caiman, Seat, earshot, girth, seat_count }
+import ./plane { Point, direction, distance, nearest_on_line, origin }
+import ./pond { Pond }
+import ./ripples { Ring, have_meeting_at, push_at, toss_at }
+
+pub const flight_seconds = 1.15
+
+// A froglet in the air grabs a seat that passes this close.
+const reach = 52.0
+
+// Froglets swim clear of the bank and the snout, so there's always room to run behind them.
+pub const lane_width = 85.0
+pub const snout_berth = earshot + 50.0
+const flank_berth = girth + 30.0
+
+// How quickly a floating froglet takes on the speed of the water, in shares a second.
+const grip = 9.0
+
+pub data Flight { from: Point, to: Point, seat: Seat?, seconds: F64 = 0.0 }
+
+// `level` counts the froglets underneath, and `seconds` is how long it has been there.
+pub data Perch { seat: Seat, level: Int, seconds: F64 = 0.0 }
+
+pub type Doing = floating | flying(Flight) | aboard(Perch)
+
+// A flying froglet's place is that of its shadow.
+pub data Froglet { place: Point, velocity: Point = origin, doing: Doing = :floating }
+
+// How many froglets are stacked on each seat.
+pub type Towers = [Int; seat_count]
+
+pub fn Froglet.is_aboard(self) -> Bool { @doing is :aboard(_) }
+pub fn Froglet.is_floating(self) -> Bool { @doing is :floating }
+pub fn Froglet.is_flying(self) -> Bool { @doing is :flying(_) }
+
+// `jostle` is the velocity that its neighbors give it.
+pub fn Froglet.step(
+  edit self,
+  pond: Pond,
+  caiman: Caiman,
+  rings: [Ring],
+  jostle: Point,
+  edit towers: Towers,
+  seconds: F64,
+) {
+  claim if pond.holds(old @place) { pond.holds(@place) }
+  claim if old @is_floating() { @is_flying() == have_meeting_at(rings, old @place) }
+  claim if old @is_floating() { not @is_aboard() }
+  claim if old @is_aboard() and caiman.is_afloat() { @is_aboard() }
+  claim if not caiman.is_afloat() { not @is_aboard() }
+
+  var goal = @place
+  match @doing {
+    :floating => {
+      if toss_at(rings, @place) is some(toss) {
+        @doing = :flying(plan_flight(@place, toss, pond, caiman, towers))
+      } else {
+        goal = @drift(push_at(rings, @place) + jostle + swimming_at(@place, pond, caiman), seconds)
+      }
+    }
+    :flying(flight) if flight.seconds < flight_seconds => {
+      @doing = :flying(Flight { ..flight, seconds: flight.seconds + seconds })
+      goal = flight.from.mix(flight.to, min((flight.seconds + seconds) / flight_seconds, 1.0))
+    }
+    :flying(flight) => @land(flight, caiman, edit towers)
+    :aboard(perch) if caiman.is_afloat() => {
+      @doing = :aboard(Perch { ..perch, seconds: perch.seconds + seconds })
+      goal = caiman.seat(perch.seat)
+    }
+    :aboard(perch) => @float_off(perch)
+  }
+
+  @place = pond.keep_in(@place, goal)
+}
+
+// Returns where the current would take it.
+fn Froglet.drift(edit self, current: Point, seconds: F64) -> Point {
+  @velocity = @velocity.mix(current, min(grip * seconds, 1.0))
+  @place + @velocity * seconds
+}
+
+fn swimming_at(place: Point, pond: Pond, caiman: Caiman) -> Point {
+  from_bank = shy_away(-place, pond.room_at(place), lane_width, 150)
+  from_snout = shy_away(place - caiman.snout(), distance(place, caiman.snout()), snout_berth, 130)
+  spine = caiman.nearest_on_spine(place)
+  urgency = if caiman.is_afloat() { 420.0 } else { 70.0 }
+  from_bank + from_snout + shy_away(place - spine, distance(place, spine), flank_berth, urgency)
+}
+
+// A velocity that grows from nothing, at a gap of `berth`, to `top_speed` when there's no gap.
+fn shy_away(away: Point, gap: F64, berth: F64, top_speed: F64) -> Point {
+  // One that's exactly on top of what it fears still has to pick a way to go.
+  (away.normalize() else direction(1)) * (top_speed * max(1.0 - gap / berth, 0.0))
+}
+
+// It makes for the lowest tower in reach, and otherwise comes down in the water.
+fn plan_flight(from: Point, toss: Point, pond: Pond, caiman: Caiman, towers: Towers) -> Flight {
+  target = caiman.after(flight_seconds)
+  var best = Flight { from, to: pond.keep_in(from, from + toss), seat: none }
+  if not caiman.is_asleep() { return best }
+
+  var least_effort = F64.infinity()
+  for seat in 0..seat_count {
+    to = target.seat(seat)
+    stretch = distance(to, nearest_on_line(to, from, from + toss))
+    effort = stretch + 14.0 * F64(towers[seat])
+    if stretch < reach and (to - from).dot(toss) > 0.0 and effort < least_effort {
+      best = Flight { from, to, seat }
+      least_effort = effort
+    }
+  }
+
+  best
+}
+
+fn Froglet.land(edit self, flight: Flight, caiman: Caiman, edit towers: Towers) {
+  @velocity = origin
+  if flight.seat is some(seat) and caiman.is_afloat() {
+    @doing = :aboard(Perch { seat, level: towers[seat] })
+    towers[seat] += 1
+  } else {
+    @doing = :floating
+  }
+}
+
+// Each one in a tower slides off in a direction of its own.
+fn Froglet.float_off(edit self, perch: Perch) {
+  @doing = :floating
+  @velocity = direction(2.4 * F64(perch.level) + F64(perch.seat)) * 260.0
+}

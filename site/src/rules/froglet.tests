@@ -1,0 +1,55 @@
+import ./plane { point }
+import ./ripples { ring_at }
+
+const oval = Pond { half_width: 540, half_height: 330 }
+const sleeper = Caiman { center: origin, angle: 0 }
+const no_towers: Towers = [0; seat_count]
+
+// The rings of a hairpin that was run northward past (x, y).
+fn hairpin_at(x: F64, y: F64) -> List<Ring> {
+  [ring_at(x - 70.0, y, 70, heading: point(0, -1)), ring_at(x + 30.0, y, 30, heading: point(0, 1))]
+}
+
+// The rings last for one step, and then the water is calm for ten seconds.
+fn after(
+  start: Froglet,
+  rings: [Ring],
+  caiman: Caiman = sleeper,
+  towers: Towers = no_towers,
+) -> Froglet {
+  var froglet = start, stacked = copy towers
+  froglet.step(oval, sleeper, rings, origin, edit stacked, 0.02)
+  for _ in 0..500 { froglet.step(oval, caiman, [], origin, edit stacked, 0.02) }
+  froglet
+}
+
+test "in calm, open water it stays where it is" {
+  expect after(Froglet { place: point(-200, 150) }, []).place == point(-200, 150)
+}
+
+test "tossed at the caiman, it lands on top of the lowest tower in reach" {
+  froglet = after(Froglet { place: point(5, 200) }, hairpin_at(5, 200), towers: [0, 0, 6, 6, 2, 0])
+  expect froglet.doing is :aboard(Perch { seat: 4, level: 2, .. })
+  expect froglet.place == sleeper.seat(4)
+}
+
+test "tossed wide, it comes down in the water" {
+  froglet = after(Froglet { place: point(-300, 150) }, hairpin_at(-300, 150))
+  expect froglet.is_floating() and distance(froglet.place, point(-300, -150)) < 0.01
+}
+
+test "tossed at the land, it comes down in the pond and swims clear of the bank" {
+  froglet = after(Froglet { place: point(0, -200) }, hairpin_at(0, -200))
+  expect froglet.is_floating() and oval.room_at(froglet.place).is_near(lane_width, 1)
+}
+
+test "if the caiman sinks while it's in the air, it ends up afloat" {
+  sunk = Caiman { ..sleeper, mood: :diving(1) }
+  expect after(Froglet { place: point(5, 200) }, hairpin_at(5, 200), caiman: sunk).is_floating()
+}
+
+test "it swims out from the snout, and from over the caiman" {
+  froglet = after(Froglet { place: each(sleeper.snout(), sleeper.center, point(150, 9)) }, [])
+  expect distance(froglet.place, sleeper.snout()) > earshot + 40.0
+  expect not sleeper.has_body_at(froglet.place)
+}
