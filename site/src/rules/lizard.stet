@@ -11,7 +11,7 @@ const drag = 300.0
 const paddle_speed = 135.0
 
 // These are in radians a second.
-const turn_rate = 4.6
+const turn_rate = 4.3
 const stroll_rate = 1.5
 
 // The distance between one footfall and the next, and from each to the line that it's running on.

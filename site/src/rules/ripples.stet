@@ -84,7 +84,7 @@ pub fn toss_at(rings: [Ring], place: Point) -> Point? {
 fn toss_between(older: Ring, newer: Ring) -> Point {
   (before, after) = (older.footfall.heading, newer.footfall.heading)
   turn = (1.0 - before.dot(after)) / 2.0
-  power = (3.0 * turn * older.strength() * newer.strength()).clamp(0, 1)
+  power = (4.5 * turn * older.strength() * newer.strength()).clamp(0, 1)
   forward = (before * 3.0 - after).normalize_or_zero()
   forward * (shortest_toss + (longest_toss - shortest_toss) * power)
 }

@@ -1,0 +1,67 @@
+// All the froglets in one pond.
+import ./caiman { Caiman, seat_count }
+import ./froglet { Froglet, Towers }
+import ./plane { Point, direction, limited, origin }
+import ./pond { Pond }
+import ./ripples { Ring, have_meeting_at }
+
+const elbow_room = 23.0
+const fastest_jostle = 80.0
+
+// No froglet is ever outside the pond. Other files can't write these fields.
+pub type Crowd { pub readonly pond: Pond, pub readonly froglets: List<Froglet> }
+  claim every froglet in @froglets { @pond.holds(froglet.place) }
+
+pub fn Crowd.new(pond: Pond, places: [Point]) -> Crowd {
+  require places.all(place => pond.holds(place))
+  claim result.froglets.size == places.size
+
+  Crowd { pond, froglets: places.map(place => Froglet { place }) }
+}
+
+pub fn Crowd.count_aboard(self) -> Int { @froglets.count(froglet => froglet.is_aboard()) }
+
+pub fn Crowd.step(edit self, caiman: Caiman, rings: [Ring], seconds: F64) {
+  claim @froglets.size == old @froglets.size and identical(@pond, old @pond)
+  claim every index in 0..@froglets.size {
+    can_follow((old @froglets)[index], @froglets[index], caiman, rings)
+  }
+
+  var towers = towers_of(@froglets)
+  for index in 0..@froglets.size {
+    jostle = jostle_of(@froglets, index)
+    @froglets[index].step(@pond, caiman, rings, jostle, edit towers, seconds)
+  }
+}
+
+// What one step may do to a froglet.
+pub spec fn can_follow(before: Froglet, after: Froglet, caiman: Caiman, rings: [Ring]) -> Bool {
+  match before.doing {
+    :floating => not after.is_aboard() and after.is_flying() == have_meeting_at(rings, before.place)
+    :flying(_) => caiman.is_afloat() or not after.is_aboard()
+    :aboard(_) => after.is_aboard() == caiman.is_afloat()
+  }
+}
+
+fn towers_of(froglets: [Froglet]) -> Towers {
+  var towers = [0; seat_count]
+  for froglet in froglets {
+    if froglet.doing is :aboard(perch) { towers[perch.seat] += 1 }
+  }
+
+  towers
+}
+
+// Floating froglets shoulder each other aside, so that a gathered crowd can still be counted.
+fn jostle_of(froglets: [Froglet], index: Int) -> Point {
+  place = froglets[index].place
+  var jostle = origin
+  for other_index, other in froglets {
+    away = place - other.place
+    if away.length_squared() >= elbow_room * elbow_room { continue }
+    if other_index == index or not other.is_floating() { continue }
+    jostle += (away.normalize() else direction(F64(index))) * (elbow_room - away.length()) * 7.0
+  }
+
+  limited(jostle, fastest_jostle)
+}

@@ -1,0 +1,91 @@
+// One game on one pond. This joins the lizard's feet to the rings, the froglets and the caiman.
+import ./caiman { Caiman, earshot }
+import ./crowd { Crowd, can_follow }
+import ./levels { Level }
+import ./lizard { Controls, Lizard }
+import ./plane { Point, distance }
+import ./ripples { Footfall, Ring }
+
+// The rules are never stepped by more than this, or a ring could skip over a froglet.
+pub const longest_step = 0.02
+
+// `seconds` is the time that the lizard has spent off the bank, which is the score.
+pub type Game {
+  pub readonly level: Level,
+  pub readonly crowd: Crowd,
+  pub readonly caiman: Caiman,
+  pub readonly lizard: Lizard,
+  pub readonly rings: List<Ring> = [],
+  pub readonly seconds: F64 = 0.0,
+}
+
+pub fn Game.new(level: Level) -> Game { Game.with_froglets(level, level.froglet_places()) }
+
+pub fn Game.with_froglets(level: Level, places: [Point]) -> Game {
+  claim result.rings.is_empty()
+
+  pond = level.pond()
+  Game {
+    level,
+    crowd: Crowd(pond, places),
+    caiman: level.caiman(),
+    lizard: Lizard(pond, level.bearing()),
+  }
+}
+
+pub fn Game.is_won(self) -> Bool {
+  @caiman.is_asleep() and @crowd.froglets.all(froglet => froglet.is_aboard())
+}
+
+// A foot that comes down on the bank or on the caiman's back makes no splash.
+fn Game.is_open_water(self, place: Point) -> Bool {
+  @crowd.pond.is_water(place) and not @caiman.has_body_at(place)
+}
+
+pub fn Game.step(edit self, controls: Controls, seconds: F64) {
+  // No froglet is lost, and each one keeps to the rules for flying, boarding and floating off.
+  claim @crowd.froglets.size == old @crowd.froglets.size
+  claim every index in 0..@crowd.froglets.size {
+    can_follow((old @crowd.froglets)[index], @crowd.froglets[index], @caiman, @rings)
+  }
+
+  // Each ring was there already, or starts from the foot that a sprinting lizard just put down.
+  claim every ring in @rings {
+    is_among(ring.footfall, old @rings)
+      or (has_stepped(old @lizard, @lizard) and identical(ring.footfall.place, @lizard.foot()))
+  }
+
+  // Only a footfall near the snout wakes the caiman, so a dunking never does.
+  claim if old @caiman.is_asleep() and not @caiman.is_asleep() {
+    has_stepped(old @lizard, @lizard) and distance(@lizard.foot(), @caiman.snout()) < earshot
+  }
+
+  // Nothing can spoil a win, or change its time.
+  claim if old @is_won() { @is_won() and identical(@seconds, old @seconds) }
+
+  is_over = @is_won()
+  if not is_over and @lizard.gait is not :ashore { @seconds += seconds }
+  @caiman.step(seconds)
+  @rings = spread(@rings, seconds)
+  if @lizard.step(@crowd.pond, controls, seconds) is some(footfall)
+      and @is_open_water(footfall.place) {
+    @rings.push(Ring { footfall })
+    if not is_over { _ = @caiman.hear(footfall.place) }
+  }
+
+  @crowd.step(@caiman, @rings, seconds)
+}
+
+spec fn has_stepped(before: Lizard, after: Lizard) -> Bool {
+  before.gait is :sprinting and after.is_on_left_foot != before.is_on_left_foot
+}
+
+spec fn is_among(footfall: Footfall, rings: [Ring]) -> Bool {
+  any ring in rings { identical(ring.footfall, footfall) }
+}
+
+fn spread(rings: [Ring], seconds: F64) -> List<Ring> {
+  claim every ring in result { is_among(ring.footfall, rings) }
+
+  rings.map(ring => Ring { ..ring, age: ring.age + seconds }).filter(ring => not ring.is_spent())
+}

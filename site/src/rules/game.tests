@@ -1,0 +1,62 @@
+import ./plane { point }
+
+pub fn sprint_toward(target: Point) -> Controls {
+  Controls { is_sprinting: true, steering: :toward(target) }
+}
+
+pub fn play(edit game: Game, controls: Controls, tenths: Int) {
+  for _ in 0..tenths * 5 { game.step(controls, longest_step) }
+}
+
+test "each pond starts calm, with its dozens of froglets and a stopped clock" {
+  (level, count) = each(
+    (Level.soap_dish, 24),
+    (Level.jelly_bean, 36),
+    (Level.peanut, 36),
+    (Level.clover, 48),
+    (Level.lazy_susan, 60),
+  )
+  var game = Game(level)
+  play(edit game, Controls {}, 10)
+  expect game.crowd.froglets.size == count and game.crowd.count_aboard() == 0
+  expect game.rings.is_empty() and game.seconds == 0.0 and not game.is_won()
+}
+
+test "every stride on the water makes a ring, and sinking makes none" {
+  var game = Game(:soap_dish)
+  play(edit game, sprint_toward(point(0, 250)), 10)
+  expect game.rings.size == 6  // A second's sprint is 255 long, and a stride is 40.
+  expect game.seconds.is_near(1, 0.03)
+  play(edit game, Controls {}, 5)
+  expect game.lizard.gait is :paddling(_)
+  play(edit game, Controls {}, 18)
+  expect game.rings.is_empty()
+}
+
+test "running over the caiman's back makes no rings there, and doesn't wake it" {
+  var game = Game(:peanut)
+  for _ in 0..23 {
+    play(edit game, sprint_toward(point(500, -80)), 1)
+    expect not game.rings.any(ring => game.caiman.has_body_at(ring.footfall.place))
+  }
+
+  expect game.caiman.has_body_at(game.lizard.place) and game.caiman.is_asleep()
+}
+
+data Move { x: i8, y: i8, is_sprinting: Bool }
+type Moves = List<Move> where it.size <= 12
+
+test "however the lizard runs, no froglet is lost, and letting go brings it ashore" (
+  level: Level,
+  moves: Moves,
+) {
+  var game = Game.with_froglets(level, level.froglet_places()[..8])
+  for move in moves {
+    target = point(F64(move.x), F64(move.y)) * 6.0
+    play(edit game, Controls { is_sprinting: move.is_sprinting, steering: :toward(target) }, 8)
+    expect game.crowd.froglets.count(froglet => game.crowd.pond.is_water(froglet.place)) == 8
+  }
+
+  play(edit game, Controls {}, 40)
+  expect game.lizard.gait is :ashore
+}

@@ -1,0 +1,67 @@
+// The ponds, in the order that they're played.
+import math { pi }
+import ./caiman { Caiman }
+import ./plane { Point, direction, point }
+import ./pond { Lobes, Pond }
+
+pub table Level | title: Str       | dozens: Int {
+  soap_dish     | "The Soap Dish"  | 2
+  jelly_bean    | "The Jelly Bean" | 3
+  peanut        | "The Peanut"     | 3
+  clover        | "The Clover"     | 4
+  lazy_susan    | "The Lazy Susan" | 5
+}
+
+pub fn Level.pond(self) -> Pond {
+  match self {
+    :soap_dish => oval(580, 350, [Lobes { count: 4, depth: -0.06 }])
+    :jelly_bean => oval(505, 350, [
+      Lobes { count: 2, depth: 0.09 },
+      Lobes { count: 3, depth: 0.1, phase: -pi / 2.0 },
+      Lobes { count: 4, depth: -0.05 },
+    ])
+    :peanut => oval(490, 350, [Lobes { count: 2, depth: 0.2 }, Lobes { count: 4, depth: -0.09 }])
+    :clover => oval(555, 345, [Lobes { count: 4, depth: -0.15 }])
+    :lazy_susan => oval(520, 335, [Lobes { count: 10, depth: 0.035 }])
+  }
+}
+
+fn oval(half_width: F64, half_height: F64, lobes: [Lobes]) -> Pond {
+  Pond { half_width, half_height, lobes }
+}
+
+pub fn Level.caiman(self) -> Caiman {
+  match self {
+    :soap_dish => Caiman { center: point(175, -125), angle: 0.3 }
+    :jelly_bean => Caiman { center: point(10, -130), angle: pi }
+    :peanut => Caiman { center: point(0, 0), angle: -0.2 }
+    :clover => Caiman { center: point(20, -10), angle: pi - 0.3 }
+    :lazy_susan => Caiman { center: point(0, 0), angle: 0, spin: 0.11 }
+  }
+}
+
+// Where on the bank the lizard starts.
+pub fn Level.bearing(self) -> F64 { pi * 0.93 }
+
+// The middle of each patch of froglets.
+fn Level.patches(self) -> List<Point> {
+  match self {
+    :soap_dish => [point(-170, 75)]
+    :jelly_bean => [point(-290, 90), point(290, 90)]
+    :peanut => [point(-320, -70), point(330, 90)]
+    :clover => [point(-310, -150), point(310, -150), point(-350, 160), point(310, 150)]
+    :lazy_susan => [
+      point(-330, 0), point(-130, -170), point(-130, 170), point(190, -170), point(190, 170),
+    ]
+  }
+}
+
+// Within a patch, froglets are spread out like the seeds of a sunflower.
+pub fn Level.froglet_places(self) -> List<Point> {
+  patches = @patches()
+  spacing = 12.0 + 15.0 / F64(patches.size)
+  List.filled_by(@dozens * 12, index => {
+    seed = F64(index / patches.size) + 0.5
+    patches[index % patches.size] + direction(seed * 2.4) * (seed.sqrt() * spacing)
+  })
+}
