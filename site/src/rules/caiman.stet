@@ -2,7 +2,7 @@
 import ./plane { Point, direction, distance, nearest_on_line, point }
 
 // A footfall this close to the snout wakes it.
-pub const earshot = 88.0
+pub const earshot = 76.0
 
 // Its body reaches this far on each side of its spine.
 pub const girth = 40.0

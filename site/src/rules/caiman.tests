@@ -8,8 +8,8 @@ fn pass(edit caiman: Caiman, tenths: Int) {
 
 test "only a splash near the snout wakes it" {
   var caiman = facing_down
-  expect not caiman.hear(point(100, -196)) and not caiman.hear(point(189, 196))
-  expect caiman.hear(point(187, 196))
+  expect not caiman.hear(point(100, -196)) and not caiman.hear(point(177, 196))
+  expect caiman.hear(point(175, 196))
 }
 
 test "it glares, sinks, and comes up asleep, however much more it's splashed" {

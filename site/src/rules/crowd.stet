@@ -5,7 +5,7 @@ import ./plane { Point, direction, limited, origin }
 import ./pond { Pond }
 import ./ripples { Ring, have_meeting_at }
 
-const elbow_room = 23.0
+const elbow_room = 21.0
 const fastest_jostle = 80.0
 
 // No froglet is ever outside the pond. Other files can't write these fields.

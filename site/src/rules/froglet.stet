@@ -6,12 +6,14 @@ import ./ripples { Ring, have_meeting_at, push_at, toss_at }
 
 pub const flight_seconds = 1.15
 
-// A froglet in the air grabs a seat that passes this close.
-const reach = 52.0
+// A froglet in the air grabs a seat that passes within its reach. It can also swerve, by this share
+// of the toss's length.
+const reach = 50.0
+const swerve = 0.28
 
 // Froglets swim clear of the bank and the snout, so there's always room to run behind them.
 pub const lane_width = 85.0
-pub const snout_berth = earshot + 50.0
+pub const snout_berth = earshot + 85.0
 const flank_berth = girth + 30.0
 
 // How quickly a floating froglet takes on the speed of the water, in shares a second.
@@ -104,8 +106,9 @@ fn plan_flight(from: Point, toss: Point, pond: Pond, caiman: Caiman, towers: Tow
   for seat in 0..seat_count {
     to = target.seat(seat)
     stretch = distance(to, nearest_on_line(to, from, from + toss))
-    effort = stretch + 14.0 * F64(towers[seat])
-    if stretch < reach and (to - from).dot(toss) > 0.0 and effort < least_effort {
+    is_in_reach = stretch < reach + swerve * toss.length() and (to - from).dot(toss) > 0.0
+    effort = stretch + 20.0 * F64(towers[seat])
+    if is_in_reach and effort < least_effort {
       best = Flight { from, to, seat }
       least_effort = effort
     }

@@ -28,7 +28,7 @@ test "in calm, open water it stays where it is" {
 }
 
 test "tossed at the caiman, it lands on top of the lowest tower in reach" {
-  froglet = after(Froglet { place: point(5, 200) }, hairpin_at(5, 200), towers: [0, 0, 6, 6, 2, 0])
+  froglet = after(Froglet { place: point(5, 200) }, hairpin_at(5, 200), towers: [6, 6, 6, 6, 2, 6])
   expect froglet.doing is :aboard(Perch { seat: 4, level: 2, .. })
   expect froglet.place == sleeper.seat(4)
 }

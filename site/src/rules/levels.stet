@@ -20,9 +20,9 @@ pub fn Level.pond(self) -> Pond {
       Lobes { count: 3, depth: 0.1, phase: -pi / 2.0 },
       Lobes { count: 4, depth: -0.05 },
     ])
-    :peanut => oval(490, 350, [Lobes { count: 2, depth: 0.2 }, Lobes { count: 4, depth: -0.09 }])
+    :peanut => oval(495, 385, [Lobes { count: 2, depth: 0.2 }, Lobes { count: 4, depth: -0.08 }])
     :clover => oval(555, 345, [Lobes { count: 4, depth: -0.15 }])
-    :lazy_susan => oval(520, 335, [Lobes { count: 10, depth: 0.035 }])
+    :lazy_susan => oval(530, 362, [Lobes { count: 10, depth: 0.035 }])
   }
 }
 
@@ -32,11 +32,11 @@ fn oval(half_width: F64, half_height: F64, lobes: [Lobes]) -> Pond {
 
 pub fn Level.caiman(self) -> Caiman {
   match self {
-    :soap_dish => Caiman { center: point(175, -125), angle: 0.3 }
+    :soap_dish => Caiman { center: point(150, -95), angle: 0.55 }
     :jelly_bean => Caiman { center: point(10, -130), angle: pi }
     :peanut => Caiman { center: point(0, 0), angle: -0.2 }
     :clover => Caiman { center: point(20, -10), angle: pi - 0.3 }
-    :lazy_susan => Caiman { center: point(0, 0), angle: 0, spin: 0.11 }
+    :lazy_susan => Caiman { center: point(0, 0), angle: 0, spin: 0.08 }
   }
 }
 
@@ -46,7 +46,7 @@ pub fn Level.bearing(self) -> F64 { pi * 0.93 }
 // The middle of each patch of froglets.
 fn Level.patches(self) -> List<Point> {
   match self {
-    :soap_dish => [point(-170, 75)]
+    :soap_dish => [point(-150, 65)]
     :jelly_bean => [point(-290, 90), point(290, 90)]
     :peanut => [point(-320, -70), point(330, 90)]
     :clover => [point(-310, -150), point(310, -150), point(-350, 160), point(310, 150)]

@@ -1,0 +1,134 @@
+// These play whole dashes, to check that the game can be played as the brief says.
+import math { pi, tau }
+import ./game { Game, longest_step, play, sprint_toward }
+import ./levels { Level }
+import ./plane { direction, origin }
+
+// Runs a route to its end, lets go, and waits for everyone to come down.
+fn dash(edit game: Game, route: [Point]) {
+  var pilot = Pilot { route }
+  loop {
+    game.step(pilot.steer(game.lizard), longest_step)
+    if game.lizard.gait is not :sprinting or pilot.reached == route.size - 1 { break }
+  }
+
+  while game.lizard.gait is not :ashore or not game.rings.is_empty() {
+    play(edit game, Controls {}, 5)
+  }
+}
+
+fn after_lesson() -> Game {
+  var game = Game(:soap_dish)
+  dash(edit game, lesson_route)
+  game
+}
+
+fn spread_about(game: Game, middle: Point) -> F64 {
+  game.crowd.froglets.sum(froglet => distance(froglet.place, middle)) / 24.0
+}
+
+test "a wide loop gathers the crowd, and puts nobody aboard" {
+  var game = Game(:soap_dish)
+  middle = point(-150, 65)
+  expect spread_about(game, middle) > 85.0
+  dash(
+    edit game,
+    List.filled_by(70, step => middle + direction(pi + tau * F64(step) / 60.0) * 185.0),
+  )
+  expect spread_about(game, middle) < 72.0 and game.crowd.count_aboard() == 0
+}
+
+test "the lesson's loop and hairpin toss at least half of the crowd aboard" {
+  expect after_lesson().crowd.count_aboard() >= 12
+}
+
+test "a dunking costs only the paddle" {
+  var game = after_lesson()
+  (aboard, seconds) = (game.crowd.count_aboard(), game.seconds)
+  play(edit game, sprint_toward(origin), 2)
+  play(edit game, Controls {}, 6)
+  expect game.lizard.gait is :paddling(_)
+  play(edit game, Controls {}, 100)
+  expect game.crowd.count_aboard() == aboard and 1.2 < game.seconds - seconds < 2.0
+}
+
+test "a splash by the snout floats everyone off, and the caiman dozes off again" {
+  var game = after_lesson()
+  while game.caiman.is_asleep() { play(edit game, sprint_toward(game.caiman.snout()), 1) }
+  play(edit game, Controls {}, 12)
+  expect game.crowd.count_aboard() == 0
+  play(edit game, Controls {}, 50)
+  expect game.caiman.is_asleep()
+  expect game.crowd.froglets.all(
+    froglet => froglet.is_floating() and not game.caiman.has_body_at(froglet.place)
+  )
+}
+
+// Charges at the caiman past one side of `place`, and turns back round the other.
+fn hairpin(game: Game, place: Point, side: F64, slant: F64) -> List<Point> {
+  forward = (game.caiman.center - place).normalize_or_zero().rotate(direction(slant))
+  corners = [
+    point(-130, 55.0 * side),
+    point(60, 55.0 * side),
+    point(110, 0),
+    point(60, -65.0 * side),
+    point(-150, -65.0 * side),
+  ]
+  in_pond = corners.map(corner => game.crowd.pond.keep_in(place, place + corner.rotate(forward)))
+  rounded([game.lizard.place] + in_pond)
+}
+
+// Walks round behind a loose froglet, and takes the best of a few hairpins round it. If they
+// would all wake the caiman, it takes none.
+fn take_turn(edit game: Game, turn: Int) {
+  loose = game.crowd.froglets.filter(froglet => not froglet.is_aboard())
+  place = loose[turn * 7 % loose.size].place
+  behind = place + (place - game.caiman.center).normalize_or_zero() * 1200.0
+  play(edit game, Controls { steering: :toward(behind) }, 22)
+  tries = [(1.0, 0.0), (-1.0, 0.0), (1.0, 0.4), (-1.0, -0.4)].map(((side, slant)) => {
+    var attempt = game
+    dash(edit attempt, hairpin(game, place, side, slant))
+    attempt
+  })
+
+  best = tries.max_by(attempt => attempt.crowd.count_aboard()) else panic("there are four tries")
+  if best.crowd.count_aboard() >= game.crowd.count_aboard() { game = best }
+}
+
+fn can_be_won(take game: Game) -> Bool {
+  for turn in 0..60 {
+    take_turn(edit game, turn)
+    if game.is_won() { return true }
+  }
+
+  false
+}
+
+test "every pond can be won" {
+  set_time_limit(2m)
+  expect can_be_won(Game(each(Level.all)))
+}
+
+test "a last froglet can be got aboard from anywhere along the bank" {
+  set_time_limit(2m)
+  level = each(Level.all)
+  by_bank = level.pond().keep_in(origin, direction(tau * F64(each(0..24)) / 24.0) * 2000.0)
+  expect can_be_won(Game.with_froglets(level, [by_bank]))
+}
+
+test "and from the caiman's snout, flank or tail" {
+  level = each(Level.all)
+  place = level.caiman().spot(each(260.0, 196.0, 0.0, -200.0), each(0.0, 45.0))
+  expect can_be_won(Game.with_froglets(level, [place]))
+}
+
+test "no two froglets share a place in a tower, and none sits on thin air" {
+  perches = after_lesson().crowd.froglets.filter_map(froglet => if froglet.doing is :aboard(perch) {
+    some((perch.seat, perch.level))
+  } else {
+    none
+  })
+
+  expect Set.of(perches).size == perches.size
+  expect perches.all(((seat, level)) => level == 0 or perches.has((seat, level - 1)))
+}
