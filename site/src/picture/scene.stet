@@ -1,0 +1,47 @@
+// Puts one frame together.
+import browser
+import ../rules/game { Game }
+import ../rules/levels { Level }
+import ../rules/plane { Point }
+import ./brush { Brush }
+import ./camera { Camera }
+import ./courtyard { paint_courtyard }
+
+// The parts that are slow to paint. They're kept until the pond or the screen changes.
+pub data Backdrop { level: Level, size: Point, density: F64, courtyard: HTMLCanvasElement }
+
+pub fn Backdrop.new(level: Level, size: Point, density: F64) -> Backdrop {
+  courtyard = blank_canvas(size * density)
+  paint_courtyard(Brush(courtyard, Camera { size }), level)
+  Backdrop { level, size, density, courtyard }
+}
+
+pub fn Backdrop.suits(self, level: Level, size: Point, density: F64) -> Bool {
+  @level == level and @size == size and @density == density
+}
+
+fn blank_canvas(pixels: Point) -> HTMLCanvasElement {
+  canvas = document.create_element("canvas")
+  canvas.width = pixels.x.ceil()
+  canvas.height = pixels.y.ceil()
+  canvas
+}
+
+pub fn paint_scene(canvas: HTMLCanvasElement, backdrop: Backdrop, game: Game) {
+  if (canvas.width, canvas.height) != (backdrop.courtyard.width, backdrop.courtyard.height) {
+    canvas.width = backdrop.courtyard.width
+    canvas.height = backdrop.courtyard.height
+  }
+
+  brush = Brush(canvas, Camera { size: backdrop.size })
+  lay_down(brush, backdrop.courtyard)
+}
+
+// Draws a picture that was painted for the same screen.
+fn lay_down(brush: Brush, picture: HTMLCanvasElement) {
+  camera = Camera { size: brush.camera.size }
+  size = camera.size / camera.scale()
+  brush.upright_at(camera.focus, () => {
+    brush.pen.draw_image(picture, -size.x / 2.0, -size.y / 2.0, size.x, size.y)
+  })
+}
