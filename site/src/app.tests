@@ -1,4 +1,5 @@
 import test_tabs { BrowserTab, TestColor, css, open_blank_tab, wait }
+import ./rules/levels { Level }
 import ./rules/plane { Point, point }
 
 with test_tabs
@@ -26,4 +27,16 @@ test "the pond is tiled in mint and pink" {
   (mint, pink) = (color_on_pond(tab, point(200, 200)), color_on_pond(tab, point(200, 140)))
   expect mint.g > mint.b > mint.r
   expect pink.r > pink.b > pink.g
+}
+
+test "the caiman and the froglets are drawn where the rules have them" {
+  tab = open_game()
+  back = color_on_pond(tab, Level.soap_dish.caiman().center)
+  expect back.b < 100 and back.g > back.r
+
+  // Every fifth froglet is yellow.
+  for index in 0..24 by 5 {
+    forehead = Level.soap_dish.froglet_places()[index] + point(0, -3)
+    expect color_on_pond(tab, forehead) == TestColor { r: 255, g: 210, b: 63, a: 255 }
+  }
 }

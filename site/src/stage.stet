@@ -11,12 +11,12 @@ pub view Stage() {
 fn animate(canvas: HTMLCanvasElement) {
   var backdrop = Backdrop(session.game.level, size_of(canvas), density())
   loop {
-    _ = await Window.next_frame()
+    now = await Window.next_frame()
     if not backdrop.suits(session.game.level, size_of(canvas), density()) {
       backdrop = Backdrop(session.game.level, size_of(canvas), density())
     }
 
-    paint_scene(canvas, backdrop, session.game)
+    paint_scene(canvas, backdrop, session.game, now / 1000.0)
   }
 }
 

@@ -12,7 +12,7 @@ pub data Camera { size: Point, focus: Point = origin, zoom: F64 = 1.0 }
 fn Camera.is_turned(self) -> Bool { @size.y > @size.x }
 
 pub fn Camera.turn(self) -> F64 {
-  if @is_turned() { -pi / 2.0 } else { 0.0 }
+  if @is_turned() { pi / 2.0 } else { 0.0 }
 }
 
 // The direction on the pond that's up on the screen. Height is drawn that way too.
@@ -32,6 +32,11 @@ pub fn Camera.scale(self) -> F64 {
 
 pub fn Camera.to_screen(self, place: Point) -> Point {
   (place - @focus).rotate(direction(@turn())) * @scale() + @size / 2.0
+}
+
+// The way that an arrow on the pond points on the screen, as a unit arrow.
+pub fn Camera.on_screen(self, arrow: Point) -> Point {
+  arrow.normalize_or_zero().rotate(direction(@turn()))
 }
 
 pub fn Camera.to_pond(self, pixel: Point) -> Point {

@@ -1,5 +1,7 @@
 // Puts one frame together.
 import browser
+import ./caiman_art { paint_caiman, paint_eyes, paint_snores }
+import ./froglet_art { paint_froglets }
 import ../rules/game { Game }
 import ../rules/levels { Level }
 import ../rules/plane { Point }
@@ -27,7 +29,7 @@ fn blank_canvas(pixels: Point) -> HTMLCanvasElement {
   canvas
 }
 
-pub fn paint_scene(canvas: HTMLCanvasElement, backdrop: Backdrop, game: Game) {
+pub fn paint_scene(canvas: HTMLCanvasElement, backdrop: Backdrop, game: Game, time: F64) {
   if (canvas.width, canvas.height) != (backdrop.courtyard.width, backdrop.courtyard.height) {
     canvas.width = backdrop.courtyard.width
     canvas.height = backdrop.courtyard.height
@@ -35,6 +37,15 @@ pub fn paint_scene(canvas: HTMLCanvasElement, backdrop: Backdrop, game: Game) {
 
   brush = Brush(canvas, Camera { size: backdrop.size })
   lay_down(brush, backdrop.courtyard)
+  paint_animals(brush, game, time)
+}
+
+fn paint_animals(brush: Brush, game: Game, time: F64) {
+  paint_caiman(brush, game.caiman, time)
+  paint_eyes(brush, game.caiman, game.lizard.place)
+  paint_froglets(brush, game, time, froglet => not froglet.is_flying())
+  if game.caiman.is_asleep() { paint_snores(brush, game.caiman, time) }
+  paint_froglets(brush, game, time, froglet => froglet.is_flying())
 }
 
 // Draws a picture that was painted for the same screen.

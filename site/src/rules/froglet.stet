@@ -19,7 +19,8 @@ const flank_berth = girth + 30.0
 // How quickly a floating froglet takes on the speed of the water, in shares a second.
 const grip = 9.0
 
-pub data Flight { from: Point, to: Point, seat: Seat?, seconds: F64 = 0.0 }
+// `level` is how tall the tower on its seat was when it took off.
+pub data Flight { from: Point, to: Point, seat: Seat?, level: Int = 0, seconds: F64 = 0.0 }
 
 // `level` counts the froglets underneath, and `seconds` is how long it has been there.
 pub data Perch { seat: Seat, level: Int, seconds: F64 = 0.0 }
@@ -109,7 +110,7 @@ fn plan_flight(from: Point, toss: Point, pond: Pond, caiman: Caiman, towers: Tow
     is_in_reach = stretch < reach + swerve * toss.length() and (to - from).dot(toss) > 0.0
     effort = stretch + 20.0 * F64(towers[seat])
     if is_in_reach and effort < least_effort {
-      best = Flight { from, to, seat }
+      best = Flight { from, to, seat, level: towers[seat] }
       least_effort = effort
     }
   }

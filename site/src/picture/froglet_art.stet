@@ -1,0 +1,102 @@
+// Froglets: wide-eyed in the water, flailing in the air, and smug in their towers.
+import browser
+import math { tau }
+import ../rules/froglet { Flight, Froglet, Perch, flight_seconds }
+import ../rules/game { Game }
+import ../rules/plane { Point, origin, point }
+import ./brush { Brush, ink, shade }
+
+const skins = ["#ffd23f", "#ff8a3d", "#b6e23a", "#ffb02e", "#6cb8ff"]
+
+const flight_height = 130.0
+const storey_height = 14.5
+
+// Paints those that `is_wanted` picks, from the back of the pond to the front.
+pub fn paint_froglets(brush: Brush, game: Game, time: F64, is_wanted: fn(Froglet) -> Bool) {
+  froglets = game.crowd.froglets
+  var order =
+    List.filled_by(froglets.size, index => index).filter(index => is_wanted(froglets[index]))
+  order.sort_by(
+    index => (
+      brush.camera.to_screen(froglets[index].place).y.to_int_clamped(),
+      level_of(froglets[index]),
+    )
+  )
+  for index in order {
+    (froglet, skin) = (froglets[index], skins[index % skins.size])
+    look = brush.camera.on_screen(game.lizard.place - froglet.place)
+    brush.upright_at(froglet.place, () => match froglet.doing {
+      :floating => paint_swimmer(brush, skin, look, time + F64(index) * 1.7)
+      :flying(flight) => paint_flier(brush, skin, flight, if index % 2 == 0 { tau } else { -tau })
+      :aboard(perch) => paint_sitter(brush, skin, perch, game.caiman.is_asleep(), time)
+    })
+  }
+}
+
+fn level_of(froglet: Froglet) -> Int {
+  if froglet.doing is :aboard(perch) { perch.level } else { 0 }
+}
+
+fn paint_swimmer(brush: Brush, skin: Str, look: Point, time: F64) {
+  brush.oval(0, 8, 12, 7, shade)
+  knee = 12.0 + 2.5 * (time * 4.0).sin()
+  legs = "M-5 3L{-knee} 7L-8 13M5 3L{knee} 7L8 13"
+  brush.curve(legs, shade, 5.5)
+  brush.curve(legs, skin, 3)
+  brush.pen.translate(0, (time * 2.2).sin())
+  paint_body(brush, skin)
+  paint_open_eyes(brush, look)
+  brush.curve("M-4 1Q0 3.5 4 1", ink, 1.2)
+}
+
+fn paint_flier(brush: Brush, skin: Str, flight: Flight, somersault: F64) {
+  along = min(flight.seconds / flight_seconds, 1.0)
+  arc = 4.0 * along * (1.0 - along)
+  brush.oval(0, 6, 11.0 - 4.0 * arc, 6.0 - 2.0 * arc, shade)
+  brush.pen.translate(0, -flight_height * arc - storey_height * F64(flight.level) * along)
+  brush.pen.rotate(somersault * along)
+  brush.pen.scale(1.0 + 0.7 * arc, 1.0 + 0.7 * arc)
+  limbs = "M-5 4L-12 11L-11 19M5 4L12 11L11 19M-7 0L-17 -6M7 0L17 -6"
+  brush.curve(limbs, ink, 5.6)
+  brush.curve(limbs, skin, 3)
+  paint_body(brush, skin)
+  paint_alarm(brush)
+}
+
+fn paint_sitter(brush: Brush, skin: Str, perch: Perch, is_smug: Bool, time: F64) {
+  // A wave runs up each tower, and grows as it goes.
+  level = F64(perch.level)
+  wave = (time * (if is_smug { 2.3 } else { 16.0 }) + F64(perch.seat) * 1.9 - level * 0.45).sin()
+  brush.pen.translate(wave * level * 1.5, -5.0 - storey_height * level)
+  brush.pen.rotate(wave * min(level * 0.05, 0.22))
+  squash = 0.45 * (-5.0 * perch.seconds).exp() * (perch.seconds * 22.0).cos()
+  brush.pen.scale(1.08 + squash, 1.08 - squash)
+  for x in [-9.0, 9.0] { brush.oval(x, 4, 4.6, 4.2, skin, edge: 1.3) }
+  paint_body(brush, skin)
+  if is_smug { paint_smirk(brush, skin) } else { paint_alarm(brush) }
+}
+
+fn paint_body(brush: Brush, skin: Str) {
+  body =
+    "M-9.5 -3C-12 -12 -2 -13 -1 -7H1C2 -13 12 -12 9.5 -3C13 5 7 8.5 0 8.5C-7 8.5 -13 5 -9.5 -3Z"
+  brush.shape(body, skin, edge: 1.4)
+  brush.oval(0, 5.2, 5.5, 2.4, "rgb(255 255 255 / 0.5)")
+}
+
+fn paint_open_eyes(brush: Brush, look: Point) {
+  for x in [-5.4, 5.4] {
+    brush.oval(x, -6, 3.1, 3.1, "white")
+    brush.oval(x + look.x * 1.2, -6.0 + look.y * 1.2, 1.8, 1.8, ink)
+  }
+}
+
+fn paint_alarm(brush: Brush) {
+  paint_open_eyes(brush, origin)
+  brush.oval(0, 2, 2.6, 3, "#8c2340")
+}
+
+fn paint_smirk(brush: Brush, skin: Str) {
+  paint_open_eyes(brush, point(0.8, 0.6))
+  brush.shape("M-8.9 -6A3.5 3.5 0 0 1 -1.9 -6ZM1.9 -6A3.5 3.5 0 0 1 8.9 -6Z", skin)
+  brush.curve("M-8.6 -6H-2.2M2.2 -6H8.6M-5 0.8Q1 4 6 -0.8", ink, 1.2)
+}
