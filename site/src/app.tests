@@ -18,6 +18,17 @@ fn open_game() -> BrowserTab {
   tab
 }
 
+fn point_at(tab: BrowserTab, place: Point) {
+  tab.point_at(canvas, place.x + screen.x / 2.0, place.y + screen.y / 2.0)
+}
+
+// Looks near `place` for the green of its scales.
+fn shows_lizard_at(tab: BrowserTab, place: Point) -> Bool {
+  List
+    .filled_by(25, step => place + point(F64(step % 5 - 2), F64(step / 5 - 2)) * 6.0)
+    .any(spot => color_on_pond(tab, spot) == TestColor { r: 31, g: 191, b: 92, a: 255 })
+}
+
 fn color_on_pond(tab: BrowserTab, place: Point) -> TestColor {
   tab.color_at(canvas, place.x + screen.x / 2.0, place.y + screen.y / 2.0)
 }
@@ -39,4 +50,22 @@ test "the caiman and the froglets are drawn where the rules have them" {
     forehead = Level.soap_dish.froglet_places()[index] + point(0, -3)
     expect color_on_pond(tab, forehead) == TestColor { r: 255, g: 210, b: 63, a: 255 }
   }
+}
+
+const start = point(-560, 75)
+const south_bank = point(0, 345)
+
+test "a held key sprints the lizard straight across, from bank to bank" {
+  tab = open_game()
+  expect shows_lizard_at(tab, start)
+  tab.key_down("up")
+  wait(5s)
+  expect shows_lizard_at(tab, -start) and not shows_lizard_at(tab, start)
+}
+
+test "pointing at the land walks the lizard round the bank" {
+  tab = open_game()
+  point_at(tab, south_bank)
+  wait(2s)
+  expect shows_lizard_at(tab, south_bank)
 }

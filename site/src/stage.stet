@@ -5,18 +5,34 @@ import ./rules/plane { Point, point }
 import ./session
 
 pub view Stage() {
-  <canvas role="img" aria-label="The pond" on.mount={await animate(element)}></canvas>
+  <canvas
+    id="pond"
+    role="img"
+    aria-label="The pond"
+    tabindex="-1"
+    on.mount={await animate(element)}
+    on.pointerdown={session.press(event)}
+    on.pointermove={session.move(event)}
+    on.pointerup={session.lift(event)}
+    on.pointercancel={session.lift(event)}
+    on.contextmenu={event.prevent_default()}
+  ></canvas>
 }
 
 fn animate(canvas: HTMLCanvasElement) {
   var backdrop = Backdrop(session.game.level, size_of(canvas), density())
+  var last_frame = await Window.next_frame()
   loop {
     now = await Window.next_frame()
+
+    // A hidden tab gets no frames, so a long gap counts as a short one.
+    session.advance(min(now - last_frame, 100.0) / 1000.0)
+    last_frame = now
     if not backdrop.suits(session.game.level, size_of(canvas), density()) {
       backdrop = Backdrop(session.game.level, size_of(canvas), density())
     }
 
-    paint_scene(canvas, backdrop, session.game, now / 1000.0)
+    paint_scene(canvas, backdrop, session.game, session.tail, now / 1000.0)
   }
 }
 

@@ -1,5 +1,6 @@
 // Puts one frame together.
 import browser
+import ./lizard_art { Tail, paint_lizard }
 import ./caiman_art { paint_caiman, paint_eyes, paint_snores }
 import ./froglet_art { paint_froglets }
 import ../rules/game { Game }
@@ -29,7 +30,13 @@ fn blank_canvas(pixels: Point) -> HTMLCanvasElement {
   canvas
 }
 
-pub fn paint_scene(canvas: HTMLCanvasElement, backdrop: Backdrop, game: Game, time: F64) {
+pub fn paint_scene(
+  canvas: HTMLCanvasElement,
+  backdrop: Backdrop,
+  game: Game,
+  tail: Tail,
+  time: F64,
+) {
   if (canvas.width, canvas.height) != (backdrop.courtyard.width, backdrop.courtyard.height) {
     canvas.width = backdrop.courtyard.width
     canvas.height = backdrop.courtyard.height
@@ -37,13 +44,14 @@ pub fn paint_scene(canvas: HTMLCanvasElement, backdrop: Backdrop, game: Game, ti
 
   brush = Brush(canvas, Camera { size: backdrop.size })
   lay_down(brush, backdrop.courtyard)
-  paint_animals(brush, game, time)
+  paint_animals(brush, game, tail, time)
 }
 
-fn paint_animals(brush: Brush, game: Game, time: F64) {
+fn paint_animals(brush: Brush, game: Game, tail: Tail, time: F64) {
   paint_caiman(brush, game.caiman, time)
   paint_eyes(brush, game.caiman, game.lizard.place)
   paint_froglets(brush, game, time, froglet => not froglet.is_flying())
+  paint_lizard(brush, game.lizard, tail, time)
   if game.caiman.is_asleep() { paint_snores(brush, game.caiman, time) }
   paint_froglets(brush, game, time, froglet => froglet.is_flying())
 }

@@ -15,8 +15,8 @@ const turn_rate = 4.3
 const stroll_rate = 1.5
 
 // The distance between one footfall and the next, and from each to the line that it's running on.
-const stride_length = 40.0
-const straddle = 7.0
+pub const stride_length = 40.0
+pub const straddle = 7.0
 
 // How long one dash can last.
 const breath_seconds = 14.0
@@ -66,7 +66,7 @@ pub fn Lizard.step(edit self, pond: Pond, controls: Controls, seconds: F64) -> F
 
   if not controls.is_sprinting { @can_set_off = true }
   match @gait {
-    :ashore if controls.is_sprinting and @can_set_off => @set_off(controls.steering)
+    :ashore if @can_set_off and asks_for_dash(controls, pond) => @set_off(controls.steering)
     :ashore => @stroll(pond, controls.steering, seconds)
     :paddling(landing) => @paddle(landing, seconds)
     :sprinting => {
@@ -76,6 +76,12 @@ pub fn Lizard.step(edit self, pond: Pond, controls: Controls, seconds: F64) -> F
   }
 
   none
+}
+
+// A press on land only sends it round the bank, since a finger can't point without pressing.
+fn asks_for_dash(controls: Controls, pond: Pond) -> Bool {
+  if controls.steering is :toward(target) and not pond.is_water(target) { return false }
+  controls.is_sprinting
 }
 
 fn Lizard.put_foot_down(edit self) -> Footfall {

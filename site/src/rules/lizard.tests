@@ -55,7 +55,8 @@ test "between dashes it walks round the bank to a spot on land, and stays dry" {
   var lizard = Lizard(oval, pi)
   _ = run(edit lizard, Controls { steering: :toward(point(0, 100)) }, 10)
   expect distance(lizard.place, point(-516, 0)) < 1.0
-  expect run(edit lizard, Controls { steering: :toward(point(0, 400)) }, 20).is_empty()
+  to_land = Controls { is_sprinting: each(false, true), steering: :toward(point(0, 400)) }
+  expect run(edit lizard, to_land, 20).is_empty()
   expect distance(lizard.place, point(0, 316)) < 1.0
 }
 

@@ -1,0 +1,52 @@
+// What the player's hands are doing, and the controls that come of it.
+import ./rules/lizard { Controls }
+import ./rules/plane { Point }
+
+type Command = sprint | left | right
+
+// Keys go by their position, so these sit together on any layout.
+table command_for(code: Str) -> Command? {
+  "Space" or "ArrowUp" or "KeyW" => :sprint
+  "ArrowLeft" or "KeyA"          => :left
+  "ArrowRight" or "KeyD"         => :right
+  else                           => none
+}
+
+// `pressed` is the id of the pointer that's down. Any other finger is ignored until it lifts.
+pub type Input { target: Point? = none, pressed: Int? = none, keys: Set<Text> = Set() }
+
+pub fn Input.new() -> Input { Input {} }
+
+pub fn Input.press(edit self, pointer: Int, target: Point) {
+  if @pressed is none { @pressed = pointer }
+  @move(pointer, target)
+}
+
+pub fn Input.move(edit self, pointer: Int, target: Point) {
+  // A mouse that's only bumped doesn't take the steering from the keys.
+  if @pressed == pointer or (@pressed is none and @keys.is_empty()) { @target = target }
+}
+
+pub fn Input.lift(edit self, pointer: Int) {
+  if @pressed == pointer { @pressed = none }
+}
+
+// Returns whether the key is one of the game's.
+pub fn Input.hold_key(edit self, code: Str) -> Bool {
+  if command_for(code) is none { return false }
+  @keys.add(code)
+  @target = none
+  true
+}
+
+pub fn Input.release_key(edit self, code: Str) { @keys.swap_remove(code) }
+
+fn Input.is_held(self, command: Command) -> Bool { @keys.any(code => command_for(code) == command) }
+
+pub fn Input.controls(self) -> Controls {
+  turn = (if @is_held(:right) { 1.0 } else { 0.0 }) - (if @is_held(:left) { 1.0 } else { 0.0 })
+  Controls {
+    is_sprinting: @pressed is not none or @is_held(:sprint),
+    steering: if @target is some(target) { :toward(target) } else { :turn(turn) },
+  }
+}

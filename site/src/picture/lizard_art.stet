@@ -1,0 +1,105 @@
+// The basilisk from above. In these shapes, x runs forward from where its feet come down.
+import browser
+import math { pi }
+import ../rules/lizard { Lizard, straddle, stride_length }
+import ../rules/plane { Point, direction, point }
+import ./brush { Brush, ink, shade }
+
+const scales = "#1fbf5c"
+const crest = "#1479c9"
+const tail_joints = 13
+const joint_length = 6.0
+
+// A chain of joints from the hips, each of which is dragged along by the one before.
+pub data Tail { joints: List<Point> }
+
+pub fn Tail.new(lizard: Lizard) -> Tail {
+  var joints: List<Point> = [hips_of(lizard)]
+  for joint in 1..tail_joints {
+    joints.push(joints[joint - 1] - direction(lizard.heading + 0.2 * F64(joint)) * joint_length)
+  }
+
+  Tail { joints }
+}
+
+pub fn Tail.follow(edit self, lizard: Lizard) {
+  @joints[0] = hips_of(lizard)
+  for joint in 1..@joints.size {
+    ahead = @joints[joint - 1]
+    @joints[joint] = ahead + (@joints[joint] - ahead).normalize_or_zero() * joint_length
+  }
+}
+
+fn hips_of(lizard: Lizard) -> Point { lizard.place - direction(lizard.heading) * 14.0 }
+
+pub fn paint_lizard(brush: Brush, lizard: Lizard, tail: Tail, time: F64) {
+  shadow = lizard.place - brush.camera.up() * 9.0
+  brush.at(shadow, lizard.heading, () => brush.oval(4, 0, 34, 10, shade))
+
+  // After a dunking, only its head is above the water.
+  brush.pen.global_alpha = if lizard.gait is :paddling(_) { 0.3 } else { 1.0 }
+  paint_tail(brush, tail)
+  brush.at(lizard.place, lizard.heading, () => {
+    for side in [-1.0, 1.0] { paint_limbs(brush, side, foot_of(lizard, side, time)) }
+    paint_trunk(brush)
+    brush.pen.global_alpha = 1
+    paint_head(brush)
+  })
+
+  brush.pen.global_alpha = 1
+}
+
+fn paint_tail(brush: Brush, tail: Tail) {
+  for is_edge in [true, false] {
+    for joint in 1..tail.joints.size {
+      width = 10.0 - 0.7 * F64(joint) + (if is_edge { 3.6 } else { 0.0 })
+      color = if is_edge { ink } else if joint % 3 == 0 { crest } else { scales }
+      brush.line(tail.joints[joint - 1..joint + 1], color, width)
+    }
+  }
+}
+
+// A planted foot stays where its ring began, while the other one windmills round to the front.
+fn foot_of(lizard: Lizard, side: F64, time: F64) -> Point {
+  if lizard.gait is not :sprinting {
+    shuffle = if lizard.speed > 0.0 { 9.0 * side * (time * 20.0).sin() } else { 0.0 }
+    return point(shuffle - 16.0, 22.0 * side)
+  }
+
+  is_planted = (side < 0.0) == lizard.is_on_left_foot
+  if is_planted {
+    return point(-stride_length * lizard.stride, straddle * side)
+  }
+
+  point(
+    stride_length * (lizard.stride - 1.0),
+    (straddle + 26.0 * (pi * lizard.stride).sin()) * side,
+  )
+}
+
+fn paint_limbs(brush: Brush, side: F64, foot: Point) {
+  hip = point(-11, 5.0 * side)
+  knee = hip.mix(foot, 0.5) + point(8, 7.0 * side)
+  hand = point(12.0 - foot.x * 0.3, 17.0 * side)
+  for (color, extra) in [(ink, 3.4), (scales, 0.0)] {
+    brush.line([hip, knee, foot], color, 5.0 + extra)
+    brush.line([point(11, 5.0 * side), point(7, 13.0 * side), hand], color, 3.0 + extra)
+    for toe in [0.2, 1.0, 1.8] {
+      brush.line([foot, foot + direction(toe * side) * 9.0], color, 2.0 + extra)
+    }
+  }
+}
+
+fn paint_trunk(brush: Brush) {
+  brush.oval(2, 0, 21, 9, scales, edge: 1.8)
+  brush.shape("M-17 0L-11 -4L-8 -1L-3 -5L0 -1L5 -5L8 -1L13 -4L18 0Q0 6 -17 0", crest)
+}
+
+fn paint_head(brush: Brush) {
+  brush.shape("M18 0C18 -13 33 -11 43 -3Q46 0 43 3C33 11 18 13 18 0Z", scales, edge: 1.8)
+  brush.shape("M32 0Q22 -6 8 0Q22 6 32 0Z", "#ffd23f", edge: 1.2)
+  for y in [-8.0, 8.0] {
+    brush.oval(30, y, 4.6, 4.6, "white", edge: 1.4)
+    brush.oval(31.5, y, 2.2, 2.2, ink)
+  }
+}
