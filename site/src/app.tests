@@ -1,6 +1,10 @@
 import test_tabs { BrowserTab, TestColor, css, open_blank_tab, wait }
+import ./rules/game { Game }
+import ./rules/lizard { Controls }
+import ./rules/pilot { Pilot, lesson_route }
+import ./rules/ripples { push_at }
 import ./rules/levels { Level }
-import ./rules/plane { Point, point }
+import ./rules/plane { Point, origin, point }
 
 with test_tabs
 
@@ -68,4 +72,43 @@ test "pointing at the land walks the lizard round the bank" {
   point_at(tab, south_bank)
   wait(2s)
   expect shows_lizard_at(tab, south_bank)
+}
+
+// Lets one frame pass, both on the page and in a copy of its game.
+fn next_frame(edit copy_of_game: Game, controls: Controls) {
+  wait(50ms)
+  for _ in 0..3 { copy_of_game.step(controls, 0.05 / 3.0) }
+}
+
+test "the water changes color just where it pushes" {
+  tab = open_game()
+  row = List.filled_by(110, step => point(-520.0 + F64(step) * 2.0, 5))
+  calm = row.map(place => color_on_pond(tab, place))
+  var game = Game(:soap_dish)
+  tab.key_down("space")
+  for _ in 0..28 { next_frame(edit game, Controls { is_sprinting: true }) }
+
+  var pushed = 0, still = 0
+  for at, place in row {
+    // A pixel that a ring's edge runs through could be either.
+    corners = [point(-0.5, -0.5), point(1.5, -0.5), point(-0.5, 1.5), point(1.5, 1.5)]
+    pushes = corners.count(corner => push_at(game.rings, place + corner) != origin)
+    if pushes == 4 { pushed += 1 } else if pushes == 0 { still += 1 } else { continue }
+    expect (color_on_pond(tab, place) != calm[at]) == (pushes == 4)
+  }
+
+  expect pushed > 15 and still > 15
+}
+
+// Leads the lizard round the lesson's route with the mouse, for some frames.
+fn lead_lesson(tab: BrowserTab, frames: Int) -> Game {
+  var game = Game(:soap_dish), pilot = Pilot { route: lesson_route }
+  for frame in 0..frames {
+    controls = pilot.steer(game.lizard)
+    point_at(tab, pilot.pointer())
+    if frame == 0 { tab.pointer_down() }
+    next_frame(edit game, controls)
+  }
+
+  game
 }

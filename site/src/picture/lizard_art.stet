@@ -41,6 +41,7 @@ pub fn paint_lizard(brush: Brush, lizard: Lizard, tail: Tail, time: F64) {
   paint_tail(brush, tail)
   brush.at(lizard.place, lizard.heading, () => {
     for side in [-1.0, 1.0] { paint_limbs(brush, side, foot_of(lizard, side, time)) }
+    brush.pen.scale(1.15, 1.2)
     paint_trunk(brush)
     brush.pen.global_alpha = 1
     paint_head(brush)

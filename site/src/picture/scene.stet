@@ -1,5 +1,7 @@
 // Puts one frame together.
 import browser
+import ./tiles { paint_tiles }
+import ./water { on_water, paint_earshot, paint_rings, pattern_of }
 import ./lizard_art { Tail, paint_lizard }
 import ./caiman_art { paint_caiman, paint_eyes, paint_snores }
 import ./froglet_art { paint_froglets }
@@ -11,12 +13,21 @@ import ./camera { Camera }
 import ./courtyard { paint_courtyard }
 
 // The parts that are slow to paint. They're kept until the pond or the screen changes.
-pub data Backdrop { level: Level, size: Point, density: F64, courtyard: HTMLCanvasElement }
+pub data Backdrop {
+  level: Level,
+  size: Point,
+  density: F64,
+  courtyard: HTMLCanvasElement,
+  lit_tiles: CanvasPattern,
+}
 
 pub fn Backdrop.new(level: Level, size: Point, density: F64) -> Backdrop {
   courtyard = blank_canvas(size * density)
   paint_courtyard(Brush(courtyard, Camera { size }), level)
-  Backdrop { level, size, density, courtyard }
+  lit = blank_canvas(size * density)
+  brush = Brush(lit, Camera { size })
+  paint_tiles(brush, level, is_lit: true)
+  Backdrop { level, size, density, courtyard, lit_tiles: pattern_of(lit, brush) }
 }
 
 pub fn Backdrop.suits(self, level: Level, size: Point, density: F64) -> Bool {
@@ -44,6 +55,11 @@ pub fn paint_scene(
 
   brush = Brush(canvas, Camera { size: backdrop.size })
   lay_down(brush, backdrop.courtyard)
+  on_water(brush, game.crowd.pond, () => {
+    paint_earshot(brush, game.caiman, game.lizard.place)
+    paint_rings(brush, game.rings, backdrop.lit_tiles)
+  })
+
   paint_animals(brush, game, tail, time)
 }
 
