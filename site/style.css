@@ -30,3 +30,108 @@ canvas {
   touch-action: none;
   outline: none;
 }
+
+/* The words float over the pond, and let the pointer through to it. */
+main > header {
+  position: absolute;
+  inset: 0 0 auto;
+  display: grid;
+  grid-template-columns: 1fr auto 1fr;
+  align-items: start;
+  gap: 6px 12px;
+  padding: 10px 18px 30px;
+  background: linear-gradient(rgb(6 28 28 / 0.75), transparent);
+  pointer-events: none;
+}
+
+h1 {
+  margin: 0;
+  font-size: clamp(1rem, 2vw, 1.5rem);
+  font-style: italic;
+  line-height: 1.25;
+}
+
+h1 small {
+  display: block;
+  color: var(--pink);
+  font: 600 0.85rem var(--font-sans);
+}
+
+.score {
+  display: flex;
+  gap: 22px;
+  margin: 0;
+  padding: 5px 26px;
+  border-radius: 99px;
+  background: rgb(6 28 28 / 0.85);
+  text-align: center;
+  white-space: nowrap;
+}
+
+.score dt {
+  color: var(--mint);
+  font-size: 0.65rem;
+  letter-spacing: 0.1em;
+  text-transform: uppercase;
+}
+
+.score dd {
+  display: grid;
+  place-items: center;
+  min-width: 4.2rem;
+  height: 1.6rem;
+  margin: 0;
+  font-size: 1.2rem;
+  font-weight: 700;
+  font-variant-numeric: tabular-nums;
+  line-height: 1;
+}
+
+.score progress { --primary: var(--mint); width: 4.2rem; accent-color: var(--primary) }
+.score .low progress { --primary: #ff6b7f }
+
+.tools {
+  grid-column: -2;
+  grid-row: 1;
+  justify-self: end;
+  display: flex;
+  gap: 6px;
+  pointer-events: auto;
+}
+
+.tools button {
+  border-color: rgb(155 232 207 / 0.3);
+  border-radius: 50%;
+  background: var(--night);
+  color: var(--cream);
+}
+
+.tools button:hover { border-color: var(--mint) }
+
+.advice {
+  position: absolute;
+  inset: auto 12px 12px;
+  width: fit-content;
+  margin: 0 auto;
+  padding: 7px 20px;
+  border-radius: 20px;
+  background: rgb(6 28 28 / 0.85);
+  font-size: 1.05rem;
+  text-align: center;
+  text-wrap: balance;
+  pointer-events: none;
+}
+
+@media (width < 640px) {
+  main > header { grid-template-columns: 1fr auto; padding-inline: 12px }
+  .score { grid-column: 1 / -1; justify-self: center; padding-block: 2px }
+  .score dd { height: 1.3rem; font-size: 1rem }
+  .advice { font-size: 0.9rem }
+}
+
+/* A phone on its side has room beside the pond, and none above it. */
+@media (height < 480px) and (width >= 640px) {
+  main > header { padding-inline: 12px; background: none }
+  .score { position: absolute; top: 70px; left: 12px; flex-direction: column; gap: 4px; padding: 10px; border-radius: 16px }
+  .advice { bottom: 3px; padding-block: 2px; font-size: 0.8rem }
+}

@@ -1,9 +1,52 @@
 // Frogs on the Caiman. The rules are in rules/, and the painting is in picture/.
+import icons { Icon }
+import widgets/tooltips
 import ./session
 import ./stage { Stage }
+import ./words { advice_for, clock_text, low_breath }
 
 view Page() {
   <main class="dark" on.keydown={session.hold_key(event)} on.keyup={session.release_key(event)}>
     <Stage/>
+    <header>
+      <h1>"Frogs on the Caiman" <small>{session.game.level.title}</small></h1>
+      <Score/>
+      <Tools/>
+    </header>
+    <p class="advice" role="status">{advice_for(session.game)}</p>
+    <tooltips.Tooltips/>
   </main>
+}
+
+view Score() {
+  live breath = (session.game.lizard.breath * 100.0).ceil().to_int_clamped(0, 100)
+
+  <dl class="score">
+    <div>
+      <dt>"Aboard"</dt>
+      <dd id="aboard">
+        "{session.game.crowd.count_aboard()} / {session.game.crowd.froglets.size}"
+      </dd>
+    </div>
+    <div><dt>"Time"</dt><dd id="time">{clock_text(session.game.tenths())}</dd></div>
+    <div>
+      <dt>"Breath"</dt>
+      <dd class.low={session.game.lizard.breath < low_breath}>
+        <progress aria-label="Breath" max="100" value="{@breath}"></progress>
+      </dd>
+    </div>
+  </dl>
+}
+
+// Space presses a button that has the focus, so here it mustn't reach the game.
+view Tools() {
+  <div class="tools" on.keydown.space={event.stop_propagation()}>
+    <Tool label="Start this pond again" on.click={session.start(session.game.level)}>
+      <Icon name={icons.rotate_ccw}/>
+    </Tool>
+  </div>
+}
+
+view Tool(label: Str, children: view(), ...button) {
+  <button class="icon" aria-label={label} data-tip={label} ...>children()</button>
 }

@@ -1,10 +1,10 @@
-import test_tabs { BrowserTab, TestColor, css, open_blank_tab, wait }
+import test_tabs { BrowserTab, TestColor, css, open_blank_tab, role, wait }
+import ./rules/froglet { Flight }
 import ./rules/game { Game }
 import ./rules/lizard { Controls }
-import ./rules/pilot { Pilot, lesson_route }
 import ./rules/ripples { push_at }
 import ./rules/levels { Level }
-import ./rules/plane { Point, origin, point }
+import ./rules/plane { Point, distance, origin, point }
 
 with test_tabs
 
@@ -13,9 +13,12 @@ const canvas = css("canvas")
 // On a screen of this size, a unit of the pond is one pixel.
 const screen = point(1290, 920)
 
-fn open_game() -> BrowserTab {
+// Here it's half a pixel, which is quicker to paint.
+const small_screen = point(645, 500)
+
+fn open_game(size: Point = small_screen) -> BrowserTab {
   tab = open_blank_tab()
-  tab.resize(1290, 920)
+  tab.resize(size.x.to_int_clamped(), size.y.to_int_clamped())
   tab.set_frame_rate(20)
   tab.visit("/")
   wait(200ms)
@@ -23,7 +26,8 @@ fn open_game() -> BrowserTab {
 }
 
 fn point_at(tab: BrowserTab, place: Point) {
-  tab.point_at(canvas, place.x + screen.x / 2.0, place.y + screen.y / 2.0)
+  pixel = (place + small_screen) / 2.0
+  tab.point_at(canvas, pixel.x, pixel.y)
 }
 
 // Looks near `place` for the green of its scales.
@@ -38,14 +42,14 @@ fn color_on_pond(tab: BrowserTab, place: Point) -> TestColor {
 }
 
 test "the pond is tiled in mint and pink" {
-  tab = open_game()
+  tab = open_game(size: screen)
   (mint, pink) = (color_on_pond(tab, point(200, 200)), color_on_pond(tab, point(200, 140)))
   expect mint.g > mint.b > mint.r
   expect pink.r > pink.b > pink.g
 }
 
 test "the caiman and the froglets are drawn where the rules have them" {
-  tab = open_game()
+  tab = open_game(size: screen)
   back = color_on_pond(tab, Level.soap_dish.caiman().center)
   expect back.b < 100 and back.g > back.r
 
@@ -60,7 +64,7 @@ const start = point(-560, 75)
 const south_bank = point(0, 345)
 
 test "a held key sprints the lizard straight across, from bank to bank" {
-  tab = open_game()
+  tab = open_game(size: screen)
   expect shows_lizard_at(tab, start)
   tab.key_down("up")
   wait(5s)
@@ -68,25 +72,26 @@ test "a held key sprints the lizard straight across, from bank to bank" {
 }
 
 test "pointing at the land walks the lizard round the bank" {
-  tab = open_game()
-  point_at(tab, south_bank)
+  tab = open_game(size: screen)
+  tab.point_at(canvas, 645, 805)
   wait(2s)
   expect shows_lizard_at(tab, south_bank)
 }
 
-// Lets one frame pass, both on the page and in a copy of its game.
-fn next_frame(edit copy_of_game: Game, controls: Controls) {
-  wait(50ms)
-  for _ in 0..3 { copy_of_game.step(controls, 0.05 / 3.0) }
+// Does to a copy of the game what the page does to its own, at 20 frames a second.
+fn pass_frames(edit game: Game, controls: Controls, frames: Int) {
+  for _ in 0..3 * frames { game.step(controls, 0.05 / 3.0) }
 }
 
 test "the water changes color just where it pushes" {
-  tab = open_game()
+  set_time_limit(2m)
+  tab = open_game(size: screen)
   row = List.filled_by(110, step => point(-520.0 + F64(step) * 2.0, 5))
   calm = row.map(place => color_on_pond(tab, place))
   var game = Game(:soap_dish)
   tab.key_down("space")
-  for _ in 0..28 { next_frame(edit game, Controls { is_sprinting: true }) }
+  wait(1400ms)
+  pass_frames(edit game, Controls { is_sprinting: true }, 28)
 
   var pushed = 0, still = 0
   for at, place in row {
@@ -100,15 +105,87 @@ test "the water changes color just where it pushes" {
   expect pushed > 15 and still > 15
 }
 
-// Leads the lizard round the lesson's route with the mouse, for some frames.
-fn lead_lesson(tab: BrowserTab, frames: Int) -> Game {
-  var game = Game(:soap_dish), pilot = Pilot { route: lesson_route }
-  for frame in 0..frames {
-    controls = pilot.steer(game.lizard)
-    point_at(tab, pilot.pointer())
-    if frame == 0 { tab.pointer_down() }
-    next_frame(edit game, controls)
+fn advice(tab: BrowserTab) -> Text { tab.texts(css(".advice")).join("") }
+fn score(tab: BrowserTab) -> List<Text> { tab.texts(css("#aboard, #time")) }
+
+// A move lets go for one frame, and then holds the pointer on `target` for a second and a half.
+fn after_move(take game: Game, target: Point) -> Game {
+  pass_frames(edit game, Controls { steering: :toward(target) }, 1)
+  pass_frames(edit game, Controls { is_sprinting: true, steering: :toward(target) }, 30)
+  game
+}
+
+fn make_move(tab: BrowserTab, edit game: Game, target: Point) {
+  point_at(tab, target)
+  if game.seconds > 0.0 { tab.pointer_up() }
+  wait(50ms)
+  tab.pointer_down()
+  wait(1500ms)
+  game = after_move(game, target)
+}
+
+// Froglets that are aboard or on their way count most, and then being near a loose one.
+fn promise_of(game: Game) -> Int {
+  if not game.caiman.is_asleep() { return Int.min_value() }
+  loose = game.crowd.froglets.filter(
+    froglet => froglet.doing is :floating | :flying(Flight { seat: none, .. })
+  )
+  gaps = loose.map(froglet => distance(froglet.place, game.lizard.place).to_int_clamped(0, 999))
+  -1000 * loose.size - (gaps.min() else 0)
+}
+
+// Plays the first pond by mouse, trying each move on a copy of the game first. Returns that copy.
+fn play_until_aboard(tab: BrowserTab, count: Int) -> Game {
+  targets = List.filled_by(77, at => point(F64(at % 11 - 5) * 90.0, F64(at / 11 - 3) * 80.0))
+  var game = Game(:soap_dish)
+  while game.crowd.count_aboard() < count {
+    best = targets.max_by(target => promise_of(after_move(game, target))) else panic("no targets")
+    make_move(tab, edit game, best)
+    expect score(tab)[0] == "{game.crowd.count_aboard()} / 24"
   }
 
   game
+}
+
+test "the mouse tosses froglets aboard, and a splash by the snout floats them off" {
+  set_time_limit(2m)
+  tab = open_game()
+  var game = play_until_aboard(tab, 8)
+  while game.caiman.is_afloat() { make_move(tab, edit game, point(316, 8)) }
+  expect advice(tab) == "Too near the snout! Everyone floats off."
+  expect score(tab)[0] == "0 / 24"
+}
+
+test "the clock and the breath run only during a dash, and starting again resets them" {
+  tab = open_game()
+  wait(1s)
+  expect score(tab) == ["0 / 24", "0:00.0"]
+  tab.key_down("space")
+  wait(3550ms)
+  expect score(tab)[1] == "0:03.5" and tab.attribute(role(:progressbar), "value") == "75"
+  tab.key_up("space")
+  tab.click("Start this pond again")
+  expect score(tab) == ["0 / 24", "0:00.0"] and tab.attribute(role(:progressbar), "value") == "100"
+
+  // Space goes back to the lizard, and doesn't press the button again.
+  tab.key_down("space")
+  wait(550ms)
+  tab.key_up("space")
+  expect score(tab)[1] == "0:00.5"
+}
+
+test "on a phone, a touch that's interrupted is a dunking and no worse" {
+  tab = open_blank_tab()
+  tab.add_touch_screen()
+  tab.resize(390, 800)
+  tab.set_frame_rate(10)
+  tab.visit("/")
+  expect not tab.overflows_horizontally(css("header"))
+  tab.finger_down(canvas, 300, 400)
+  wait(500ms)
+  tab.cancel_touch()
+  wait(600ms)
+  expect advice(tab).starts_with("Slow down and you sink!")
+  wait(2s)
+  expect advice(tab).starts_with("Press and hold")
 }

@@ -3,11 +3,19 @@ import ./input { Input }
 import ./picture/camera { Camera }
 import ./picture/lizard_art { Tail }
 import ./rules/game { Game, longest_step }
+import ./rules/levels { Level }
 import ./rules/plane { Point, point }
 
 pub var game = Game(:soap_dish)
 pub var tail = Tail(@game.lizard)
 var input = Input()
+
+pub fn start(level: Level) {
+  @game = Game(level)
+  @tail = Tail(@game.lizard)
+  @input = Input()
+  Window.focus("pond")
+}
 
 pub fn advance(seconds: F64) {
   steps = (seconds / longest_step).ceil()

@@ -9,7 +9,7 @@ pub const flight_seconds = 1.15
 // A froglet in the air grabs a seat that passes within its reach. It can also swerve, by this share
 // of the toss's length.
 const reach = 50.0
-const swerve = 0.28
+const swerve = 0.36
 
 // Froglets swim clear of the bank and the snout, so there's always room to run behind them.
 pub const lane_width = 85.0

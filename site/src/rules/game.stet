@@ -37,6 +37,8 @@ pub fn Game.is_won(self) -> Bool {
   @caiman.is_asleep() and @crowd.froglets.all(froglet => froglet.is_aboard())
 }
 
+pub fn Game.tenths(self) -> Size { (@seconds * 10.0).to_int_clamped(0, 1 << 40) }
+
 // A foot that comes down on the bank or on the caiman's back makes no splash.
 fn Game.is_open_water(self, place: Point) -> Bool {
   @crowd.pond.is_water(place) and not @caiman.has_body_at(place)

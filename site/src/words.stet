@@ -1,0 +1,32 @@
+// What the page says about a game.
+import ./rules/game { Game }
+
+// Below this, the lizard is warned to make for the bank.
+pub const low_breath = 0.25
+
+pub fn advice_for(game: Game) -> Text {
+  aboard = game.crowd.count_aboard()
+  loose = game.crowd.froglets.size - aboard
+  if game.is_won() { return "Everyone’s aboard!" }
+  if not game.caiman.is_asleep() { return "Too near the snout! Everyone floats off." }
+
+  match game.lizard.gait {
+    :paddling(_) if game.lizard.breath == 0.0 => "Out of breath! No harm done: paddle to shore."
+    :paddling(_) => "Slow down and you sink! No harm done: paddle to shore."
+    :sprinting if game.lizard.breath < low_breath => "Nearly out of breath. Make for the bank!"
+    :ashore if not game.lizard.can_set_off => "Back on the bank. Let go, then press again to dash."
+    :ashore if aboard == 0 =>
+      "Press and hold on the water to sprint, or hold Space and steer with ← →."
+    _ if aboard == 0 =>
+      "Loop wide to gather them. Then charge at the caiman and hairpin round them."
+    _ if loose <= 5 => "Just {loose.with_noun("froglet", "froglets")} to go. Mind the snout!"
+    else => "Froglets inside a hairpin fly the way you were running."
+  }
+}
+
+// Such as 1:05.3.
+pub fn clock_text(tenths: Int) -> Text {
+  "{tenths / 600}:{(tenths / 10 % 60).zero_pad(2)}.{tenths % 10}"
+}
+
+expect clock_text(0) == "0:00.0" and clock_text(599) == "0:59.9" and clock_text(653) == "1:05.3"
