@@ -6,7 +6,7 @@
   --cream: #fff6e6;
   --pink: #f9aec2;
   --mint: #9be8cf;
-  --night: #0c2b2a;
+  --night: #082221;
   --radius: 14px;
   --font-heading: "Iowan Old Style", Georgia, "DejaVu Serif", serif;
 }
@@ -55,6 +55,7 @@ h1 small {
   display: block;
   color: var(--pink);
   font: 600 0.85rem var(--font-sans);
+  letter-spacing: 0.02em;
 }
 
 .score {
@@ -63,7 +64,7 @@ h1 small {
   margin: 0;
   padding: 5px 26px;
   border-radius: 99px;
-  background: rgb(6 28 28 / 0.85);
+  background: var(--night);
   text-align: center;
   white-space: nowrap;
 }
@@ -87,8 +88,10 @@ h1 small {
   line-height: 1;
 }
 
-.score progress { --primary: var(--mint); width: 4.2rem; accent-color: var(--primary) }
-.score .low progress { --primary: #ff6b7f }
+.score progress { width: 4.2rem; height: 9px; color: var(--mint) }
+.score .low progress { color: #ff6b7f }
+.score progress::-webkit-progress-value { background: currentColor }
+.score progress::-moz-progress-bar { background: currentColor }
 
 .tools {
   grid-column: -2;
@@ -100,7 +103,9 @@ h1 small {
 }
 
 .tools button {
-  border-color: rgb(155 232 207 / 0.3);
+  width: 40px;
+  height: 40px;
+  border: 1px solid rgb(155 232 207 / 0.35);
   border-radius: 50%;
   background: var(--night);
   color: var(--cream);
@@ -115,14 +120,34 @@ h1 small {
   margin: 0 auto;
   padding: 7px 20px;
   border-radius: 20px;
-  background: rgb(6 28 28 / 0.85);
+  background: var(--night);
   font-size: 1.05rem;
   text-align: center;
   text-wrap: balance;
   pointer-events: none;
 }
 
+.placard {
+  position: absolute;
+  inset: auto max(18px, 50vw - 76vh) 68px auto;
+  display: grid;
+  gap: 10px;
+  width: min(22.5rem, 100vw - 24px);
+  padding: 18px 22px;
+  border: 2px solid var(--pink);
+  border-radius: 22px;
+  background: var(--night);
+  box-shadow: 0 10px 30px rgb(0 20 20 / 0.45);
+}
+
+.placard > * { margin: 0 }
+h2 { color: var(--pink); font: italic 700 1.4rem/1.25 var(--font-heading) }
+kbd { border-radius: 5px; color: var(--cream) }
+.placard p { font-size: 1.08em }
+
 @media (width < 640px) {
+  .placard { right: 12px; bottom: 76px; gap: 6px; padding: 10px 16px; font-size: 0.9rem }
+  h2 { font-size: 1.15rem }
   main > header { grid-template-columns: 1fr auto; padding-inline: 12px }
   .score { grid-column: 1 / -1; justify-self: center; padding-block: 2px }
   .score dd { height: 1.3rem; font-size: 1rem }

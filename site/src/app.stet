@@ -13,9 +13,21 @@ view Page() {
       <Score/>
       <Tools/>
     </header>
-    <p class="advice" role="status">{advice_for(session.game)}</p>
+    <p class="advice" role="status">{session.lesson?.caption() else advice_for(session.game)}</p>
+    if session.lesson is not none { <Welcome/> }
     <tooltips.Tooltips/>
   </main>
+}
+
+view Welcome() {
+  <section class="placard" aria-label="Welcome">
+    <h2>"He’s fast asleep…"</h2>
+    <p>"You’re a basilisk, and you can run on water. Get every froglet onto his back!"</p>
+    <div class="row">
+      <button class="primary" autofocus on.click={session.end_lesson()}>"My turn"</button>
+      <small>"Mouse, finger, or " <kbd>"Space"</kbd> " " <kbd>"←"</kbd> " " <kbd>"→"</kbd></small>
+    </div>
+  </section>
 }
 
 view Score() {
@@ -41,6 +53,9 @@ view Score() {
 // Space presses a button that has the focus, so here it mustn't reach the game.
 view Tools() {
   <div class="tools" on.keydown.space={event.stop_propagation()}>
+    <Tool label="Show me how" on.click={session.begin_lesson()}>
+      <Icon name={icons.footprints}/>
+    </Tool>
     <Tool label="Start this pond again" on.click={session.start(session.game.level)}>
       <Icon name={icons.rotate_ccw}/>
     </Tool>

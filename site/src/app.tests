@@ -16,11 +16,17 @@ const screen = point(1290, 920)
 // Here it's half a pixel, which is quicker to paint.
 const small_screen = point(645, 500)
 
-fn open_game(size: Point = small_screen) -> BrowserTab {
+fn open_page(size: Point = small_screen) -> BrowserTab {
   tab = open_blank_tab()
   tab.resize(size.x.to_int_clamped(), size.y.to_int_clamped())
   tab.set_frame_rate(20)
   tab.visit("/")
+  tab
+}
+
+fn open_game(size: Point = small_screen) -> BrowserTab {
+  tab = open_page(size: size)
+  tab.click("My turn")
   wait(200ms)
   tab
 }
@@ -86,7 +92,7 @@ fn pass_frames(edit game: Game, controls: Controls, frames: Int) {
 test "the water changes color just where it pushes" {
   set_time_limit(2m)
   tab = open_game(size: screen)
-  row = List.filled_by(110, step => point(-520.0 + F64(step) * 2.0, 5))
+  row = List.filled_by(110, step => point(-520.0 + F64(step), 120))
   calm = row.map(place => color_on_pond(tab, place))
   var game = Game(:soap_dish)
   tab.key_down("space")
@@ -188,4 +194,31 @@ test "on a phone, a touch that's interrupted is a dunking and no worse" {
   expect advice(tab).starts_with("Slow down and you sink!")
   wait(2s)
   expect advice(tab).starts_with("Press and hold")
+}
+
+test "the lesson does what its captions say, and then starts over" {
+  tab = open_page()
+  tab.set_frame_rate(10)
+  wait(5s)
+  expect advice(tab).starts_with("Run a wide loop") and score(tab)[0] == "0 / 24"
+  wait(5s)
+  expect advice(tab).starts_with("Charge at the caiman")
+  wait(3s)
+  expect score(tab)[0].cut(' ').0.to_int() is some(12..=24)
+  wait(1.5s)
+  expect advice(tab).starts_with("Press and hold") and score(tab) == ["0 / 24", "0:00.0"]
+}
+
+test "a game waits while the lesson plays, even if that's asked for twice" {
+  tab = open_game()
+  tab.key_down("w")
+  wait(1050ms)
+  tab.key_up("w")
+  for _ in 0..2 {
+    tab.click("Show me how")
+    wait(3s)
+  }
+
+  tab.click("My turn")
+  expect score(tab) == ["0 / 24", "0:01.0"] and not tab.is_visible("My turn")
 }

@@ -12,6 +12,8 @@ table command_for(code: Str) -> Command? {
   else                           => none
 }
 
+pub fn is_game_key(code: Str) -> Bool { command_for(code) is not none }
+
 // `pressed` is the id of the pointer that's down. Any other finger is ignored until it lifts.
 pub type Input { target: Point? = none, pressed: Int? = none, keys: Set<Text> = Set() }
 
@@ -31,12 +33,9 @@ pub fn Input.lift(edit self, pointer: Int) {
   if @pressed == pointer { @pressed = none }
 }
 
-// Returns whether the key is one of the game's.
-pub fn Input.hold_key(edit self, code: Str) -> Bool {
-  if command_for(code) is none { return false }
+pub fn Input.hold_key(edit self, code: Str) {
   @keys.add(code)
   @target = none
-  true
 }
 
 pub fn Input.release_key(edit self, code: Str) { @keys.swap_remove(code) }

@@ -13,8 +13,12 @@ test "a second finger neither steers nor ends the dash" {
 test "the keys keep the steering while any is held" {
   var input = Input()
   input.move(1, point(10, 10))
-  expect input.hold_key("Space") and input.hold_key("ArrowUp") and input.hold_key("KeyA")
-  expect not input.hold_key("Tab")
+  for code in ["Space", "ArrowUp", "KeyA"] {
+    expect is_game_key(code)
+    input.hold_key(code)
+  }
+
+  expect not is_game_key("Tab")
   input.move(1, point(11, 10))
   input.release_key("Space")
   expect input.controls() == Controls { is_sprinting: true, steering: :turn(-1) }

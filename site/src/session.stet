@@ -1,5 +1,8 @@
 // The game that's being played, and the hands that are playing it.
-import ./input { Input }
+import ./input { Input, is_game_key }
+import ./lesson { Lesson }
+import ./picture/scene { Scene }
+import ./rules/pilot { lesson_route }
 import ./picture/camera { Camera }
 import ./picture/lizard_art { Tail }
 import ./rules/game { Game, longest_step }
@@ -7,21 +10,65 @@ import ./rules/levels { Level }
 import ./rules/plane { Point, point }
 
 pub var game = Game(:soap_dish)
-pub var tail = Tail(@game.lizard)
+var tail = Tail(@game.lizard)
 var input = Input()
 
+// While the lesson plays, the player's own game waits.
+pub var lesson: Lesson? = Lesson {}
+var waiting_game = Game(:soap_dish)
+
 pub fn start(level: Level) {
-  @game = Game(level)
-  @tail = Tail(@game.lizard)
-  @input = Input()
+  @lesson = none
+  show(Game(level))
   Window.focus("pond")
+}
+
+pub fn begin_lesson() {
+  if @lesson is none { @waiting_game = @game }
+  @lesson = Lesson {}
+  show(Game(:soap_dish))
+}
+
+pub fn end_lesson() {
+  if @lesson is none { return }
+  @lesson = none
+  show(@waiting_game)
+  Window.focus("pond")
+}
+
+fn show(take next: Game) {
+  @tail = Tail(next.lizard)
+  @input = Input()
+  @game = next
 }
 
 pub fn advance(seconds: F64) {
   steps = (seconds / longest_step).ceil()
-  for _ in 0..steps.to_int_clamped() {
-    @game.step(@input.controls(), seconds / steps)
-    @tail.follow(@game.lizard)
+  for _ in 0..steps.to_int_clamped() { step(seconds / steps) }
+  if @lesson is some(lesson) and lesson.is_over() { begin_lesson() }
+}
+
+fn step(seconds: F64) {
+  controls = if edit @lesson is some(lesson) {
+    lesson.steer(@game, seconds)
+  } else {
+    @input.controls()
+  }
+
+  @game.step(controls, seconds)
+  @tail.follow(@game.lizard)
+}
+
+pub fn scene(time: F64) -> Scene {
+  // The lesson's route stays on the first pond for about one dash, so that it can be copied.
+  shows_route =
+    @game.level == :soap_dish and @game.seconds < 12.0 and @game.crowd.count_aboard() == 0
+  Scene {
+    game: @game,
+    tail: @tail,
+    route: if shows_route { lesson_route } else { [] },
+    pointer: @lesson.map(playing => playing.pilot.pointer()),
+    time,
   }
 }
 
@@ -30,15 +77,19 @@ fn place_of(event: PointerEvent) -> Point {
 }
 
 pub fn press(event: PointerEvent) {
-  if event.button == 0 { @input.press(event.id, place_of(event)) }
+  if event.button != 0 { return }
+  end_lesson()
+  @input.press(event.id, place_of(event))
 }
 
 pub fn move(event: PointerEvent) { @input.move(event.id, place_of(event)) }
 pub fn lift(event: PointerEvent) { @input.lift(event.id) }
 
 pub fn hold_key(event: KeyEvent) {
-  if event.ctrl or event.meta or event.alt { return }
-  if @input.hold_key(event.code) { event.prevent_default() }
+  if event.ctrl or event.meta or event.alt or not is_game_key(event.code) { return }
+  event.prevent_default()
+  end_lesson()
+  @input.hold_key(event.code)
 }
 
 pub fn release_key(event: KeyEvent) { @input.release_key(event.code) }

@@ -32,7 +32,7 @@ fn animate(canvas: HTMLCanvasElement) {
       backdrop = Backdrop(session.game.level, size_of(canvas), density())
     }
 
-    paint_scene(canvas, backdrop, session.game, session.tail, now / 1000.0)
+    paint_scene(canvas, backdrop, session.scene(now / 1000.0))
   }
 }
 

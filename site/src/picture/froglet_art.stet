@@ -9,9 +9,10 @@ import ./brush { Brush, ink, shade }
 const skins = ["#ffd23f", "#ff8a3d", "#b6e23a", "#ffb02e", "#6cb8ff"]
 
 const flight_height = 130.0
-const storey_height = 14.5
+const storey_height = 17.0
 
-// Paints those that `is_wanted` picks, from the back of the pond to the front.
+// Paints those that `is_wanted` picks, from the back of the pond to the front. A tower is painted
+// from the top down, so that every face shows.
 pub fn paint_froglets(brush: Brush, game: Game, time: F64, is_wanted: fn(Froglet) -> Bool) {
   froglets = game.crowd.froglets
   var order =
@@ -19,7 +20,7 @@ pub fn paint_froglets(brush: Brush, game: Game, time: F64, is_wanted: fn(Froglet
   order.sort_by(
     index => (
       brush.camera.to_screen(froglets[index].place).y.to_int_clamped(),
-      level_of(froglets[index]),
+      -level_of(froglets[index]),
     )
   )
   for index in order {

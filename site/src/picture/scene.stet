@@ -1,5 +1,6 @@
 // Puts one frame together.
 import browser
+import ./guide { paint_pointer, paint_route }
 import ./tiles { paint_tiles }
 import ./water { on_water, paint_earshot, paint_rings, pattern_of }
 import ./lizard_art { Tail, paint_lizard }
@@ -41,13 +42,11 @@ fn blank_canvas(pixels: Point) -> HTMLCanvasElement {
   canvas
 }
 
-pub fn paint_scene(
-  canvas: HTMLCanvasElement,
-  backdrop: Backdrop,
-  game: Game,
-  tail: Tail,
-  time: F64,
-) {
+// All that a frame shows. `route` may be empty, and `time` is in seconds.
+pub data Scene { game: Game, tail: Tail, route: List<Point>, pointer: Point?, time: F64 }
+
+pub fn paint_scene(canvas: HTMLCanvasElement, backdrop: Backdrop, scene: Scene) {
+  game = scene.game
   if (canvas.width, canvas.height) != (backdrop.courtyard.width, backdrop.courtyard.height) {
     canvas.width = backdrop.courtyard.width
     canvas.height = backdrop.courtyard.height
@@ -57,10 +56,12 @@ pub fn paint_scene(
   lay_down(brush, backdrop.courtyard)
   on_water(brush, game.crowd.pond, () => {
     paint_earshot(brush, game.caiman, game.lizard.place)
+    paint_route(brush, scene.route, scene.time)
     paint_rings(brush, game.rings, backdrop.lit_tiles)
   })
 
-  paint_animals(brush, game, tail, time)
+  paint_animals(brush, game, scene.tail, scene.time)
+  if scene.pointer is some(place) { paint_pointer(brush, place) }
 }
 
 fn paint_animals(brush: Brush, game: Game, tail: Tail, time: F64) {
