@@ -3,7 +3,8 @@ import icons { Icon }
 import widgets/tooltips
 import ./session
 import ./stage { Stage }
-import ./words { advice_for, clock_text, low_breath }
+import ./words { advice_for, clock_text }
+import ./rules/lizard { low_breath }
 
 view Page() {
   <main class="dark" on.keydown={session.hold_key(event)} on.keyup={session.release_key(event)}>

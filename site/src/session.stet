@@ -1,4 +1,6 @@
 // The game that's being played, and the hands that are playing it.
+import ./happenings { happenings_between }
+import ./picture/spray { Spray }
 import ./input { Input, is_game_key }
 import ./lesson { Lesson }
 import ./picture/scene { Scene }
@@ -11,6 +13,7 @@ import ./rules/plane { Point, point }
 
 pub var game = Game(:soap_dish)
 var tail = Tail(@game.lizard)
+var spray = Spray()
 var input = Input()
 
 // While the lesson plays, the player's own game waits.
@@ -39,12 +42,16 @@ pub fn end_lesson() {
 fn show(take next: Game) {
   @tail = Tail(next.lizard)
   @input = Input()
+  @spray = Spray()
   @game = next
 }
 
 pub fn advance(seconds: F64) {
+  before = @game
   steps = (seconds / longest_step).ceil()
   for _ in 0..steps.to_int_clamped() { step(seconds / steps) }
+  @spray.step(seconds)
+  for happening in happenings_between(before, @game) { @spray.add(happening) }
   if @lesson is some(lesson) and lesson.is_over() { begin_lesson() }
 }
 
@@ -66,6 +73,7 @@ pub fn scene(time: F64) -> Scene {
   Scene {
     game: @game,
     tail: @tail,
+    spray: @spray,
     route: if shows_route { lesson_route } else { [] },
     pointer: @lesson.map(playing => playing.pilot.pointer()),
     time,

@@ -1,8 +1,6 @@
 // What the page says about a game.
 import ./rules/game { Game }
-
-// Below this, the lizard is warned to make for the bank.
-pub const low_breath = 0.25
+import ./rules/lizard { low_breath }
 
 pub fn advice_for(game: Game) -> Text {
   aboard = game.crowd.count_aboard()

@@ -1,5 +1,6 @@
-// Help that's drawn on the pond: a route to follow, and the pointer that follows it in the lesson.
+// Help that's drawn on the pond: a route to follow, the lesson's pointer, and a warning.
 import browser
+import ../rules/lizard { Lizard, low_breath }
 import ../rules/plane { Point, angle_of, distance }
 import ./brush { Brush, ink }
 
@@ -21,6 +22,15 @@ pub fn paint_route(brush: Brush, route: [Point], time: F64) {
 
     to_next_arrow -= length
   }
+}
+
+// A player's eyes are on the lizard, so the last of its breath is shown there too.
+pub fn paint_breath(brush: Brush, lizard: Lizard) {
+  if lizard.gait is not :sprinting or lizard.breath >= low_breath { return }
+  brush.upright_at(lizard.place, () => {
+    brush.curve("M-24 -50h48", ink, 12)
+    brush.curve("M-24 -50h{48.0 * lizard.breath / low_breath}", "#ff6b7f", 7)
+  })
 }
 
 pub fn paint_pointer(brush: Brush, place: Point) {

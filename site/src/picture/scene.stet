@@ -1,6 +1,7 @@
 // Puts one frame together.
 import browser
-import ./guide { paint_pointer, paint_route }
+import ./spray { Spray }
+import ./guide { paint_breath, paint_pointer, paint_route }
 import ./tiles { paint_tiles }
 import ./water { on_water, paint_earshot, paint_rings, pattern_of }
 import ./lizard_art { Tail, paint_lizard }
@@ -43,7 +44,14 @@ fn blank_canvas(pixels: Point) -> HTMLCanvasElement {
 }
 
 // All that a frame shows. `route` may be empty, and `time` is in seconds.
-pub data Scene { game: Game, tail: Tail, route: List<Point>, pointer: Point?, time: F64 }
+pub data Scene {
+  game: Game,
+  tail: Tail,
+  spray: Spray,
+  route: List<Point>,
+  pointer: Point?,
+  time: F64,
+}
 
 pub fn paint_scene(canvas: HTMLCanvasElement, backdrop: Backdrop, scene: Scene) {
   game = scene.game
@@ -61,6 +69,8 @@ pub fn paint_scene(canvas: HTMLCanvasElement, backdrop: Backdrop, scene: Scene) 
   })
 
   paint_animals(brush, game, scene.tail, scene.time)
+  scene.spray.paint(brush)
+  paint_breath(brush, game.lizard)
   if scene.pointer is some(place) { paint_pointer(brush, place) }
 }
 

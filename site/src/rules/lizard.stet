@@ -18,8 +18,9 @@ const stroll_rate = 1.5
 pub const stride_length = 40.0
 pub const straddle = 7.0
 
-// How long one dash can last.
+// How long one dash can last, and the share that's left when it's time to make for the bank.
 const breath_seconds = 14.0
+pub const low_breath = 0.25
 
 // How far up the bank it stands between dashes.
 const perch_distance = 16.0

@@ -1,0 +1,29 @@
+// What's worth a splash or a sound. It's read from the game, and never changes it.
+import ./rules/game { Game }
+import ./rules/plane { Point }
+
+pub type Happening = slap(Point) | pop(Point) | plop(Point) | board(level: Int) | dunk(Point) | wake
+
+pub fn happenings_between(before: Game, after: Game) -> List<Happening> {
+  var happenings = List<Happening>()
+  for ring in after.rings {
+    is_new = not before.rings.any(earlier => earlier.footfall == ring.footfall)
+    if is_new { happenings.push(:slap(ring.footfall.place)) }
+  }
+
+  for index, froglet in after.crowd.froglets {
+    match (before.crowd.froglets[index].doing, froglet.doing) {
+      (:floating, :flying(_)) => happenings.push(:pop(froglet.place))
+      (:flying(_), :aboard(perch)) => happenings.push(:board(perch.level))
+      (:flying(_) | :aboard(_), :floating) => happenings.push(:plop(froglet.place))
+      else => continue
+    }
+  }
+
+  if before.lizard.gait is :sprinting and after.lizard.gait is :paddling(_) {
+    happenings.push(:dunk(after.lizard.place))
+  }
+
+  if before.caiman.is_asleep() and not after.caiman.is_asleep() { happenings.push(:wake) }
+  happenings
+}
