@@ -41,6 +41,7 @@ main > header {
   gap: 6px 12px;
   padding: 10px 18px 30px;
   background: linear-gradient(rgb(6 28 28 / 0.75), transparent);
+  text-shadow: 0 1px 4px var(--night), 0 0 10px var(--night);
   pointer-events: none;
 }
 
@@ -140,13 +141,15 @@ h1 small {
   box-shadow: 0 10px 30px rgb(0 20 20 / 0.45);
 }
 
+.victory { inset: auto 0 12px; margin-inline: auto; width: min(30rem, 100vw - 24px); justify-items: center; text-align: center }
 .placard > * { margin: 0 }
 h2 { color: var(--pink); font: italic 700 1.4rem/1.25 var(--font-heading) }
 kbd { border-radius: 5px; color: var(--cream) }
 .placard p { font-size: 1.08em }
 
 @media (width < 640px) {
-  .placard { right: 12px; bottom: 76px; gap: 6px; padding: 10px 16px; font-size: 0.9rem }
+  .placard:not(.victory) { right: 12px; bottom: 76px }
+  .placard { gap: 6px; padding: 10px 16px; font-size: 0.9rem }
   h2 { font-size: 1.15rem }
   main > header { grid-template-columns: 1fr auto; padding-inline: 12px }
   .score { grid-column: 1 / -1; justify-self: center; padding-block: 2px }

@@ -3,8 +3,11 @@ import icons { Icon }
 import widgets/tooltips
 import ./session
 import ./stage { Stage }
-import ./words { advice_for, clock_text }
+import ./words { advice_for, clock_text, remark_for }
 import ./rules/lizard { low_breath }
+
+// This leaves time to see the caiman's face first.
+const seconds_before_victory = 2.2
 
 view Page() {
   <main class="dark" on.keydown={session.hold_key(event)} on.keyup={session.release_key(event)}>
@@ -16,6 +19,7 @@ view Page() {
     </header>
     <p class="advice" role="status">{session.lesson?.caption() else advice_for(session.game)}</p>
     if session.lesson is not none { <Welcome/> }
+    if session.since_win > seconds_before_victory { <Victory/> }
     <tooltips.Tooltips/>
   </main>
 }
@@ -27,6 +31,22 @@ view Welcome() {
     <div class="row">
       <button class="primary" autofocus on.click={session.end_lesson()}>"My turn"</button>
       <small>"Mouse, finger, or " <kbd>"Space"</kbd> " " <kbd>"←"</kbd> " " <kbd>"→"</kbd></small>
+    </div>
+  </section>
+}
+
+view Victory() {
+  live level = session.game.level
+
+  <section class="placard victory" aria-label="Victory">
+    <h2>{remark_for(@level.face)}</h2>
+    <p>"All {session.game.crowd.froglets.size} aboard in {clock_text(session.game.tenths())}."</p>
+    if @level.next() is none { <p>"That was the last pond. The prank is complete!"</p> }
+    <div class="row">
+      if @level.next() is some(next) {
+        <button class="primary" autofocus on.click={session.start(next)}>"Next pond"</button>
+      }
+      <button on.click={session.start(@level)}>"Play again"</button>
     </div>
   </section>
 }

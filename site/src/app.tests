@@ -4,7 +4,7 @@ import ./rules/game { Game }
 import ./rules/lizard { Controls }
 import ./rules/ripples { push_at }
 import ./rules/levels { Level }
-import ./rules/plane { Point, distance, origin, point }
+import ./rules/plane { Point, direction, distance, origin, point }
 
 with test_tabs
 
@@ -132,7 +132,7 @@ fn make_move(tab: BrowserTab, edit game: Game, target: Point) {
 
 // Froglets that are aboard or on their way count most, and then being near a loose one.
 fn promise_of(game: Game) -> Int {
-  if not game.caiman.is_asleep() { return Int.min_value() }
+  if not game.caiman.is_asleep() { return -1_000_000 }
   loose = game.crowd.froglets.filter(
     froglet => froglet.doing is :floating | :flying(Flight { seat: none, .. })
   )
@@ -140,13 +140,37 @@ fn promise_of(game: Game) -> Int {
   -1000 * loose.size - (gaps.min() else 0)
 }
 
-// Plays the first pond by mouse, trying each move on a copy of the game first. Returns that copy.
+// Spots all round a few loose froglets, each of which is a whole pixel of the small screen.
+fn targets_in(game: Game) -> List<Point> {
+  loose = game.crowd.froglets.filter(froglet => not froglet.is_aboard())
+  if loose.is_empty() { return [] }
+  List.filled_by(36, at => {
+    spot = loose[at % loose.size].place + direction(2.4 * F64(at)) * (20.0 + 4.0 * F64(at))
+    game.crowd.pond.keep_in(origin, spot).map(part => (part / 2.0).round() * 2.0)
+  })
+}
+
+data Plan { game: Game, moves: List<Point> = [] }
+
+// Searches for moves on the first pond, keeping the few most promising plans at each turn.
+fn moves_to_board(count: Int) -> List<Point> {
+  var plans: List<Plan> = [Plan { game: Game(:soap_dish) }]
+  while plans[0].game.crowd.count_aboard() < count {
+    plans = plans.flat_map(plan => targets_in(plan.game)
+      .map(target => Plan { game: after_move(plan.game, target), moves: plan.moves + [target] }))
+
+    plans.sort_by(plan => -promise_of(plan.game))
+    plans.truncate(4)
+  }
+
+  plans[0].moves
+}
+
+// Plays by mouse, and returns a copy of the page's game.
 fn play_until_aboard(tab: BrowserTab, count: Int) -> Game {
-  targets = List.filled_by(77, at => point(F64(at % 11 - 5) * 90.0, F64(at / 11 - 3) * 80.0))
   var game = Game(:soap_dish)
-  while game.crowd.count_aboard() < count {
-    best = targets.max_by(target => promise_of(after_move(game, target))) else panic("no targets")
-    make_move(tab, edit game, best)
+  for target in moves_to_board(count) {
+    make_move(tab, edit game, target)
     expect score(tab)[0] == "{game.crowd.count_aboard()} / 24"
   }
 
@@ -221,4 +245,17 @@ test "a game waits while the lesson plays, even if that's asked for twice" {
 
   tab.click("My turn")
   expect score(tab) == ["0 / 24", "0:01.0"] and not tab.is_visible("My turn")
+}
+
+test "the last froglet wins the pond, and the next one follows" {
+  set_time_limit(16m)
+  tab = open_game()
+  _ = play_until_aboard(tab, 24)
+  time = score(tab)[1]
+  tab.pointer_up()
+  wait(3s)
+  expect tab.is_visible("“…Really?”") and tab.is_visible("All 24 aboard in {time}.")
+  tab.press("space")
+  expect score(tab) == ["0 / 36", "0:00.0"] and tab.is_visible("The Jelly Bean")
+  expect not tab.is_visible("Next pond")
 }

@@ -4,6 +4,7 @@ import ./picture/spray { Spray }
 import ./input { Input, is_game_key }
 import ./lesson { Lesson }
 import ./picture/scene { Scene }
+import ./rules/lizard { Controls }
 import ./rules/pilot { lesson_route }
 import ./picture/camera { Camera }
 import ./picture/lizard_art { Tail }
@@ -12,6 +13,7 @@ import ./rules/levels { Level }
 import ./rules/plane { Point, point }
 
 pub var game = Game(:soap_dish)
+pub var since_win = 0.0
 var tail = Tail(@game.lizard)
 var spray = Spray()
 var input = Input()
@@ -43,6 +45,7 @@ fn show(take next: Game) {
   @tail = Tail(next.lizard)
   @input = Input()
   @spray = Spray()
+  @since_win = 0
   @game = next
 }
 
@@ -56,14 +59,21 @@ pub fn advance(seconds: F64) {
 }
 
 fn step(seconds: F64) {
-  controls = if edit @lesson is some(lesson) {
-    lesson.steer(@game, seconds)
-  } else {
-    @input.controls()
-  }
-
+  controls = steer(seconds)
   @game.step(controls, seconds)
   @tail.follow(@game.lizard)
+  if @game.is_won() { @since_win += seconds }
+}
+
+fn steer(seconds: F64) -> Controls {
+  if edit @lesson is some(lesson) { return lesson.steer(@game, seconds) }
+
+  // Once the prank is done, the lizard makes its own getaway.
+  if @game.is_won() {
+    return Controls { is_sprinting: @game.lizard.gait is :sprinting }
+  }
+
+  @input.controls()
 }
 
 pub fn scene(time: F64) -> Scene {
@@ -76,6 +86,7 @@ pub fn scene(time: F64) -> Scene {
     spray: @spray,
     route: if shows_route { lesson_route } else { [] },
     pointer: @lesson.map(playing => playing.pilot.pointer()),
+    since_win: @since_win,
     time,
   }
 }
@@ -95,6 +106,9 @@ pub fn lift(event: PointerEvent) { @input.lift(event.id) }
 
 pub fn hold_key(event: KeyEvent) {
   if event.ctrl or event.meta or event.alt or not is_game_key(event.code) { return }
+
+  // After a win, Space is for the buttons, unless it's still held from the last dash.
+  if @game.is_won() and not event.repeat { return }
   event.prevent_default()
   end_lesson()
   @input.hold_key(event.code)

@@ -1,5 +1,6 @@
 // What the page says about a game.
 import ./rules/game { Game }
+import ./rules/levels { Face }
 import ./rules/lizard { low_breath }
 
 pub fn advice_for(game: Game) -> Text {
@@ -20,6 +21,14 @@ pub fn advice_for(game: Game) -> Text {
     _ if loose <= 5 => "Just {loose.with_noun("froglet", "froglets")} to go. Mind the snout!"
     else => "Froglets inside a hairpin fly the way you were running."
   }
+}
+
+pub table remark_for(face: Face) -> Str {
+  :deadpan    => "“…Really?”"
+  :astonished => "“I only shut my eyes for a minute!”"
+  :cross      => "“I know where you bask, lizard.”"
+  :sly        => "“I was awake the whole time.”"
+  :smitten    => "“Nobody move. I’m keeping them.”"
 }
 
 // Such as 1:05.3.

@@ -6,7 +6,8 @@ import ./brush { Brush, ink, shade }
 
 const hide = "#5d7a48"
 const dark_hide = "#42603b"
-const light_hide = "#7f9a5a"
+pub const light_hide = "#7f9a5a"
+pub const eye_yellow = "#ffd23f"
 
 pub fn paint_caiman(brush: Brush, caiman: Caiman, time: F64) {
   depth = caiman.depth()
@@ -95,7 +96,7 @@ fn paint_shut_eye(brush: Brush) {
 fn paint_glare(brush: Brush, toward: Point) {
   look = brush.camera.on_screen(toward) * 6.0
   brush.oval(0, 0, 22, 22, light_hide, edge: 2.2)
-  brush.oval(0, 0, 17, 17, "#ffd23f", edge: 1.6)
+  brush.oval(0, 0, 17, 17, eye_yellow, edge: 1.6)
   brush.oval(look.x, look.y * 0.6, 3.6, 12, ink)
 }
 

@@ -1,5 +1,6 @@
 // Puts one frame together.
 import browser
+import ./finale { finale_camera, paint_face }
 import ./spray { Spray }
 import ./guide { paint_breath, paint_pointer, paint_route }
 import ./tiles { paint_tiles }
@@ -43,13 +44,14 @@ fn blank_canvas(pixels: Point) -> HTMLCanvasElement {
   canvas
 }
 
-// All that a frame shows. `route` may be empty, and `time` is in seconds.
+// All that a frame shows. `route` may be empty, and the times are in seconds.
 pub data Scene {
   game: Game,
   tail: Tail,
   spray: Spray,
   route: List<Point>,
   pointer: Point?,
+  since_win: F64,
   time: F64,
 }
 
@@ -60,15 +62,16 @@ pub fn paint_scene(canvas: HTMLCanvasElement, backdrop: Backdrop, scene: Scene) 
     canvas.height = backdrop.courtyard.height
   }
 
-  brush = Brush(canvas, Camera { size: backdrop.size })
+  brush = Brush(canvas, finale_camera(backdrop.size, game.caiman, scene.since_win))
   lay_down(brush, backdrop.courtyard)
   on_water(brush, game.crowd.pond, () => {
-    paint_earshot(brush, game.caiman, game.lizard.place)
+    if not game.is_won() { paint_earshot(brush, game.caiman, game.lizard.place) }
     paint_route(brush, scene.route, scene.time)
     paint_rings(brush, game.rings, backdrop.lit_tiles)
   })
 
   paint_animals(brush, game, scene.tail, scene.time)
+  paint_face(brush, game.caiman, game.level.face, scene.since_win)
   scene.spray.paint(brush)
   paint_breath(brush, game.lizard)
   if scene.pointer is some(place) { paint_pointer(brush, place) }
@@ -76,10 +79,13 @@ pub fn paint_scene(canvas: HTMLCanvasElement, backdrop: Backdrop, scene: Scene) 
 
 fn paint_animals(brush: Brush, game: Game, tail: Tail, time: F64) {
   paint_caiman(brush, game.caiman, time)
-  paint_eyes(brush, game.caiman, game.lizard.place)
+  if game.caiman.is_asleep() { paint_eyes(brush, game.caiman, game.lizard.place) }
   paint_froglets(brush, game, time, froglet => not froglet.is_flying())
+
+  // An open eye mustn't be hidden behind a tower.
+  if not game.caiman.is_asleep() { paint_eyes(brush, game.caiman, game.lizard.place) }
   paint_lizard(brush, game.lizard, tail, time)
-  if game.caiman.is_asleep() { paint_snores(brush, game.caiman, time) }
+  if game.caiman.is_asleep() and not game.is_won() { paint_snores(brush, game.caiman, time) }
   paint_froglets(brush, game, time, froglet => froglet.is_flying())
 }
 

@@ -4,13 +4,18 @@ import ./caiman { Caiman }
 import ./plane { Point, direction, point }
 import ./pond { Lobes, Pond }
 
-pub table Level | title: Str       | dozens: Int {
-  soap_dish     | "The Soap Dish"  | 2
-  jelly_bean    | "The Jelly Bean" | 3
-  peanut        | "The Peanut"     | 3
-  clover        | "The Clover"     | 4
-  lazy_susan    | "The Lazy Susan" | 5
+// How the caiman takes it, once everyone's aboard.
+pub type Face = deadpan | astonished | cross | sly | smitten
+
+pub table Level | title: Str       | dozens: Int | face: Face {
+  soap_dish     | "The Soap Dish"  | 2           | :deadpan
+  jelly_bean    | "The Jelly Bean" | 3           | :astonished
+  peanut        | "The Peanut"     | 3           | :cross
+  clover        | "The Clover"     | 4           | :sly
+  lazy_susan    | "The Lazy Susan" | 5           | :smitten
 }
+
+pub fn Level.next(self) -> Level? { Level.all.get(Int(self) + 1) }
 
 pub fn Level.pond(self) -> Pond {
   match self {
