@@ -147,6 +147,22 @@ h2 { color: var(--pink); font: italic 700 1.4rem/1.25 var(--font-heading) }
 kbd { border-radius: 5px; color: var(--cream) }
 .placard p { font-size: 1.08em }
 
+.ponds { width: min(52rem, 100vw - 24px); max-width: none; border: 2px solid var(--pink); background: var(--night) }
+.choices { display: grid; grid-template-columns: repeat(auto-fit, minmax(8rem, 1fr)); gap: 8px }
+
+.choices button {
+  display: grid;
+  gap: 2px;
+  padding: 12px;
+  border-radius: 16px;
+  color: var(--cream);
+  text-align: center;
+}
+
+.choices button:is(:hover, [aria-current="true"]) { background: #16423f }
+.choices svg { width: 100%; height: auto; margin-bottom: 6px }
+.best { color: var(--mint) }
+
 @media (width < 640px) {
   .placard:not(.victory) { right: 12px; bottom: 76px }
   .placard { gap: 6px; padding: 10px 16px; font-size: 0.9rem }

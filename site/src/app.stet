@@ -1,6 +1,7 @@
 // Frogs on the Caiman. The rules are in rules/, and the painting is in picture/.
 import icons { Icon }
 import widgets/tooltips
+import ./pond_menu { PondMenu }
 import ./session
 import ./stage { Stage }
 import ./words { advice_for, clock_text, remark_for }
@@ -20,6 +21,14 @@ view Page() {
     <p class="advice" role="status">{session.lesson?.caption() else advice_for(session.game)}</p>
     if session.lesson is not none { <Welcome/> }
     if session.since_win > seconds_before_victory { <Victory/> }
+    if session.is_choosing_pond {
+      <PondMenu
+        records={session.records}
+        current={session.game.level}
+        on.choose={session.start(value)}
+        on.close={session.set_choosing_pond(false)}
+      />
+    }
     <tooltips.Tooltips/>
   </main>
 }
@@ -37,14 +46,24 @@ view Welcome() {
 
 view Victory() {
   live level = session.game.level
+  live tenths = session.game.tenths()
 
   <section class="placard victory" aria-label="Victory">
     <h2>{remark_for(@level.face)}</h2>
-    <p>"All {session.game.crowd.froglets.size} aboard in {clock_text(session.game.tenths())}."</p>
+    <p>"All {session.game.crowd.froglets.size} aboard in {clock_text(@tenths)}."</p>
+    if session.records.best(@level) is some(best) {
+      <small>
+        if best < @tenths { "Your best is {clock_text(best)}." } else { "That’s your best!" }
+      </small>
+    }
     if @level.next() is none { <p>"That was the last pond. The prank is complete!"</p> }
     <div class="row">
       if @level.next() is some(next) {
         <button class="primary" autofocus on.click={session.start(next)}>"Next pond"</button>
+      } else {
+        <button class="primary" autofocus on.click={session.set_choosing_pond(true)}>
+          "All the ponds"
+        </button>
       }
       <button on.click={session.start(@level)}>"Play again"</button>
     </div>
@@ -76,6 +95,9 @@ view Tools() {
   <div class="tools" on.keydown.space={event.stop_propagation()}>
     <Tool label="Show me how" on.click={session.begin_lesson()}>
       <Icon name={icons.footprints}/>
+    </Tool>
+    <Tool label="Pick a pond" on.click={session.set_choosing_pond(true)}>
+      <Icon name={icons.layout_grid}/>
     </Tool>
     <Tool label="Start this pond again" on.click={session.start(session.game.level)}>
       <Icon name={icons.rotate_ccw}/>

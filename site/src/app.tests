@@ -247,7 +247,7 @@ test "a game waits while the lesson plays, even if that's asked for twice" {
   expect score(tab) == ["0 / 24", "0:01.0"] and not tab.is_visible("My turn")
 }
 
-test "the last froglet wins the pond, and the next one follows" {
+test "the last froglet wins the pond, the next one follows, and the time is kept" {
   set_time_limit(16m)
   tab = open_game()
   _ = play_until_aboard(tab, 24)
@@ -255,7 +255,45 @@ test "the last froglet wins the pond, and the next one follows" {
   tab.pointer_up()
   wait(3s)
   expect tab.is_visible("“…Really?”") and tab.is_visible("All 24 aboard in {time}.")
+  expect tab.is_visible("That’s your best!")
   tab.press("space")
   expect score(tab) == ["0 / 36", "0:00.0"] and tab.is_visible("The Jelly Bean")
   expect not tab.is_visible("Next pond")
+
+  tab.reload()
+  tab.click("Pick a pond")
+  expect tab.texts(css(".best"))[..2] == ["Best {time}", "Still asleep"]
+}
+
+fn open_with_records(saved: Str) -> BrowserTab {
+  tab = open_page()
+  tab.store(:local, "records", saved)
+  tab.reload()
+  tab
+}
+
+test "someone who comes back skips the lesson, and picks up at the first pond that isn't won" {
+  tab = open_with_records(`{"best_tenths": {"soap_dish": 653, "peanut": 1200}}`)
+  expect tab.is_visible("The Jelly Bean") and not tab.is_visible("My turn")
+  tab.click("Pick a pond")
+  expect tab.texts(css(".best"))
+    == ["Best 1:05.3", "Still asleep", "Best 2:00.0", "Still asleep", "Still asleep"]
+}
+
+test "records that can't be read count as none" {
+  expect open_with_records(`{"best_tenths": {"soap_dish": -5}}`).is_visible("My turn")
+}
+
+test "the menu pauses a dash, and the keys work on the pond that's picked" {
+  tab = open_game()
+  tab.key_down("w")
+  wait(550ms)
+  tab.click("Pick a pond")
+  wait(2s)
+  tab.key_up("w")
+  expect score(tab) == ["0 / 24", "0:00.5"]
+  tab.click(css(".choices strong", text: "The Lazy Susan"))
+  tab.key_down("space")
+  wait(350ms)
+  expect score(tab) == ["0 / 60", "0:00.3"]
 }

@@ -1,10 +1,12 @@
 // The game that's being played, and the hands that are playing it.
+import storage
 import ./happenings { happenings_between }
 import ./picture/spray { Spray }
 import ./input { Input, is_game_key }
 import ./lesson { Lesson }
 import ./picture/scene { Scene }
 import ./rules/lizard { Controls }
+import ./rules/records { Records }
 import ./rules/pilot { lesson_route }
 import ./picture/camera { Camera }
 import ./picture/lizard_art { Tail }
@@ -12,20 +14,31 @@ import ./rules/game { Game, longest_step }
 import ./rules/levels { Level }
 import ./rules/plane { Point, point }
 
-pub var game = Game(:soap_dish)
+live saved = storage.slot("records", Records {})
+pub live records = @saved.value
+
+pub var game = Game(@records.first_unwon())
+pub var is_choosing_pond = false
 pub var since_win = 0.0
 var tail = Tail(@game.lizard)
 var spray = Spray()
 var input = Input()
 
 // While the lesson plays, the player's own game waits.
-pub var lesson: Lesson? = Lesson {}
+pub var lesson: Lesson? = if @records.best_tenths.is_empty() { Lesson {} } else { none }
 var waiting_game = Game(:soap_dish)
 
 pub fn start(level: Level) {
+  @is_choosing_pond = false
   @lesson = none
   show(Game(level))
   Window.focus("pond")
+}
+
+// The game stands still behind the menu.
+pub fn set_choosing_pond(is_choosing: Bool) {
+  @is_choosing_pond = is_choosing
+  @input = Input()
 }
 
 pub fn begin_lesson() {
@@ -50,13 +63,17 @@ fn show(take next: Game) {
 }
 
 pub fn advance(seconds: F64) {
+  if @is_choosing_pond { return }
   before = @game
   steps = (seconds / longest_step).ceil()
   for _ in 0..steps.to_int_clamped() { step(seconds / steps) }
   @spray.step(seconds)
   for happening in happenings_between(before, @game) { @spray.add(happening) }
+  if @game.is_won() and not before.is_won() { save_win(@game.level, @game.tenths()) }
   if @lesson is some(lesson) and lesson.is_over() { begin_lesson() }
 }
+
+fn save_win(level: Level, tenths: Size) { @saved.change(it => it.add(level, tenths)) }
 
 fn step(seconds: F64) {
   controls = steer(seconds)
