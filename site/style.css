@@ -168,6 +168,8 @@ kbd { border-radius: 5px; color: var(--cream) }
   .placard { gap: 6px; padding: 10px 16px; font-size: 0.9rem }
   h2 { font-size: 1.15rem }
   main > header { grid-template-columns: 1fr auto; padding-inline: 12px }
+  .tools { gap: 4px }
+  .tools button { width: 36px; height: 36px }
   .score { grid-column: 1 / -1; justify-self: center; padding-block: 2px }
   .score dd { height: 1.3rem; font-size: 1rem }
   .advice { font-size: 0.9rem }

@@ -3,6 +3,7 @@ import icons { Icon }
 import widgets/tooltips
 import ./pond_menu { PondMenu }
 import ./session
+import ./sound
 import ./stage { Stage }
 import ./words { advice_for, clock_text, remark_for }
 import ./rules/lizard { low_breath }
@@ -11,7 +12,12 @@ import ./rules/lizard { low_breath }
 const seconds_before_victory = 2.2
 
 view Page() {
-  <main class="dark" on.keydown={session.hold_key(event)} on.keyup={session.release_key(event)}>
+  <main
+    class="dark"
+    on.pointerup={sound.allow()}
+    on.keydown={session.hold_key(event)}
+    on.keyup={session.release_key(event)}
+  >
     <Stage/>
     <header>
       <h1>"Frogs on the Caiman" <small>{session.game.level.title}</small></h1>
@@ -101,6 +107,15 @@ view Tools() {
     </Tool>
     <Tool label="Start this pond again" on.click={session.start(session.game.level)}>
       <Icon name={icons.rotate_ccw}/>
+    </Tool>
+    <Tool
+      label={if sound.is_muted { "Turn the sound on" } else { "Turn the sound off" }}
+      on.click={
+        sound.toggle()
+        Window.focus("pond")
+      }
+    >
+      <Icon name={if sound.is_muted { icons.volume_x } else { icons.volume_2 }}/>
     </Tool>
   </div>
 }

@@ -297,3 +297,20 @@ test "the menu pauses a dash, and the keys work on the pond that's picked" {
   wait(350ms)
   expect score(tab) == ["0 / 60", "0:00.3"]
 }
+
+test "the sound stays off once it's turned off" {
+  tab = open_game()
+  tab.click("Turn the sound off")
+  tab.reload()
+  tab.click("Turn the sound on")
+  expect tab.is_visible("Turn the sound off")
+}
+
+test "after the menu is closed, Space sprints" {
+  tab = open_game()
+  tab.click("Pick a pond")
+  tab.press("escape")
+  tab.key_down("space")
+  wait(350ms)
+  expect score(tab)[1] == "0:00.3"
+}

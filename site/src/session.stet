@@ -1,5 +1,6 @@
 // The game that's being played, and the hands that are playing it.
 import storage
+import ./sound
 import ./happenings { happenings_between }
 import ./picture/spray { Spray }
 import ./input { Input, is_game_key }
@@ -39,6 +40,7 @@ pub fn start(level: Level) {
 pub fn set_choosing_pond(is_choosing: Bool) {
   @is_choosing_pond = is_choosing
   @input = Input()
+  if not is_choosing { Window.focus("pond") }
 }
 
 pub fn begin_lesson() {
@@ -68,12 +70,19 @@ pub fn advance(seconds: F64) {
   steps = (seconds / longest_step).ceil()
   for _ in 0..steps.to_int_clamped() { step(seconds / steps) }
   @spray.step(seconds)
-  for happening in happenings_between(before, @game) { @spray.add(happening) }
-  if @game.is_won() and not before.is_won() { save_win(@game.level, @game.tenths()) }
+  for happening in happenings_between(before, @game) {
+    @spray.add(happening)
+    sound.play(happening)
+  }
+
+  if @game.is_won() and not before.is_won() { celebrate(@game.level, @game.tenths()) }
   if @lesson is some(lesson) and lesson.is_over() { begin_lesson() }
 }
 
-fn save_win(level: Level, tenths: Size) { @saved.change(it => it.add(level, tenths)) }
+fn celebrate(level: Level, tenths: Size) {
+  @saved.change(it => it.add(level, tenths))
+  sound.play_fanfare()
+}
 
 fn step(seconds: F64) {
   controls = steer(seconds)
@@ -114,6 +123,7 @@ fn place_of(event: PointerEvent) -> Point {
 
 pub fn press(event: PointerEvent) {
   if event.button != 0 { return }
+  if not event.touch { sound.allow() }
   end_lesson()
   @input.press(event.id, place_of(event))
 }
@@ -127,6 +137,7 @@ pub fn hold_key(event: KeyEvent) {
   // After a win, Space is for the buttons, unless it's still held from the last dash.
   if @game.is_won() and not event.repeat { return }
   event.prevent_default()
+  sound.allow()
   end_lesson()
   @input.hold_key(event.code)
 }
