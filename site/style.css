@@ -168,6 +168,7 @@ kbd { border-radius: 5px; color: var(--cream) }
   .placard { gap: 6px; padding: 10px 16px; font-size: 0.9rem }
   h2 { font-size: 1.15rem }
   main > header { grid-template-columns: 1fr auto; padding-inline: 12px }
+  h1 { font-size: min(1rem, 4vw) }
   .tools { gap: 4px }
   .tools button { width: 36px; height: 36px }
   .score { grid-column: 1 / -1; justify-self: center; padding-block: 2px }
@@ -179,5 +180,8 @@ kbd { border-radius: 5px; color: var(--cream) }
 @media (height < 480px) and (width >= 640px) {
   main > header { padding-inline: 12px; background: none }
   .score { position: absolute; top: 70px; left: 12px; flex-direction: column; gap: 4px; padding: 10px; border-radius: 16px }
+  .placard { gap: 6px; padding: 10px 14px; font-size: 0.8rem }
+  .placard:not(.victory) { right: 12px; bottom: 34px; width: 14.5rem }
+  h2 { font-size: 1.1rem }
   .advice { bottom: 3px; padding-block: 2px; font-size: 0.8rem }
 }

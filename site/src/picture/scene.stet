@@ -78,13 +78,16 @@ pub fn paint_scene(canvas: HTMLCanvasElement, backdrop: Backdrop, scene: Scene) 
 }
 
 fn paint_animals(brush: Brush, game: Game, tail: Tail, time: F64) {
+  // A lizard that has sunk swims under the caiman, and one that's running goes over it.
+  is_sunk = game.lizard.gait is :paddling(_)
+  if is_sunk { paint_lizard(brush, game.lizard, tail, time) }
   paint_caiman(brush, game.caiman, time)
   if game.caiman.is_asleep() { paint_eyes(brush, game.caiman, game.lizard.place) }
   paint_froglets(brush, game, time, froglet => not froglet.is_flying())
 
   // An open eye mustn't be hidden behind a tower.
   if not game.caiman.is_asleep() { paint_eyes(brush, game.caiman, game.lizard.place) }
-  paint_lizard(brush, game.lizard, tail, time)
+  if not is_sunk { paint_lizard(brush, game.lizard, tail, time) }
   if game.caiman.is_asleep() and not game.is_won() { paint_snores(brush, game.caiman, time) }
   paint_froglets(brush, game, time, froglet => froglet.is_flying())
 }

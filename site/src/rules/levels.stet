@@ -27,7 +27,7 @@ pub fn Level.pond(self) -> Pond {
     ])
     :peanut => oval(495, 385, [Lobes { count: 2, depth: 0.2 }, Lobes { count: 4, depth: -0.08 }])
     :clover => oval(555, 345, [Lobes { count: 4, depth: -0.15 }])
-    :lazy_susan => oval(530, 362, [Lobes { count: 10, depth: 0.035 }])
+    :lazy_susan => oval(545, 345, [Lobes { count: 10, depth: 0.035 }])
   }
 }
 
