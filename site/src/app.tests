@@ -1,51 +1,18 @@
 import test_tabs { BrowserTab, TestColor, css, open_blank_tab, role, wait }
-import ./rules/froglet { Flight }
+import ./rules/froglet { Perch }
 import ./rules/game { Game }
 import ./rules/lizard { Controls }
 import ./rules/ripples { push_at }
 import ./rules/levels { Level }
 import ./rules/plane { Point, direction, distance, origin, point }
+import ./lesson { Lesson }
+import ./mouse_player { make_move, pass_frames, play_until_aboard }
+import ./tabs {
+  advice, canvas, color_on_pond, open_game, open_page, open_with_records, score, screen,
+  shows_froglet_at, shows_lizard_at,
+}
 
 with test_tabs
-
-const canvas = css("canvas")
-
-// On a screen of this size, a unit of the pond is one pixel.
-const screen = point(1290, 920)
-
-// Here it's half a pixel, which is quicker to paint.
-const small_screen = point(645, 500)
-
-fn open_page(size: Point = small_screen) -> BrowserTab {
-  tab = open_blank_tab()
-  tab.resize(size.x.to_int_clamped(), size.y.to_int_clamped())
-  tab.set_frame_rate(20)
-  tab.visit("/")
-  tab
-}
-
-fn open_game(size: Point = small_screen) -> BrowserTab {
-  tab = open_page(size: size)
-  tab.click("My turn")
-  wait(200ms)
-  tab
-}
-
-fn point_at(tab: BrowserTab, place: Point) {
-  pixel = (place + small_screen) / 2.0
-  tab.point_at(canvas, pixel.x, pixel.y)
-}
-
-// Looks near `place` for the green of its scales.
-fn shows_lizard_at(tab: BrowserTab, place: Point) -> Bool {
-  List
-    .filled_by(25, step => place + point(F64(step % 5 - 2), F64(step / 5 - 2)) * 6.0)
-    .any(spot => color_on_pond(tab, spot) == TestColor { r: 31, g: 191, b: 92, a: 255 })
-}
-
-fn color_on_pond(tab: BrowserTab, place: Point) -> TestColor {
-  tab.color_at(canvas, place.x + screen.x / 2.0, place.y + screen.y / 2.0)
-}
 
 test "the pond is tiled in mint and pink" {
   tab = open_game(size: screen)
@@ -66,6 +33,14 @@ test "the caiman and the froglets are drawn where the rules have them" {
   }
 }
 
+test "the red circle is as wide as the caiman's hearing" {
+  tab = open_game(size: screen)
+  snout = Level.soap_dish.caiman().snout()
+  (inside, outside) =
+    (color_on_pond(tab, snout + point(72, 0)), color_on_pond(tab, snout + point(80, 0)))
+  expect inside.r > inside.g and outside.r < outside.g
+}
+
 const start = point(-560, 75)
 const south_bank = point(0, 345)
 
@@ -82,11 +57,6 @@ test "pointing at the land walks the lizard round the bank" {
   tab.point_at(canvas, 645, 805)
   wait(2s)
   expect shows_lizard_at(tab, south_bank)
-}
-
-// Does to a copy of the game what the page does to its own, at 20 frames a second.
-fn pass_frames(edit game: Game, controls: Controls, frames: Int) {
-  for _ in 0..3 * frames { game.step(controls, 0.05 / 3.0) }
 }
 
 test "the water changes color just where it pushes" {
@@ -109,72 +79,6 @@ test "the water changes color just where it pushes" {
   }
 
   expect pushed > 15 and still > 15
-}
-
-fn advice(tab: BrowserTab) -> Text { tab.texts(css(".advice")).join("") }
-fn score(tab: BrowserTab) -> List<Text> { tab.texts(css("#aboard, #time")) }
-
-// A move lets go for one frame, and then holds the pointer on `target` for a second and a half.
-fn after_move(take game: Game, target: Point) -> Game {
-  pass_frames(edit game, Controls { steering: :toward(target) }, 1)
-  pass_frames(edit game, Controls { is_sprinting: true, steering: :toward(target) }, 30)
-  game
-}
-
-fn make_move(tab: BrowserTab, edit game: Game, target: Point) {
-  point_at(tab, target)
-  if game.seconds > 0.0 { tab.pointer_up() }
-  wait(50ms)
-  tab.pointer_down()
-  wait(1500ms)
-  game = after_move(game, target)
-}
-
-// Froglets that are aboard or on their way count most, and then being near a loose one.
-fn promise_of(game: Game) -> Int {
-  if not game.caiman.is_asleep() { return -1_000_000 }
-  loose = game.crowd.froglets.filter(
-    froglet => froglet.doing is :floating | :flying(Flight { seat: none, .. })
-  )
-  gaps = loose.map(froglet => distance(froglet.place, game.lizard.place).to_int_clamped(0, 999))
-  -1000 * loose.size - (gaps.min() else 0)
-}
-
-// Spots all round a few loose froglets, each of which is a whole pixel of the small screen.
-fn targets_in(game: Game) -> List<Point> {
-  loose = game.crowd.froglets.filter(froglet => not froglet.is_aboard())
-  if loose.is_empty() { return [] }
-  List.filled_by(36, at => {
-    spot = loose[at % loose.size].place + direction(2.4 * F64(at)) * (20.0 + 4.0 * F64(at))
-    game.crowd.pond.keep_in(origin, spot).map(part => (part / 2.0).round() * 2.0)
-  })
-}
-
-data Plan { game: Game, moves: List<Point> = [] }
-
-// Searches for moves on the first pond, keeping the few most promising plans at each turn.
-fn moves_to_board(count: Int) -> List<Point> {
-  var plans: List<Plan> = [Plan { game: Game(:soap_dish) }]
-  while plans[0].game.crowd.count_aboard() < count {
-    plans = plans.flat_map(plan => targets_in(plan.game)
-      .map(target => Plan { game: after_move(plan.game, target), moves: plan.moves + [target] }))
-
-    plans.sort_by(plan => -promise_of(plan.game))
-    plans.truncate(4)
-  }
-
-  plans[0].moves
-}
-
-// Plays by mouse, and returns a copy of the page's game.
-fn play_until_aboard(tab: BrowserTab, count: Int) -> Game {
-  var game = Game(:soap_dish)
-  for target in moves_to_board(count) {
-    make_move(tab, edit game, target)
-    expect score(tab)[0] == "{game.crowd.count_aboard()} / 24"
-  }
-
-  game
 }
 
 test "the mouse tosses froglets aboard, and a splash by the snout floats them off" {
@@ -265,13 +169,6 @@ test "the last froglet wins the pond, the next one follows, and the time is kept
   expect tab.texts(css(".best"))[..2] == ["Best {time}", "Still asleep"]
 }
 
-fn open_with_records(saved: Str) -> BrowserTab {
-  tab = open_page()
-  tab.store(:local, "records", saved)
-  tab.reload()
-  tab
-}
-
 test "someone who comes back skips the lesson, and picks up at the first pond that isn't won" {
   tab = open_with_records(`{"best_tenths": {"soap_dish": 653, "peanut": 1200}}`)
   expect tab.is_visible("The Jelly Bean") and not tab.is_visible("My turn")
@@ -313,4 +210,20 @@ test "after the menu is closed, Space sprints" {
   tab.key_down("space")
   wait(350ms)
   expect score(tab)[1] == "0:00.3"
+}
+
+test "a tower is drawn as tall as the froglets that are stacked in it" {
+  set_time_limit(2m)
+  tab = open_page(size: screen)
+  tab.click("Show me how")
+  wait(12s)
+  var game = Game(:soap_dish), lesson = Lesson {}, top = Perch { seat: 0, level: 0 }
+  for _ in 0..720 { game.step(lesson.steer(game, 0.05 / 3.0), 0.05 / 3.0) }
+  for froglet in game.crowd.froglets {
+    if froglet.doing is :aboard(perch) and perch.level > top.level { top = perch }
+  }
+
+  summit = game.caiman.seat(top.seat) - point(0, 5.0 + 17.0 * F64(top.level))
+  expect top.level >= 3 and score(tab)[0] == "{game.crowd.count_aboard()} / 24"
+  expect shows_froglet_at(tab, summit) and not shows_froglet_at(tab, summit - point(0, 22))
 }
