@@ -54,12 +54,27 @@ pub fn Game.step(edit self, controls: Controls, seconds: F64) {
   // Each ring was there already, or starts from the foot that a sprinting lizard just put down.
   claim every ring in @rings {
     is_among(ring.footfall, old @rings)
-      or (has_stepped(old @lizard, @lizard) and identical(ring.footfall.place, @lizard.foot()))
+      or (@has_splashed_since(old @lizard) and identical(ring.footfall.place, @lizard.foot()))
   }
 
-  // Only a footfall near the snout wakes the caiman, so a dunking never does.
-  claim if old @caiman.is_asleep() and not @caiman.is_asleep() {
-    has_stepped(old @lizard, @lizard) and distance(@lizard.foot(), @caiman.snout()) < earshot
+  // Every foot that comes down on open water does start a ring.
+  claim if @has_splashed_since(old @lizard) {
+    @rings.last() is some(ring)
+      and ring.age == 0.0
+      and identical(ring.footfall.place, @lizard.foot())
+  }
+
+  // A splash near the snout wakes the caiman, and nothing else does.
+  claim if old @caiman.is_asleep() and not old @is_won() {
+    @caiman.is_asleep()
+      != (@has_splashed_since(old @lizard) and distance(@lizard.foot(), @caiman.snout()) < earshot)
+  }
+
+  // A dunking never costs a froglet its place.
+  claim if (old @lizard.gait) is :paddling(_) and old @caiman.is_asleep() {
+    @caiman.is_asleep() and every index, froglet in old @crowd.froglets {
+      if froglet.is_aboard() { @crowd.froglets[index].is_aboard() }
+    }
   }
 
   // Nothing can spoil a win, or change its time.
@@ -78,8 +93,11 @@ pub fn Game.step(edit self, controls: Controls, seconds: F64) {
   @crowd.step(@caiman, @rings, seconds)
 }
 
-spec fn has_stepped(before: Lizard, after: Lizard) -> Bool {
-  before.gait is :sprinting and after.is_on_left_foot != before.is_on_left_foot
+// Whether the lizard, which was sprinting, has changed feet on open water.
+spec fn Game.has_splashed_since(self, before: Lizard) -> Bool {
+  before.gait is :sprinting
+    and @lizard.is_on_left_foot != before.is_on_left_foot
+    and @is_open_water(@lizard.foot())
 }
 
 spec fn is_among(footfall: Footfall, rings: [Ring]) -> Bool {
