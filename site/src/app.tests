@@ -227,3 +227,22 @@ test "a tower is drawn as tall as the froglets that are stacked in it" {
   expect top.level >= 3 and score(tab)[0] == "{game.crowd.count_aboard()} / 24"
   expect shows_froglet_at(tab, summit) and not shows_froglet_at(tab, summit - point(0, 22))
 }
+
+test "the left and right keys turn the lizard to its own left and right" {
+  (key, bank) = each(("left", point(-414, -282)), ("d", point(-400, 290)))
+  tab = open_game(size: screen)
+  tab.key_down("space")
+  wait(400ms)
+  tab.key_down(key)
+  wait(350ms)  // This is nearly a right angle.
+  tab.key_up(key)
+  wait(2s)
+  expect shows_lizard_at(tab, bank)
+}
+
+test "random clicks and keys never break the page" {
+  set_time_limit(4m)
+  tab = open_page()
+  tab.set_frame_rate(4)
+  tab.run_random_steps(30)
+}
