@@ -32,7 +32,7 @@ The clock only runs while you're off the bank, and the browser keeps your best t
 | They push where they're drawn | The rings give no push outside their bands. | Inside a band the push is outward, and moves froglets. Along a row of the canvas, pixels change just where there's a push. |
 | Rings that meet head-on pop a froglet | A floating froglet takes off just when two rings meet head-on under it, and it can't get aboard without flying. | What counts as head-on (over 135° apart), and which way and how far it flies. |
 | No froglet is lost | Their number never changes, and each is always in the pond or above it. | That they're drawn where they are, and stack without gaps. |
-| None is stuck | | A scripted player wins every pond, and gets a last froglet aboard from 24 spots round each bank and 8 round the caiman. |
+| None is stuck | | A scripted player, which tries its moves in advance, wins every pond, and gets a last froglet aboard from 24 spots round each bank and 8 round the caiman. |
 | The snout wakes him | Until the pond is won, a splash in the circle wakes a sleeping caiman, and nothing else does. Nobody is aboard while he's under, and nobody falls off otherwise. | That he then dives and comes up asleep, and that the circle is drawn at its true size. |
 | A dunking only costs a paddle | Paddling makes no ring and never wakes him, so no froglet loses its place by it. | That slowing down sinks you, and that you reach the shore. |
 

@@ -2,11 +2,11 @@
 import icons { Icon }
 import widgets/tooltips
 import ./pond_menu { PondMenu }
+import ./rules/lizard { low_breath }
 import ./session
 import ./sound
 import ./stage { Stage }
 import ./words { advice_for, clock_text, remark_for }
-import ./rules/lizard { low_breath }
 
 // This leaves time to see the caiman's face first.
 const seconds_before_victory = 2.2

@@ -1,12 +1,12 @@
 import test_tabs { BrowserTab, TestColor, css, open_blank_tab, role, wait }
-import ./rules/froglet { Perch }
-import ./rules/game { Game }
-import ./rules/lizard { Controls }
-import ./rules/ripples { push_at }
-import ./rules/levels { Level }
-import ./rules/plane { Point, direction, distance, origin, point }
 import ./lesson { Lesson }
 import ./mouse_player { make_move, pass_frames, play_until_aboard }
+import ./rules/froglet { Perch }
+import ./rules/game { Game }
+import ./rules/levels { Level }
+import ./rules/lizard { Controls }
+import ./rules/plane { Point, direction, distance, origin, point }
+import ./rules/ripples { push_at }
 import ./tabs {
   advice, canvas, color_on_pond, open_game, open_page, open_with_records, score, screen,
   shows_froglet_at, shows_lizard_at,

@@ -1,19 +1,19 @@
 // The game that's being played, and the hands that are playing it.
 import storage
-import ./sound
 import ./happenings { happenings_between }
-import ./picture/spray { Spray }
 import ./input { Input, is_game_key }
 import ./lesson { Lesson }
-import ./picture/scene { Scene }
-import ./rules/lizard { Controls }
-import ./rules/records { Records }
-import ./rules/pilot { lesson_route }
 import ./picture/camera { Camera }
 import ./picture/lizard_art { Tail }
+import ./picture/scene { Scene }
+import ./picture/spray { Spray }
 import ./rules/game { Game, longest_step }
 import ./rules/levels { Level }
+import ./rules/lizard { Controls }
+import ./rules/pilot { lesson_route }
 import ./rules/plane { Point, point }
+import ./rules/records { Records }
+import ./sound
 
 live saved = storage.slot("records", Records {})
 pub live records = @saved.value

@@ -1,19 +1,19 @@
 // Puts one frame together.
 import browser
-import ./finale { finale_camera, paint_face }
-import ./spray { Spray }
-import ./guide { paint_breath, paint_pointer, paint_route }
-import ./tiles { paint_tiles }
-import ./water { on_water, paint_earshot, paint_rings, pattern_of }
-import ./lizard_art { Tail, paint_lizard }
-import ./caiman_art { paint_caiman, paint_eyes, paint_snores }
-import ./froglet_art { paint_froglets }
 import ../rules/game { Game }
 import ../rules/levels { Level }
 import ../rules/plane { Point }
 import ./brush { Brush }
+import ./caiman_art { paint_caiman, paint_eyes, paint_snores }
 import ./camera { Camera }
 import ./courtyard { paint_courtyard }
+import ./finale { finale_camera, paint_face }
+import ./froglet_art { paint_froglets }
+import ./guide { paint_breath, paint_pointer, paint_route }
+import ./lizard_art { Tail, paint_lizard }
+import ./spray { Spray }
+import ./tiles { paint_tiles }
+import ./water { on_water, paint_earshot, paint_rings, pattern_of }
 
 // The parts that are slow to paint. They're kept until the pond or the screen changes.
 pub data Backdrop {
