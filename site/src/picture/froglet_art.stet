@@ -1,6 +1,7 @@
 // Froglets: wide-eyed in the water, flailing in the air, and smug in their towers.
 import browser
 import math { tau }
+import ../rules/caiman { Caiman }
 import ../rules/froglet { Flight, Froglet, Perch, flight_seconds }
 import ../rules/game { Game }
 import ../rules/plane { Point, origin, point }
@@ -29,7 +30,7 @@ pub fn paint_froglets(brush: Brush, game: Game, time: F64, is_wanted: fn(Froglet
     brush.upright_at(froglet.place, () => match froglet.doing {
       :floating => paint_swimmer(brush, skin, look, time + F64(index) * 1.7)
       :flying(flight) => paint_flier(brush, skin, flight, if index % 2 == 0 { tau } else { -tau })
-      :aboard(perch) => paint_sitter(brush, skin, perch, game.caiman.is_asleep(), time)
+      :aboard(perch) => paint_sitter(brush, skin, perch, game.caiman, time)
     })
   }
 }
@@ -64,11 +65,18 @@ fn paint_flier(brush: Brush, skin: Str, flight: Flight, somersault: F64) {
   paint_alarm(brush)
 }
 
-fn paint_sitter(brush: Brush, skin: Str, perch: Perch, is_smug: Bool, time: F64) {
+fn paint_sitter(brush: Brush, skin: Str, perch: Perch, caiman: Caiman, time: F64) {
+  is_smug = caiman.is_asleep()
+
+  // When the caiman lies up and down the screen, its towers lean apart so as not to hide each
+  // other.
+  seat = caiman.seat(perch.seat)
+  lean = 5.5 * brush.camera.on_screen(seat - caiman.nearest_on_spine(seat)).x.powi(3)
+
   // A wave runs up each tower, and grows as it goes.
   level = F64(perch.level)
   wave = (time * (if is_smug { 2.3 } else { 16.0 }) + F64(perch.seat) * 1.9 - level * 0.45).sin()
-  brush.pen.translate(wave * level * 1.5, -5.0 - storey_height * level)
+  brush.pen.translate((lean + wave * 1.5) * level, -5.0 - storey_height * level)
   brush.pen.rotate(wave * min(level * 0.05, 0.22))
   squash = 0.45 * (-5.0 * perch.seconds).exp() * (perch.seconds * 22.0).cos()
   brush.pen.scale(1.08 + squash, 1.08 - squash)
