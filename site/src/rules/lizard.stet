@@ -25,6 +25,9 @@ pub const low_breath = 0.25
 // How far up the bank it stands between dashes.
 const perch_distance = 16.0
 
+// How far out its first stride has to take it, for either foot to clear a slanting bank.
+const first_stride_room = straddle + 3.0
+
 // The amount of a turn runs from -1, which is hard left, to 1.
 pub type Steering = turn(amount: F64) | toward(Point)
 pub data Controls { is_sprinting: Bool = false, steering: Steering = :turn(0) }
@@ -39,6 +42,7 @@ pub data Lizard {
   breath: F64 = 1.0,
   stride: F64 = 0.0,  // This runs from 0 at one footfall to 1 at the next.
   is_on_left_foot: Bool = false,
+  is_on_first_stride: Bool = false,
   can_set_off: Bool = true,  // Each dash takes a press of its own.
 }
 
@@ -67,7 +71,7 @@ pub fn Lizard.step(edit self, pond: Pond, controls: Controls, seconds: F64) -> F
 
   if not controls.is_sprinting { @can_set_off = true }
   match @gait {
-    :ashore if @can_set_off and asks_for_dash(controls, pond) => @set_off(controls.steering)
+    :ashore if @can_set_off and asks_for_dash(controls, pond) => @set_off(pond, controls.steering)
     :ashore => @stroll(pond, controls.steering, seconds)
     :paddling(landing) => @paddle(landing, seconds)
     :sprinting => {
@@ -87,22 +91,34 @@ fn asks_for_dash(controls: Controls, pond: Pond) -> Bool {
 
 fn Lizard.put_foot_down(edit self) -> Footfall {
   @stride -= 1.0
+  @is_on_first_stride = false
   @is_on_left_foot = not @is_on_left_foot
   Footfall { place: @foot(), heading: direction(@heading) }
 }
 
-// A dash always starts out toward the water, wherever it's aimed.
-fn Lizard.launch_heading(self, steering: Steering) -> F64 {
+// A dash's first foot always comes down on the water, wherever it's aimed.
+fn Lizard.launch_heading(self, pond: Pond, steering: Steering) -> F64 {
   inward = angle_of(-@place)
   :toward(target) = steering else return inward
-  inward + turn_between(inward, angle_of(target - @place)).clamp(-0.9, 0.9)
+  slant = turn_between(inward, angle_of(target - @place)).clamp(-0.9, 0.9)
+  for tenths in reverse 1..=10 {
+    heading = inward + slant * F64(tenths) / 10.0
+    if @would_clear_bank(pond, heading, stride_length) { return heading }
+  }
+
+  inward
 }
 
-fn Lizard.set_off(edit self, steering: Steering) {
-  @heading = @launch_heading(steering)
+fn Lizard.would_clear_bank(self, pond: Pond, heading: F64, run: F64) -> Bool {
+  pond.room_at(@place + direction(heading) * run) >= first_stride_room
+}
+
+fn Lizard.set_off(edit self, pond: Pond, steering: Steering) {
+  @heading = @launch_heading(pond, steering)
   @gait = :sprinting
   @speed = sprint_speed
   @stride = 0
+  @is_on_first_stride = true
   @can_set_off = false
 }
 
@@ -118,7 +134,7 @@ fn Lizard.stroll(edit self, pond: Pond, steering: Steering, seconds: F64) {
 
   next = perch_at(pond, bearing + swing)
   is_walking = swing.abs() > furthest * 0.1
-  facing = if is_walking { angle_of(next - @place) } else { @launch_heading(steering) }
+  facing = if is_walking { angle_of(next - @place) } else { @launch_heading(pond, steering) }
   @face(facing, 3.0 * turn_rate * seconds)
   @speed = if is_walking { distance(@place, next) / seconds } else { 0.0 }
   @place = next
@@ -128,10 +144,7 @@ fn Lizard.sprint(edit self, pond: Pond, controls: Controls, seconds: F64) {
   @breath = max(@breath - seconds / breath_seconds, 0.0)
   effort = if controls.is_sprinting and @breath > 0.0 { acceleration } else { -drag }
   @speed = min(@speed + effort * seconds, sprint_speed)
-  match controls.steering {
-    :turn(amount) => @heading += amount * turn_rate * seconds
-    :toward(target) => @face(angle_of(target - @place), turn_rate * seconds)
-  }
+  @steer(pond, controls.steering, seconds)
 
   room_before = pond.room_at(@place)
   @place += direction(@heading) * (@speed * seconds)
@@ -143,6 +156,20 @@ fn Lizard.sprint(edit self, pond: Pond, controls: Controls, seconds: F64) {
     @climb_out()
   } else if is_too_slow {
     @gait = :paddling(nearest_perch(pond, @place))
+  }
+}
+
+// On its first stride, it won't turn back onto the bank.
+fn Lizard.steer(edit self, pond: Pond, steering: Steering, seconds: F64) {
+  straight_on = @heading
+  match steering {
+    :turn(amount) => @heading += amount * turn_rate * seconds
+    :toward(target) => @face(angle_of(target - @place), turn_rate * seconds)
+  }
+
+  to_footfall = (1.0 - @stride) * stride_length
+  if @is_on_first_stride and not @would_clear_bank(pond, @heading, to_footfall) {
+    @heading = straight_on
   }
 }
 

@@ -1,3 +1,4 @@
+import ./levels { Level }
 import ./plane { origin, point }
 
 const oval = Pond { half_width: 500, half_height: 300 }
@@ -66,4 +67,46 @@ test "a press that's still held at the far bank doesn't start another dash" {
   expect run(edit lizard, straight_on, 5).is_empty()
   _ = run(edit lizard, Controls {}, 1)
   expect not run(edit lizard, straight_on, 5).is_empty()
+}
+
+// Spots on the water, `spacing` apart.
+pub fn water_grid(pond: Pond, spacing: Int) -> List<Point> {
+  var grid = List<Point>()
+  for column in -640 / spacing..=640 / spacing {
+    for row in -440 / spacing..=440 / spacing {
+      grid.push(point(F64(column * spacing), F64(row * spacing)))
+    }
+  }
+
+  grid.filter(place => pond.is_water(place))
+}
+
+// Sets off, and returns whether the first foot comes down on the water.
+fn starts_with_splash(take lizard: Lizard, pond: Pond, steering: Steering, seconds: F64) -> Bool {
+  loop {
+    if lizard.step(pond, Controls { is_sprinting: true, steering }, seconds) is some(footfall) {
+      return pond.is_water(footfall.place)
+    }
+
+    if lizard.gait is not :sprinting { return false }
+  }
+}
+
+test "a dash that's aimed past a headland starts with a splash" {
+  pond = Level.clover.pond()
+  expect starts_with_splash(Lizard(pond, pi / 12.0), pond, :toward(point(440, -160)), 0.02)
+}
+
+test "so does every dash, from anywhere on any bank, however it's steered" {
+  set_time_limit(2m)
+  (pond, seconds) = (each(Level.all).pond(), each(0.02, 1.0 / 144.0))
+  by_keys: List<Steering> = [:turn(-1), :turn(0), :turn(1)]
+  steerings = by_keys + water_grid(pond, 60).map(target => Steering.toward(target))
+  for degrees in 0..360 by 3 {
+    for is_on_left_foot in [false, true] {
+      lizard = Lizard { ..Lizard(pond, F64(degrees) * pi / 180.0), is_on_left_foot }
+      expect steerings.filter(steering => not starts_with_splash(lizard, pond, steering, seconds))
+        == []
+    }
+  }
 }
