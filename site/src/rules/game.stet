@@ -70,8 +70,9 @@ pub fn Game.step(edit self, controls: Controls, seconds: F64) {
       != (@has_splashed_since(old @lizard) and distance(@lizard.foot(), @caiman.snout()) < earshot)
   }
 
-  // A dunking never costs a froglet its place.
-  claim if (old @lizard.gait) is :paddling(_) and old @caiman.is_asleep() {
+  // A dunking never costs a froglet its place, from the step that sinks the lizard to the one that
+  // lands it.
+  claim if (old @lizard.is_dunked() or @lizard.is_dunked()) and old @caiman.is_asleep() {
     @caiman.is_asleep() and every index, froglet in old @crowd.froglets {
       if froglet.is_aboard() { @crowd.froglets[index].is_aboard() }
     }
@@ -93,9 +94,10 @@ pub fn Game.step(edit self, controls: Controls, seconds: F64) {
   @crowd.step(@caiman, @rings, seconds)
 }
 
-// Whether the lizard, which was sprinting, has changed feet on open water.
+// Whether the lizard, which was sprinting and still is, has changed feet on open water.
 spec fn Game.has_splashed_since(self, before: Lizard) -> Bool {
   before.gait is :sprinting
+    and @lizard.gait is :sprinting
     and @lizard.is_on_left_foot != before.is_on_left_foot
     and @is_open_water(@lizard.foot())
 }

@@ -56,6 +56,8 @@ fn perch_at(pond: Pond, bearing: F64) -> Point {
   bank + bank.normalize_or_zero() * perch_distance
 }
 
+pub fn Lizard.is_dunked(self) -> Bool { @gait is :paddling(_) }
+
 // The foot that it's standing on.
 pub fn Lizard.foot(self) -> Point {
   @place + direction(@heading + pi / 2.0) * (if @is_on_left_foot { -straddle } else { straddle })
@@ -64,7 +66,7 @@ pub fn Lizard.foot(self) -> Point {
 // Returns the footfall, if a foot came down.
 pub fn Lizard.step(edit self, pond: Pond, controls: Controls, seconds: F64) -> Footfall? {
   claim if result is some(footfall) {
-    (old @gait) is :sprinting and identical(footfall.place, @foot())
+    (old @gait) is :sprinting and @gait is :sprinting and identical(footfall.place, @foot())
   }
 
   claim (result is not none) == (@is_on_left_foot != old @is_on_left_foot)
@@ -76,7 +78,7 @@ pub fn Lizard.step(edit self, pond: Pond, controls: Controls, seconds: F64) -> F
     :paddling(landing) => @paddle(landing, seconds)
     :sprinting => {
       @sprint(pond, controls, seconds)
-      if @stride >= 1.0 { return @put_foot_down() }
+      if @gait is :sprinting and @stride >= 1.0 { return @put_foot_down() }
     }
   }
 

@@ -110,3 +110,9 @@ test "so does every dash, from anywhere on any bank, however it's steered" {
     }
   }
 }
+
+test "a foot that's due just as the lizard sinks doesn't slap the water" {
+  var lizard = Lizard { place: origin, heading: 0, gait: :sprinting, speed: 121, stride: 0.99 }
+  expect lizard.step(oval, Controls {}, 0.02) is none
+  expect lizard.gait is :paddling(_)
+}
