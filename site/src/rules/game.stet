@@ -4,6 +4,7 @@ import ./crowd { Crowd, can_follow }
 import ./levels { Level }
 import ./lizard { Controls, Lizard }
 import ./plane { Point, distance }
+import ./pond { Pond }
 import ./ripples { Footfall, Ring }
 
 // The rules are never stepped by more than this, or a ring could skip over a froglet.
@@ -78,6 +79,9 @@ pub fn Game.step(edit self, controls: Controls, seconds: F64) {
     }
   }
 
+  // Neither the rings, the froglets nor the caiman can hold the lizard up.
+  claim identical(@lizard, stepped(old @lizard, @crowd.pond, controls, seconds))
+
   // Nothing can spoil a win, or change its time.
   claim if old @is_won() { @is_won() and identical(@seconds, old @seconds) }
 
@@ -100,6 +104,11 @@ spec fn Game.has_splashed_since(self, before: Lizard) -> Bool {
     and @lizard.gait is :sprinting
     and @lizard.is_on_left_foot != before.is_on_left_foot
     and @is_open_water(@lizard.foot())
+}
+
+fn stepped(take lizard: Lizard, pond: Pond, controls: Controls, seconds: F64) -> Lizard {
+  _ = lizard.step(pond, controls, seconds)
+  lizard
 }
 
 spec fn is_among(footfall: Footfall, rings: [Ring]) -> Bool {

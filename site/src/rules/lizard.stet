@@ -1,6 +1,6 @@
 // The basilisk. It stays on top of the water for just as long as it keeps up its speed.
 import math { pi, tau }
-import ./plane { Point, angle_of, direction, distance, turn_between }
+import ./plane { Point, angle_of, direction, distance, is_in_garden, moved_toward, turn_between }
 import ./pond { Pond }
 import ./ripples { Footfall }
 
@@ -24,6 +24,9 @@ pub const low_breath = 0.25
 
 // How far up the bank it stands between dashes.
 const perch_distance = 16.0
+
+// How many spots there are round the bank for a dunked lizard to climb out at.
+const landing_count = 72
 
 // How far out its first stride has to take it, for either foot to clear a slanting bank.
 const first_stride_room = straddle + 3.0
@@ -71,6 +74,23 @@ pub fn Lizard.step(edit self, pond: Pond, controls: Controls, seconds: F64) -> F
 
   claim (result is not none) == (@is_on_left_foot != old @is_on_left_foot)
 
+  // It can't run slowly. It sinks only by slowing down, and then makes for the nearest landing.
+  claim if @gait is :sprinting { not (@speed < sinking_speed) }
+  claim if @gait is :paddling(landing) and not old @is_dunked() {
+    (old @gait) is :sprinting
+      and @speed < sinking_speed
+      and is_nearest_landing(pond, @place, landing)
+  }
+
+  // Whatever is pressed, a dunked lizard gains on its landing until it climbs out there, rested.
+  claim if (old @gait) is :paddling(landing) {
+    if distance(old @place, landing) > paddle_speed * seconds {
+      identical(@gait, old @gait) and has_gained_on(landing, old @place, @place, seconds)
+    } else {
+      @gait is :ashore and identical(@place, landing) and @breath == 1.0
+    }
+  }
+
   if not controls.is_sprinting { @can_set_off = true }
   match @gait {
     :ashore if @can_set_off and asks_for_dash(controls, pond) => @set_off(pond, controls.steering)
@@ -83,6 +103,22 @@ pub fn Lizard.step(edit self, pond: Pond, controls: Controls, seconds: F64) -> F
   }
 
   none
+}
+
+// Whether a step of a millisecond or more closed the gap at a paddling pace, but for rounding.
+pub spec fn has_gained_on(landing: Point, from: Point, to: Point, seconds: F64) -> Bool {
+  if is_in_garden(from) and is_in_garden(landing) and 0.001 <= seconds <= 1.0 {
+    distance(to, landing) <= distance(from, landing) - 135.0 * seconds + 0.01
+  } else {
+    true
+  }
+}
+
+pub spec fn is_nearest_landing(pond: Pond, place: Point, landing: Point) -> Bool {
+  (any number in 0..landing_count { identical(landing, landing_at(pond, number)) })
+    and every number in 0..landing_count {
+      not (distance(landing_at(pond, number), place) < distance(landing, place))
+    }
 }
 
 // A press on land only sends it round the bank, since a finger can't point without pressing.
@@ -157,7 +193,7 @@ fn Lizard.sprint(edit self, pond: Pond, controls: Controls, seconds: F64) {
   if room < min(room_before, -perch_distance) or (is_too_slow and room <= 0.0) {
     @climb_out()
   } else if is_too_slow {
-    @gait = :paddling(nearest_perch(pond, @place))
+    @gait = :paddling(nearest_landing(pond, @place))
   }
 }
 
@@ -175,11 +211,17 @@ fn Lizard.steer(edit self, pond: Pond, steering: Steering, seconds: F64) {
   }
 }
 
-fn nearest_perch(pond: Pond, place: Point) -> Point {
-  var nearest = perch_at(pond, 0)
-  for step in 1..72 {
-    perch = perch_at(pond, tau * F64(step) / 72.0)
-    if distance(perch, place) < distance(nearest, place) { nearest = perch }
+fn landing_at(pond: Pond, number: Int) -> Point {
+  perch_at(pond, tau * F64(number) / F64(landing_count))
+}
+
+fn nearest_landing(pond: Pond, place: Point) -> Point {
+  claim is_nearest_landing(pond, place, result)
+
+  var nearest = landing_at(pond, 0)
+  for number in 1..landing_count {
+    landing = landing_at(pond, number)
+    if distance(landing, place) < distance(nearest, place) { nearest = landing }
   }
 
   nearest
@@ -189,7 +231,7 @@ fn Lizard.paddle(edit self, landing: Point, seconds: F64) {
   @speed = paddle_speed
   @face(angle_of(landing - @place), turn_rate * seconds)
   if distance(@place, landing) > paddle_speed * seconds {
-    @place += (landing - @place).normalize_or_zero() * (paddle_speed * seconds)
+    @place = moved_toward(@place, landing, paddle_speed * seconds)
   } else {
     @place = landing
     @climb_out()

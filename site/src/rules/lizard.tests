@@ -116,3 +116,27 @@ test "a foot that's due just as the lizard sinks doesn't slap the water" {
   expect lizard.step(oval, Controls {}, 0.02) is none
   expect lizard.gait is :paddling(_)
 }
+
+test "from anywhere on any pond, a dunked lizard takes the short way ashore, in under 3 seconds" {
+  set_time_limit(2m)
+  (pond, seconds) = (each(Level.all).pond(), each(0.02, 1.0 / 144.0))
+  bank = List.filled_by(720, step => pond.bank_at(tau * F64(step) / 720.0))
+  for place in water_grid(pond, 10) {
+    var lizard = Lizard { place, heading: place.x, gait: :sprinting, speed: sinking_speed }
+    _ = lizard.step(pond, Controls {}, seconds)
+    expect lizard.is_dunked() == pond.is_water(lizard.place)
+
+    var to_bank = F64.infinity(), paddled = 0.0
+    for spot in bank { to_bank = min(to_bank, distance(spot, lizard.place)) }
+    struggling = Controls { is_sprinting: true, steering: :toward(origin) }
+    while lizard.is_dunked() {
+      from = lizard.place
+      expect lizard.step(pond, struggling, seconds) is none
+      paddled += seconds
+      expect paddled < 3.0 and distance(from, lizard.place) < 136.0 * seconds
+    }
+
+    expect lizard.gait is :ashore and -17.0 < pond.room_at(lizard.place) <= 0.0
+    expect paddled * 135.0 < to_bank + 40.0  // The landings are up the bank, and about 50 apart.
+  }
+}
