@@ -179,6 +179,7 @@ fn Lizard.stroll(edit self, pond: Pond, steering: Steering, seconds: F64) {
 }
 
 fn Lizard.sprint(edit self, pond: Pond, controls: Controls, seconds: F64) {
+  if controls.is_sprinting { @can_set_off = false }  // A press after a stumble is this dash's too.
   @breath = max(@breath - seconds / breath_seconds, 0.0)
   effort = if controls.is_sprinting and @breath > 0.0 { acceleration } else { -drag }
   @speed = min(@speed + effort * seconds, sprint_speed)

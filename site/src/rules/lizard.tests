@@ -69,6 +69,13 @@ test "a press that's still held at the far bank doesn't start another dash" {
   expect not run(edit lizard, straight_on, 5).is_empty()
 }
 
+test "nor does one that was made again after a stumble" {
+  var lizard = Lizard(oval, pi)
+  for controls in [straight_on, Controls {}] { _ = run(edit lizard, controls, 3) }
+  _ = run(edit lizard, straight_on, 50)
+  expect lizard.gait is :ashore and run(edit lizard, straight_on, 5).is_empty()
+}
+
 // Spots on the water, `spacing` apart.
 pub fn water_grid(pond: Pond, spacing: Int) -> List<Point> {
   var grid = List<Point>()

@@ -31,7 +31,9 @@ pub spec fn is_in_garden(place: Point) -> Bool { place.x.abs() <= 1e4 and place.
 pub fn moved_toward(from: Point, to: Point, reach: F64) -> Point {
   claim if is_in_garden(from) and is_in_garden(to) and 0.1 <= reach < distance(from, to) {
     distance(result, to) <= distance(from, to) - reach + 0.01
-  } by { shortens_the_gap(from, to, reach) }
+  } by {
+    shortens_the_gap(from, to, reach)
+  }
 
   gap = distance(from, to)
   to + (from - to) * ((gap - reach) / gap)
@@ -39,6 +41,7 @@ pub fn moved_toward(from: Point, to: Point, reach: F64) -> Point {
 
 proof fn shortens_the_gap(from: Point, to: Point, reach: F64) {
   require is_in_garden(from), is_in_garden(to), 0.1 <= reach < distance(from, to)
+
   spec gap = distance(from, to)
   spec share = (gap - reach) / gap
   spec next = to + (from - to) * share
