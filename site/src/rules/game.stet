@@ -3,7 +3,7 @@ import ./caiman { Caiman, earshot }
 import ./crowd { Crowd, can_follow }
 import ./levels { Level }
 import ./lizard { Controls, Lizard }
-import ./plane { Point, distance }
+import ./plane { Point, direction, distance }
 import ./pond { Pond }
 import ./ripples { Footfall, Ring }
 
@@ -63,7 +63,17 @@ pub fn Game.step(edit self, controls: Controls, seconds: F64) {
     @rings.last() is some(ring)
       and ring.age == 0.0
       and identical(ring.footfall.place, @lizard.foot())
+      and identical(ring.footfall.heading, direction(@lizard.heading))
   }
+
+  // Each older ring ages with the clock and keeps its turn, just once, until it's spent.
+  claim identical(
+    @rings[..@rings.size - Int(@has_splashed_since(old @lizard))],
+    still_spreading(old @rings, seconds),
+  )
+
+  // So a young ring never vanishes or stands still.
+  claim have_young_ones_spread(old @rings, @rings, seconds)
 
   // A splash near the snout wakes the caiman, and nothing else does.
   claim if old @caiman.is_asleep() and not old @is_won() {
@@ -115,8 +125,26 @@ spec fn is_among(footfall: Footfall, rings: [Ring]) -> Bool {
   any ring in rings { identical(ring.footfall, footfall) }
 }
 
+spec fn still_spreading(rings: [Ring], seconds: F64) -> [Ring] {
+  rings
+    .map(ring => Ring { footfall: ring.footfall, age: ring.age + seconds })
+    .filter(ring => not ring.is_spent())
+}
+
+spec fn have_young_ones_spread(before: [Ring], after: [Ring], seconds: F64) -> Bool {
+  every ring in before {
+    if 0.0 <= ring.age <= 1.7 and 0.001 <= seconds <= 0.04 {
+      any later in after {
+        identical(later.footfall, ring.footfall) and later.radius() > ring.radius()
+      }
+    }
+  }
+}
+
 fn spread(rings: [Ring], seconds: F64) -> List<Ring> {
   claim every ring in result { is_among(ring.footfall, rings) }
+  claim identical(result[..], still_spreading(rings, seconds))
+  claim have_young_ones_spread(rings, result, seconds)
 
   rings.map(ring => Ring { ..ring, age: ring.age + seconds }).filter(ring => not ring.is_spent())
 }

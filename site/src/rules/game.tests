@@ -33,6 +33,18 @@ test "every stride on the water makes a ring, and sinking makes none" {
   expect game.rings.is_empty()
 }
 
+test "a ring spreads for a second and three quarters, and is then gone" {
+  var game = Game(:soap_dish)
+  while game.rings.is_empty() { game.step(sprint_toward(point(0, 250)), longest_step) }
+  first = game.rings[0].footfall
+  play(edit game, Controls {}, 10)
+  expect game.rings[0].footfall == first and game.rings[0].radius().is_near(94, 0.001)
+  play(edit game, Controls {}, 7)
+  expect game.rings.count(ring => ring.footfall == first) == 1
+  play(edit game, Controls {}, 1)
+  expect game.rings.count(ring => ring.footfall == first) == 0
+}
+
 test "running over the caiman's back makes no rings there, and doesn't wake it" {
   var game = Game(:peanut)
   for _ in 0..23 {

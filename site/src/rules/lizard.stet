@@ -69,7 +69,10 @@ pub fn Lizard.foot(self) -> Point {
 // Returns the footfall, if a foot came down.
 pub fn Lizard.step(edit self, pond: Pond, controls: Controls, seconds: F64) -> Footfall? {
   claim if result is some(footfall) {
-    (old @gait) is :sprinting and @gait is :sprinting and identical(footfall.place, @foot())
+    (old @gait) is :sprinting
+      and @gait is :sprinting
+      and identical(footfall.place, @foot())
+      and identical(footfall.heading, direction(@heading))
   }
 
   claim (result is not none) == (@is_on_left_foot != old @is_on_left_foot)

@@ -33,6 +33,16 @@ pub fn Ring.strength(self) -> F64 {
 
 pub fn Ring.is_spent(self) -> Bool { @radius() >= last_radius }
 
+// A ring spreads at a steady pace, and lasts for a second and three quarters.
+pub proof fn spreads_until_spent(ring: Ring, seconds: F64) {
+  require 0.0 <= ring.age <= 2.0, 0.0 <= seconds <= 1.0
+
+  spec later = Ring { ..ring, age: ring.age + seconds }
+  claim (later.radius() - ring.radius() - 88.0 * seconds).abs() <= 1e-9
+  claim if later.age <= 1.749 { not later.is_spent() }
+  claim if later.age >= 1.751 { later.is_spent() }
+}
+
 pub fn Ring.covers(self, place: Point) -> Bool {
   (distance(place, @footfall.place) - @radius()).abs() <= half_width
 }
