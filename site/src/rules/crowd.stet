@@ -1,9 +1,9 @@
 // All the froglets in one pond.
 import ./caiman { Caiman, seat_count }
-import ./froglet { Froglet, Towers }
+import ./froglet { Froglet, Towers, has_drifted }
 import ./plane { Point, direction, limited, origin }
 import ./pond { Pond }
-import ./ripples { Ring, have_meeting_at }
+import ./ripples { Ring, have_meeting_at, push_at }
 
 const elbow_room = 21.0
 const fastest_jostle = 80.0
@@ -27,6 +27,8 @@ pub fn Crowd.step(edit self, caiman: Caiman, rings: [Ring], seconds: F64) {
     can_follow((old @froglets)[index], @froglets[index], caiman, rings)
   }
 
+  claim @has_drifted_since(old self, caiman, rings, seconds)
+
   var towers = towers_of(@froglets)
   for index in 0..@froglets.size {
     jostle = jostle_of(@froglets, index)
@@ -43,6 +45,24 @@ pub spec fn can_follow(before: Froglet, after: Froglet, caiman: Caiman, rings: [
   }
 }
 
+// Whether each froglet that stayed afloat got the rings' push at its own place, and no other. They
+// move in turn, so each is jostled by the earlier ones from where those have got to.
+pub spec fn Crowd.has_drifted_since(
+  self,
+  before: Crowd,
+  caiman: Caiman,
+  rings: [Ring],
+  seconds: F64,
+) -> Bool {
+  every index, froglet in before.froglets {
+    if froglet.is_floating() and @froglets[index].is_floating() {
+      push = push_at(rings, froglet.place)
+      jostle = jostle_of(@froglets[..index] + before.froglets[index..], index)
+      has_drifted(froglet, @froglets[index], @pond, caiman, push, jostle, seconds)
+    }
+  }
+}
+
 fn towers_of(froglets: [Froglet]) -> Towers {
   var towers = [0; seat_count]
   for froglet in froglets {
@@ -54,6 +74,9 @@ fn towers_of(froglets: [Froglet]) -> Towers {
 
 // Floating froglets shoulder each other aside, so that a gathered crowd can still be counted.
 fn jostle_of(froglets: [Froglet], index: Int) -> Point {
+  require 0 <= index < froglets.size
+  claim never panics
+
   place = froglets[index].place
   var jostle = origin
   for other_index, other in froglets {

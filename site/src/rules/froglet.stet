@@ -52,6 +52,9 @@ pub fn Froglet.step(
   claim if old @is_floating() { not @is_aboard() }
   claim if old @is_aboard() and caiman.is_afloat() { @is_aboard() }
   claim if not caiman.is_afloat() { not @is_aboard() }
+  claim if old @is_floating() and @is_floating() {
+    has_drifted(old self, self, pond, caiman, push_at(rings, old @place), jostle, seconds)
+  }
 
   var goal = @place
   match @doing {
@@ -75,6 +78,22 @@ pub fn Froglet.step(
   }
 
   @place = pond.keep_in(@place, goal)
+}
+
+// Whether it moved just as a push from the rings, a jostle and its own swimming would move it.
+// This isn't given the rings, so they can have no other say.
+pub spec fn has_drifted(
+  before: Froglet,
+  after: Froglet,
+  pond: Pond,
+  caiman: Caiman,
+  push: Point,
+  jostle: Point,
+  seconds: F64,
+) -> Bool {
+  current = push + jostle + swimming_at(before.place, pond, caiman)
+  identical(after.velocity, before.velocity.mix(current, min(grip * seconds, 1.0)))
+    and identical(after.place, pond.keep_in(before.place, before.place + after.velocity * seconds))
 }
 
 // Returns where the current would take it.

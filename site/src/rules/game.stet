@@ -52,6 +52,9 @@ pub fn Game.step(edit self, controls: Controls, seconds: F64) {
     can_follow((old @crowd.froglets)[index], @crowd.froglets[index], @caiman, @rings)
   }
 
+  // A floating froglet gets the push of the rings that will be drawn, and no other from them.
+  claim @crowd.has_drifted_since(old @crowd, @caiman, @rings, seconds)
+
   // Each ring was there already, or starts from the foot that a sprinting lizard just put down.
   claim every ring in @rings {
     is_among(ring.footfall, old @rings)

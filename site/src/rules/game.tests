@@ -1,4 +1,4 @@
-import ./plane { point }
+import ./plane { angle_of, point }
 
 pub fn sprint_toward(target: Point) -> Controls {
   Controls { is_sprinting: true, steering: :toward(target) }
@@ -43,6 +43,30 @@ test "a ring spreads for a second and three quarters, and is then gone" {
   expect game.rings.count(ring => ring.footfall == first) == 1
   play(edit game, Controls {}, 1)
   expect game.rings.count(ring => ring.footfall == first) == 0
+}
+
+test "a lone froglet lies still until a ring's edge reaches it, and then moves straight away" {
+  resting = point(-380, 130)
+  var game = Game.with_froglets(:soap_dish, [resting])
+  while game.rings.all(ring => distance(ring.footfall.place, resting) > ring.radius() + 8.0) {
+    expect game.crowd.froglets[0].place == resting
+    game.step(sprint_toward(point(0, 0)), longest_step)
+  }
+
+  ring = game.rings.first_where(ring => ring.covers(resting)) else panic("one has just reached it")
+  moved = game.crowd.froglets[0].place - resting
+  expect moved.length() > 0.05
+  expect angle_of(moved).is_near(angle_of(resting - ring.footfall.place), 1e-6)
+}
+
+test "with no rings, froglets that touch shoulder each other apart, and the rest lie still" {
+  alone = point(-200, 100)
+  var game =
+    Game.with_froglets(:soap_dish, [point(-200, 60), point(each(-200.0, -195.0), 60), alone])
+  play(edit game, Controls {}, 20)
+  froglets = game.crowd.froglets
+  expect 20.0 < distance(froglets[0].place, froglets[1].place) < 35.0
+  expect froglets[2].place == alone
 }
 
 test "running over the caiman's back makes no rings there, and doesn't wake it" {

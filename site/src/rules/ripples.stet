@@ -52,6 +52,7 @@ fn Ring.outward_at(self, place: Point) -> Point { (place - @footfall.place).norm
 // The velocity that the rings give to something at `place`.
 pub fn push_at(rings: [Ring], place: Point) -> Point {
   claim if not rings.any(ring => ring.covers(place)) { result == origin }
+  claim identical(result, limited(sum_of_pushes(rings, place), fastest_push))
 
   var push = origin
   for ring in rings {
@@ -61,6 +62,18 @@ pub fn push_at(rings: [Ring], place: Point) -> Point {
   }
 
   limited(push, fastest_push)
+}
+
+// Each ring whose band is over `place` pushes it straight away from that ring's footfall.
+pub spec fn sum_of_pushes(rings: [Ring], place: Point) -> Point {
+  ring = rings.last() else return origin
+  others = sum_of_pushes(rings[..rings.size - 1], place)
+  away = place - ring.footfall.place
+  if (away.length() - ring.radius()).abs() <= half_width {
+    others + away.normalize_or_zero() * (nudge_speed * ring.strength())
+  } else {
+    others
+  }
 }
 
 fn meet_head_on(first: Ring, second: Ring, place: Point) -> Bool {

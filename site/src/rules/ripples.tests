@@ -1,4 +1,5 @@
-import ./plane { point }
+import math { pi }
+import ./plane { direction, point }
 
 const east = point(1, 0)
 const west = point(-1, 0)
@@ -36,4 +37,10 @@ test "tired rings, or those of a straight run, throw it only a little way" {
 test "rings that cross at an angle, or travel together, pop nothing" {
   other = each(ring_at(50, 0, 50), ring_at(0, -90, 90), ring_at(40, 30, 50))
   expect toss_at([ring_at(0, -70, 70), other], origin) is none
+}
+
+test "head-on means over 135° apart" {
+  (degrees, pops) = each((134.0, false), (136.0, true), (-134.0, false), (-136.0, true))
+  other = direction(degrees * pi / 180.0) * 50.0
+  expect (toss_at([ring_at(70, 0, 70), ring_at(other.x, other.y, 50)], origin) is not none) == pops
 }
