@@ -1,5 +1,5 @@
 // All the froglets in one pond.
-import ./caiman { Caiman, seat_count }
+import ./caiman { Caiman, Seat, seat_count }
 import ./froglet { Froglet, Towers, has_drifted }
 import ./plane { Point, direction, limited, origin }
 import ./pond { Pond }
@@ -8,9 +8,51 @@ import ./ripples { Ring, have_meeting_at, push_at }
 const elbow_room = 21.0
 const fastest_jostle = 80.0
 
-// No froglet is ever outside the pond. Other files can't write these fields.
+// Other files can't write these fields.
 pub type Crowd { pub readonly pond: Pond, pub readonly froglets: List<Froglet> }
+  // No froglet is ever outside the pond.
   claim every froglet in @froglets { @pond.holds(froglet.place) }
+  claim are_stacked(@froglets)
+
+// Whether each tower has just one froglet at each level below its height, and none at any other.
+pub spec fn are_stacked(froglets: [Froglet]) -> Bool {
+  every seat in 0..seat_count {
+    every level: Int {
+      count_at(froglets, seat, level) == Int(0 <= level < height_of(froglets, seat))
+    }
+  }
+}
+
+spec fn height_of(froglets: [Froglet], seat: Int) -> Int {
+  froglets.count(froglet => froglet.doing is :aboard(perch) and perch.seat == seat)
+}
+
+spec fn count_at(froglets: [Froglet], seat: Int, level: Int) -> Int {
+  froglets.count(froglet => froglet.sits_at(seat, level))
+}
+
+// So no froglet shares its place in a tower, or sits on thin air.
+pub proof fn towers_are_sound(crowd: Crowd, index: Int, seat: Seat, level: Int) {
+  require 0 <= index < crowd.froglets.size, crowd.froglets[index].sits_at(seat, level)
+
+  claim every other, froglet in crowd.froglets {
+    other == index or not froglet.sits_at(seat, level)
+  }
+
+  claim level == 0 or any froglet in crowd.froglets { froglet.sits_at(seat, level - 1) }
+
+  froglets = crowd.froglets
+  prove count_at(froglets, seat, level) >= 1
+  prove count_at(froglets, seat, level) == 1 and 0 <= level < height_of(froglets, seat)
+  prove level == 0 or count_at(froglets, seat, level - 1) == 1
+
+  // With this one taken off, its place would be empty.
+  swimmer = Froglet { place: origin }
+  count_with(froglets, index, swimmer, froglet => froglet.sits_at(seat, level))
+  spec others = froglets.with_item_at(index, swimmer)
+  prove count_at(others, seat, level) == 0
+  prove every other in 0..others.size { not others[other].sits_at(seat, level) }
+}
 
 pub fn Crowd.new(pond: Pond, places: [Point]) -> Crowd {
   require places.all(place => pond.holds(place))
@@ -24,24 +66,36 @@ pub fn Crowd.count_aboard(self) -> Int { @froglets.count(froglet => froglet.is_a
 pub fn Crowd.step(edit self, caiman: Caiman, rings: [Ring], seconds: F64) {
   claim @froglets.size == old @froglets.size and identical(@pond, old @pond)
   claim every index in 0..@froglets.size {
-    can_follow((old @froglets)[index], @froglets[index], caiman, rings)
+    can_follow((old @froglets)[index], @froglets[index], @pond, caiman, rings)
   }
 
   claim @has_drifted_since(old self, caiman, rings, seconds)
 
   var towers = towers_of(@froglets)
   for index in 0..@froglets.size {
+    invariant if caiman.is_afloat() {
+      are_stacked(@froglets)
+        and every seat in 0..seat_count { towers[seat] == height_of(@froglets, seat) }
+    }
+
     jostle = jostle_of(@froglets, index)
     @froglets[index].step(@pond, caiman, rings, jostle, edit towers, seconds)
   }
 }
 
 // What one step may do to a froglet.
-pub spec fn can_follow(before: Froglet, after: Froglet, caiman: Caiman, rings: [Ring]) -> Bool {
+pub spec fn can_follow(
+  before: Froglet,
+  after: Froglet,
+  pond: Pond,
+  caiman: Caiman,
+  rings: [Ring],
+) -> Bool {
   match before.doing {
     :floating => not after.is_aboard() and after.is_flying() == have_meeting_at(rings, before.place)
     :flying(_) => caiman.is_afloat() or not after.is_aboard()
-    :aboard(_) => after.is_aboard() == caiman.is_afloat()
+    :aboard(perch) if caiman.is_afloat() => after.rides_at(perch, pond, caiman)
+    :aboard(_) => after.is_floating()
   }
 }
 
@@ -64,6 +118,8 @@ pub spec fn Crowd.has_drifted_since(
 }
 
 fn towers_of(froglets: [Froglet]) -> Towers {
+  claim every seat in 0..seat_count { result[seat] == height_of(froglets, seat) }
+
   var towers = [0; seat_count]
   for froglet in froglets {
     if froglet.doing is :aboard(perch) { towers[perch.seat] += 1 }

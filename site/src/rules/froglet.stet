@@ -37,6 +37,16 @@ pub fn Froglet.is_aboard(self) -> Bool { @doing is :aboard(_) }
 pub fn Froglet.is_floating(self) -> Bool { @doing is :floating }
 pub fn Froglet.is_flying(self) -> Bool { @doing is :flying(_) }
 
+pub spec fn Froglet.sits_at(self, seat: Int, level: Int) -> Bool {
+  @doing is :aboard(perch) and perch.seat == seat and perch.level == level
+}
+
+// Whether it has that seat and level, and has gone wherever the caiman has taken the seat.
+pub spec fn Froglet.rides_at(self, perch: Perch, pond: Pond, caiman: Caiman) -> Bool {
+  spot = caiman.seat(perch.seat)
+  @sits_at(perch.seat, perch.level) and (identical(@place, spot) or not pond.holds(spot))
+}
+
 // `jostle` is the velocity that its neighbors give it.
 pub fn Froglet.step(
   edit self,
@@ -50,10 +60,22 @@ pub fn Froglet.step(
   claim if pond.holds(old @place) { pond.holds(@place) }
   claim if old @is_floating() { @is_flying() == have_meeting_at(rings, old @place) }
   claim if old @is_floating() { not @is_aboard() }
-  claim if old @is_aboard() and caiman.is_afloat() { @is_aboard() }
+  claim if (old @doing) is :aboard(perch) {
+    if caiman.is_afloat() { @rides_at(perch, pond, caiman) } else { @is_floating() }
+  }
+
   claim if not caiman.is_afloat() { not @is_aboard() }
   claim if old @is_floating() and @is_floating() {
     has_drifted(old self, self, pond, caiman, push_at(rings, old @place), jostle, seconds)
+  }
+
+  // It boards at the top of a tower, and that's all that makes one taller.
+  claim if @doing is :aboard(perch) and not old @is_aboard() {
+    perch.level == (old towers)[perch.seat] and every seat in 0..seat_count {
+      towers[seat] == (old towers)[seat] + Int(seat == perch.seat)
+    }
+  } else {
+    towers == old towers
   }
 
   var goal = @place

@@ -49,7 +49,7 @@ pub fn Game.step(edit self, controls: Controls, seconds: F64) {
   // No froglet is lost, and each one keeps to the rules for flying, boarding and floating off.
   claim @crowd.froglets.size == old @crowd.froglets.size
   claim every index in 0..@crowd.froglets.size {
-    can_follow((old @crowd.froglets)[index], @crowd.froglets[index], @caiman, @rings)
+    can_follow((old @crowd.froglets)[index], @crowd.froglets[index], @crowd.pond, @caiman, @rings)
   }
 
   // A floating froglet gets the push of the rings that will be drawn, and no other from them.
@@ -88,7 +88,7 @@ pub fn Game.step(edit self, controls: Controls, seconds: F64) {
   // lands it.
   claim if (old @lizard.is_dunked() or @lizard.is_dunked()) and old @caiman.is_asleep() {
     @caiman.is_asleep() and every index, froglet in old @crowd.froglets {
-      if froglet.is_aboard() { @crowd.froglets[index].is_aboard() }
+      if froglet.doing is :aboard(perch) { @crowd.froglets[index].sits_at(perch.seat, perch.level) }
     }
   }
 

@@ -1,3 +1,5 @@
+import math { pi }
+import ./caiman { seat_count }
 import ./plane { angle_of, point }
 
 pub fn sprint_toward(target: Point) -> Controls {
@@ -20,6 +22,14 @@ test "each pond starts calm, with its dozens of froglets and a stopped clock" {
   play(edit game, Controls {}, 10)
   expect game.crowd.froglets.size == count and game.crowd.count_aboard() == 0
   expect game.rings.is_empty() and game.seconds == 0.0 and not game.is_won()
+}
+
+test "every seat is in the pond, however the caiman has turned" {
+  (level, seat) = (each(Level.all), each(0..seat_count))
+  for degrees in 0..360 {
+    caiman = Caiman { ..level.caiman(), angle: F64(degrees) * pi / 180.0 }
+    expect level.pond().holds(caiman.seat(seat))
+  }
 }
 
 test "every stride on the water makes a ring, and sinking makes none" {

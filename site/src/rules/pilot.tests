@@ -122,8 +122,8 @@ test "and from the caiman's snout, flank or tail" {
   expect can_be_won(Game.with_froglets(level, [place]))
 }
 
-test "no two froglets share a place in a tower, and none sits on thin air" {
-  perches = after_lesson().crowd.froglets.filter_map(froglet => if froglet.doing is :aboard(perch) {
+fn expect_sound_towers(game: Game) {
+  perches = game.crowd.froglets.filter_map(froglet => if froglet.doing is :aboard(perch) {
     some((perch.seat, perch.level))
   } else {
     none
@@ -131,4 +131,29 @@ test "no two froglets share a place in a tower, and none sits on thin air" {
 
   expect Set.of(perches).size == perches.size
   expect perches.all(((seat, level)) => level == 0 or perches.has((seat, level - 1)))
+}
+
+test "no two froglets share a place in a tower, and none sits on thin air" {
+  expect_sound_towers(after_lesson())
+}
+
+// Takes turns until a dozen are aboard.
+fn board_a_dozen(edit game: Game) {
+  for turn in 0..60 {
+    take_turn(edit game, turn)
+    expect_sound_towers(game)
+    if game.crowd.count_aboard() >= 12 { break }
+  }
+
+  expect game.crowd.count_aboard() >= 12
+}
+
+test "after a dive, the towers are built again from the bottom, on every pond" {
+  set_time_limit(2m)
+  var game = Game(each(Level.all))
+  board_a_dozen(edit game)
+  while game.caiman.is_asleep() { play(edit game, sprint_toward(game.caiman.snout()), 1) }
+  play(edit game, Controls {}, 60)
+  expect game.crowd.count_aboard() == 0 and game.caiman.is_asleep()
+  board_a_dozen(edit game)
 }
