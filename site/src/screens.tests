@@ -1,0 +1,136 @@
+// Compares the pixels with the rules, on screens where the pond is scaled and turned.
+import math { tau }
+import test_tabs { BrowserTab, TestColor, css, open_blank_tab, wait }
+import ./mouse_player { pass_frames }
+import ./rules/game { Game, sprint_toward }
+import ./rules/lizard { Controls, water_grid }
+import ./rules/plane { Point, direction, distance, point }
+import ./rules/ripples { push_at }
+import ./tabs { canvas }
+
+with test_tabs
+
+// `scale` is pixels to a unit of the pond. It's worked out by hand, so as not to trust the camera.
+table Screen     | width: Int | height: Int | pixel_ratio: F64 | scale: F64 | is_turned: Bool {
+  laptop         | 1280       | 720         | 1.25             | 0.78072    | false
+  upright_phone  | 390        | 800         | 3.0              | 0.46988    | true
+  sideways_phone | 844        | 390         | 2.0              | 0.42289    | false
+}
+
+fn Screen.pixel_of(self, place: Point) -> Point {
+  turned = if @is_turned { point(-place.y, place.x) } else { place }
+  turned * @scale + point(F64(@width), F64(@height)) / 2.0
+}
+
+fn color_at(tab: BrowserTab, pixel: Point) -> TestColor { tab.color_at(canvas, pixel.x, pixel.y) }
+
+// This pond has no lesson's arrows marching over it.
+fn open_jelly_bean(screen: Screen) -> BrowserTab {
+  tab = open_blank_tab()
+  tab.add_touch_screen()
+  tab.resize(screen.width, screen.height, pixel_ratio: screen.pixel_ratio)
+  tab.set_frame_rate(20)
+  tab.visit("/")
+  tab.click("Pick a pond")
+  tab.click(css(".choices strong", text: "The Jelly Bean"))
+  wait(200ms)
+  tab
+}
+
+// Leads the lizard round a bend by finger, and returns a copy of the page's game.
+fn run_bend(tab: BrowserTab, screen: Screen) -> Game {
+  var game = Game(:jelly_bean)
+  pass_frames(edit game, Controls {}, 4)
+  for leg, target in [point(-100, -80), point(150, 130)] {
+    pixel = screen.pixel_of(target)
+    if leg == 0 {
+      tab.finger_down(canvas, pixel.x, pixel.y)
+    } else {
+      tab.finger_move(canvas, pixel.x, pixel.y)
+    }
+
+    wait(1200ms)
+    pass_frames(edit game, sprint_toward(target), 24)
+  }
+
+  // The bend is too gentle to toss anyone, who'd then be drawn above their place.
+  expect game.crowd.froglets.all(froglet => froglet.is_floating())
+  game
+}
+
+// Whether nothing but a ring can be drawn there, and no animal, spray or snore.
+fn is_bare_water(game: Game, place: Point) -> Bool {
+  game.crowd.pond.room_at(place) > 4.0
+    and distance(place, game.lizard.place) > 95.0
+    and distance(place, game.caiman.nearest_on_spine(place)) > 130.0
+    and distance(place, game.caiman.snout()) > 130.0
+    and game.rings.all(ring => ring.age > 0.4 or distance(place, ring.footfall.place) > 45.0)
+    and game.crowd.froglets.all(froglet => distance(place, froglet.place) > 25.0)
+}
+
+// A dot that a ring's edge runs through could be either color.
+fn is_on_an_edge(game: Game, place: Point) -> Bool {
+  game.rings.any(ring => 6.0 < (distance(place, ring.footfall.place) - ring.radius()).abs() < 10.0)
+}
+
+// Spots all round each ring, just inside and just outside each of its edges.
+fn spots_by_edges(game: Game) -> List<Point> {
+  var spots = List<Point>()
+  for ring in game.rings {
+    for twelfth in 0..12 {
+      for offset in [-10.5, -5.5, 5.5, 10.5] {
+        spots.push(
+          ring.footfall.place + direction(tau * F64(twelfth) / 12.0) * (ring.radius() + offset)
+        )
+      }
+    }
+  }
+
+  spots
+}
+
+test "on any screen, the water changes color just where it pushes" {
+  set_time_limit(4m)
+  screen = each(Screen.all)
+  tab = open_jelly_bean(screen)
+  game = run_bend(tab, screen)
+  calm = Game(:jelly_bean)
+  places = (spots_by_edges(game) + water_grid(game.crowd.pond, 60)).filter(
+    place => is_bare_water(game, place)
+      and is_bare_water(calm, place)
+      and not is_on_an_edge(game, place)
+  )
+  colors = places.map(place => color_at(tab, screen.pixel_of(place)))
+  tab.finger_up()
+  tab.click("Start this pond again")
+  wait(100ms)
+
+  var pushed = 0, wrong = List<Point>()
+  for at, place in places {
+    // In its last instant, a ring's push and its color are both rounding errors.
+    is_pushed = push_at(game.rings, place).length() > 1e-9
+    pushed += Int(is_pushed)
+    if (color_at(tab, screen.pixel_of(place)) != colors[at]) != is_pushed { wrong.push(place) }
+  }
+
+  expect wrong == []
+  expect pushed > 80 and places.size - pushed > 80
+}
+
+test "on any screen, froglets are drawn where the rings have pushed them" {
+  set_time_limit(2m)
+  screen = each(Screen.all)
+  tab = open_jelly_bean(screen)
+  game = run_bend(tab, screen)
+  var pushed = 0
+
+  // Every fifth froglet is yellow, and each stands upright on the screen.
+  for index in 0..36 by 5 {
+    place = game.crowd.froglets[index].place
+    forehead = screen.pixel_of(place) - point(0, 3.0 * screen.scale)
+    expect color_at(tab, forehead) == TestColor { r: 255, g: 210, b: 63, a: 255 }
+    if distance(place, game.level.froglet_places()[index]) > 12.0 { pushed += 1 }
+  }
+
+  expect pushed >= 2
+}
