@@ -67,6 +67,7 @@ pub fn Caiman.hear(edit self, splash: Point) -> Bool {
 
 pub fn Caiman.step(edit self, seconds: F64) {
   claim if old @is_asleep() { @is_asleep() }
+  claim is_next_mood(old @mood, @mood, seconds)
 
   @angle += @spin * seconds
   @mood = match @mood {
@@ -75,5 +76,17 @@ pub fn Caiman.step(edit self, seconds: F64) {
     :glaring(_) => :diving(0)
     :diving(so_far) if so_far < dive_seconds => :diving(so_far + seconds)
     :diving(_) => :asleep
+  }
+}
+
+// A glare always ends in a dive, and a dive in sleep. Neither stalls or is cut short.
+pub spec fn is_next_mood(before: Mood, after: Mood, seconds: F64) -> Bool {
+  match (before, after) {
+    (:asleep, :asleep) => true
+    (:glaring(so_far), :glaring(now)) => so_far < glare_seconds and identical(now, so_far + seconds)
+    (:glaring(so_far), :diving(now)) => not (so_far < glare_seconds) and now == 0.0
+    (:diving(so_far), :diving(now)) => so_far < dive_seconds and identical(now, so_far + seconds)
+    (:diving(so_far), :asleep) => not (so_far < dive_seconds)
+    else => false
   }
 }

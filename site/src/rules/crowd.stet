@@ -66,7 +66,7 @@ pub fn Crowd.count_aboard(self) -> Int { @froglets.count(froglet => froglet.is_a
 pub fn Crowd.step(edit self, caiman: Caiman, rings: [Ring], seconds: F64) {
   claim @froglets.size == old @froglets.size and identical(@pond, old @pond)
   claim every index in 0..@froglets.size {
-    can_follow((old @froglets)[index], @froglets[index], @pond, caiman, rings)
+    can_follow((old @froglets)[index], @froglets[index], @pond, caiman, rings, seconds)
   }
 
   claim @has_drifted_since(old self, caiman, rings, seconds)
@@ -90,10 +90,11 @@ pub spec fn can_follow(
   pond: Pond,
   caiman: Caiman,
   rings: [Ring],
+  seconds: F64,
 ) -> Bool {
   match before.doing {
     :floating => not after.is_aboard() and after.is_flying() == have_meeting_at(rings, before.place)
-    :flying(_) => caiman.is_afloat() or not after.is_aboard()
+    :flying(flight) => after.has_flown(flight, caiman, seconds)
     :aboard(perch) if caiman.is_afloat() => after.rides_at(perch, pond, caiman)
     :aboard(_) => after.is_floating()
   }

@@ -47,6 +47,17 @@ pub spec fn Froglet.rides_at(self, perch: Perch, pond: Pond, caiman: Caiman) -> 
   @sits_at(perch.seat, perch.level) and (identical(@place, spot) or not pond.holds(spot))
 }
 
+// A flight keeps its course until its time is up. It then ends on its seat, if that's afloat.
+pub spec fn Froglet.has_flown(self, flight: Flight, caiman: Caiman, seconds: F64) -> Bool {
+  if flight.seconds < flight_seconds {
+    identical(@doing, :flying(Flight { ..flight, seconds: flight.seconds + seconds }))
+  } else if flight.seat is some(seat) and caiman.is_afloat() {
+    @doing is :aboard(perch) and perch.seat == seat
+  } else {
+    @is_floating()
+  }
+}
+
 // `jostle` is the velocity that its neighbors give it.
 pub fn Froglet.step(
   edit self,
@@ -64,6 +75,7 @@ pub fn Froglet.step(
     if caiman.is_afloat() { @rides_at(perch, pond, caiman) } else { @is_floating() }
   }
 
+  claim if (old @doing) is :flying(flight) { @has_flown(flight, caiman, seconds) }
   claim if not caiman.is_afloat() { not @is_aboard() }
   claim if old @is_floating() and @is_floating() {
     has_drifted(old self, self, pond, caiman, push_at(rings, old @place), jostle, seconds)

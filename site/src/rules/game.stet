@@ -1,5 +1,5 @@
 // One game on one pond. This joins the lizard's feet to the rings, the froglets and the caiman.
-import ./caiman { Caiman, earshot }
+import ./caiman { Caiman, earshot, is_next_mood }
 import ./crowd { Crowd, can_follow }
 import ./levels { Level }
 import ./lizard { Controls, Lizard }
@@ -49,7 +49,14 @@ pub fn Game.step(edit self, controls: Controls, seconds: F64) {
   // No froglet is lost, and each one keeps to the rules for flying, boarding and floating off.
   claim @crowd.froglets.size == old @crowd.froglets.size
   claim every index in 0..@crowd.froglets.size {
-    can_follow((old @crowd.froglets)[index], @crowd.froglets[index], @crowd.pond, @caiman, @rings)
+    can_follow(
+      (old @crowd.froglets)[index],
+      @crowd.froglets[index],
+      @crowd.pond,
+      @caiman,
+      @rings,
+      seconds,
+    )
   }
 
   // A floating froglet gets the push of the rings that will be drawn, and no other from them.
@@ -82,6 +89,14 @@ pub fn Game.step(edit self, controls: Controls, seconds: F64) {
   claim if old @caiman.is_asleep() and not old @is_won() {
     @caiman.is_asleep()
       != (@has_splashed_since(old @lizard) and distance(@lizard.foot(), @caiman.snout()) < earshot)
+  }
+
+  // Once it's awake, it dives and comes up in its own time. Only then can a splash wake it again.
+  claim if not is_next_mood(old @caiman.mood, @caiman.mood, seconds) {
+    is_next_mood(old @caiman.mood, :asleep, seconds)
+      and @caiman.mood is :glaring(_)
+      and @has_splashed_since(old @lizard)
+      and distance(@lizard.foot(), @caiman.snout()) < earshot
   }
 
   // A dunking never costs a froglet its place, from the step that sinks the lizard to the one that
