@@ -1,5 +1,6 @@
 import math { pi }
 import ./caiman { seat_count }
+import ./lizard { Steering }
 import ./plane { angle_of, point }
 
 pub fn sprint_toward(target: Point) -> Controls {
@@ -105,4 +106,45 @@ test "however the lizard runs, no froglet is lost, and letting go brings it asho
 
   play(edit game, Controls {}, 40)
   expect game.lizard.gait is :ashore
+}
+
+type Aim = left | ahead | right | pointer(x: i8, y: i8)
+type FrameRate = Int where 50 <= it <= 240
+type HeldTenths = Int where 1 <= it <= 30
+data Hold { aim: Aim, is_sprinting: Bool, tenths: HeldTenths }
+type Holds = List<Hold> where it.size <= 12
+
+fn Hold.controls(self) -> Controls {
+  steering: Steering = match @aim {
+    :left => :turn(-1)
+    :ahead => :turn(0)
+    :right => :turn(1)
+    :pointer(x, y) => :toward(point(F64(x) * 5.0, F64(y) * 3.0))
+  }
+
+  Controls { is_sprinting: @is_sprinting, steering }
+}
+
+test "in any play, at any frame rate, each dash makes a ring and each paddle is short" (
+  level: Level,
+  rate: FrameRate,
+  holds: Holds,
+) {
+  var game = Game.with_froglets(level, level.froglet_places()[..1]), owes_ring = false, strokes = 0
+  for hold in holds {
+    for _ in 0..hold.tenths * rate / 10 {
+      was_ashore = game.lizard.gait is :ashore
+      game.step(hold.controls(), 1.0 / F64(rate))
+      if was_ashore and game.lizard.gait is :sprinting { owes_ring = true }
+      if game.rings.any(ring => ring.age == 0.0) { owes_ring = false }
+      expect game.lizard.gait is :sprinting or not owes_ring
+
+      strokes = if game.lizard.is_dunked() { strokes + 1 } else { 0 }
+      expect strokes < 3 * rate
+
+      // It never stands on the water, or runs off into the garden.
+      room = game.crowd.pond.room_at(game.lizard.place)
+      expect room > -30.0 and (room <= 0.0 or game.lizard.gait is not :ashore)
+    }
+  }
 }
