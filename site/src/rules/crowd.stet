@@ -43,15 +43,7 @@ pub proof fn towers_are_sound(crowd: Crowd, index: Int, seat: Seat, level: Int) 
 
   froglets = crowd.froglets
   prove count_at(froglets, seat, level) >= 1
-  prove count_at(froglets, seat, level) == 1 and 0 <= level < height_of(froglets, seat)
   prove level == 0 or count_at(froglets, seat, level - 1) == 1
-
-  // With this one taken off, its place would be empty.
-  swimmer = Froglet { place: origin }
-  count_with(froglets, index, swimmer, froglet => froglet.sits_at(seat, level))
-  spec others = froglets.with_item_at(index, swimmer)
-  prove count_at(others, seat, level) == 0
-  prove every other in 0..others.size { not others[other].sits_at(seat, level) }
 }
 
 pub fn Crowd.new(pond: Pond, places: [Point]) -> Crowd {

@@ -39,6 +39,7 @@ pub fn moved_toward(from: Point, to: Point, reach: F64) -> Point {
   to + (from - to) * ((gap - reach) / gap)
 }
 
+// Both parts of the arrow shrink by the same share, so its length does too.
 proof fn shortens_the_gap(from: Point, to: Point, reach: F64) {
   require is_in_garden(from), is_in_garden(to), 0.1 <= reach < distance(from, to)
 
@@ -48,9 +49,9 @@ proof fn shortens_the_gap(from: Point, to: Point, reach: F64) {
   claim distance(next, to) <= gap - reach + 0.01
 
   (before, after) = (from - to, next - to)
-  prove 0.1 <= gap <= 3e4
+  prove 0.1 <= gap <= 3e4  // This bounds every rounding below.
   prove (before.x * before.x + before.y * before.y - gap * gap).abs() <= 1e-5
-  prove 0.0 <= share <= 1.001
+  prove 0.0 <= share <= 1.001  // It doesn't overshoot.
   prove (share * gap - (gap - reach)).abs() <= 1e-9
   prove (after.x - before.x * share).abs() <= 1e-10
   prove (after.y - before.y * share).abs() <= 1e-10
