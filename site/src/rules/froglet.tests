@@ -53,3 +53,18 @@ test "it swims out from the snout, and from over the caiman" {
   expect distance(froglet.place, sleeper.snout()) > earshot + 40.0
   expect not sleeper.has_body_at(froglet.place)
 }
+
+test "it makes for no seat that's behind it, or on a caiman that's about to dive" {
+  (from, north) = (point(5, 75), point(0, -300))
+  glaring = Caiman { ..sleeper, mood: :glaring(0) }
+  expect plan_flight(from, north, oval, sleeper, no_towers).seat is not none
+  expect plan_flight(from, -north, oval, sleeper, no_towers).seat is none
+  expect plan_flight(from, north, oval, glaring, no_towers).seat is none
+}
+
+test "it flies to where a turning caiman's seat is going to be" {
+  var caiman = Caiman { ..sleeper, spin: 0.08 }
+  flight = plan_flight(point(-80, 200), point(0, -300), oval, caiman, no_towers)
+  for _ in 0..115 { caiman.step(0.01) }
+  expect flight.seat is some(seat) and distance(flight.to, caiman.seat(seat)) < 0.01
+}

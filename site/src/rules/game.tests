@@ -125,7 +125,7 @@ fn Hold.controls(self) -> Controls {
   Controls { is_sprinting: @is_sprinting, steering }
 }
 
-test "in any play, at any frame rate, each dash makes a ring and each paddle is short" (
+test "in any play, at any frame rate, dashes make rings, only on water, and paddles are short" (
   level: Level,
   rate: FrameRate,
   holds: Holds,
@@ -138,6 +138,7 @@ test "in any play, at any frame rate, each dash makes a ring and each paddle is 
       if was_ashore and game.lizard.gait is :sprinting { owes_ring = true }
       if game.rings.any(ring => ring.age == 0.0) { owes_ring = false }
       expect game.lizard.gait is :sprinting or not owes_ring
+      expect game.rings.all(ring => game.crowd.pond.is_water(ring.footfall.place))
 
       strokes = if game.lizard.is_dunked() { strokes + 1 } else { 0 }
       expect strokes < 3 * rate

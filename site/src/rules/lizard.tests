@@ -147,3 +147,15 @@ test "from anywhere on any pond, a dunked lizard takes the short way ashore, in 
     expect paddled * 135.0 < to_bank + 40.0  // The landings are up the bank, and about 50 apart.
   }
 }
+
+test "after its first stride, it can turn onto the bank" {
+  var lizard = Lizard(oval, pi)
+  _ = run(edit lizard, straight_on, 2)
+  while lizard.gait is :sprinting {
+    before = lizard.heading
+    _ = lizard.step(oval, Controls { is_sprinting: true, steering: :turn(1) }, 0.02)
+    expect (lizard.heading - before).is_near(0.086, 1e-9)
+  }
+
+  expect lizard.gait is :ashore
+}
