@@ -5,7 +5,7 @@ You're a basilisk lizard with a prank in mind. Sprint across a tiled pond, and u
 It's a web page that draws on a 2D canvas, written in Stet. Stet's pages are experimental, and this one has only been tried in Chromium.
 
     stet run --watch    # serves it, with Node 22.15 or later
-    stet test           # needs Chromium, and takes a minute or two
+    stet test           # needs Chromium, and takes two or three minutes
     stet prove
     stet release        # writes the site to site/dist
 
@@ -28,15 +28,24 @@ The clock only runs while you're off the bank, and the browser keeps your best t
 
 | Rule | Proved | Only tested |
 |-|-|-|
-| Ripples come from footfalls | Each new ring starts at the foot that a sprinting lizard has just put down on open water, and every such footfall starts one. | How often feet fall, and that the foot is drawn there. |
-| They push where they're drawn | The rings give no push outside their bands. | Inside a band the push is outward, and moves froglets. Along a row of the canvas, pixels change just where there's a push. |
-| Rings that meet head-on pop a froglet | A floating froglet takes off just when two rings meet head-on under it, and it can't get aboard without flying. | What counts as head-on (over 135° apart), and which way and how far it flies. |
-| No froglet is lost | Their number never changes, and each is always in the pond or above it. | That they're drawn where they are, and stack without gaps. |
+| Ripples come from footfalls | Each new ring starts at the foot that a sprinting lizard has just put down on open water, and every such footfall starts just one. An old ring spreads at a steady pace for 1¾ seconds and then goes. It never vanishes early or is doubled. | How often feet fall, what counts as open water, and that the foot is drawn there. |
+| They push where they're drawn | A ring pushes straight out from its footfall, and only under its band. A floating froglet gets the sum of those pushes, up to a top speed, and no other push from the rings. They can't turn a froglet in flight. | That pixels change just where there's a push, and that froglets are drawn where it leaves them. That's sampled round the rings of one dash, to within 2½ units of their edges, on a laptop and on a phone held both ways. |
+| Rings that meet head-on pop a froglet | A floating froglet takes off just when two rings meet head-on under it, and it can't get aboard without flying. When its time is up it lands on the seat that it made for, or in the water if there's none or he's under. | What counts as head-on (over 135° apart), which way and how far it flies, and which seat it picks. |
+| No froglet is lost | Their number never changes, and each is always in the pond or above it. | Where the bank is. |
+| They stack in towers | No two share a place in a tower, and none sits on thin air, however often he has dived. Until he dives, each keeps its seat and level, and rides along with the seat wherever that's in the pond. | That the seats are always in the pond, and that a tower is drawn at its true height. |
 | None is stuck | | A scripted player, which tries its moves in advance, wins every pond, and gets a last froglet aboard from 24 spots round each bank and 8 round the caiman. |
-| The snout wakes him | Until the pond is won, a splash in the circle wakes a sleeping caiman, and nothing else does. Nobody is aboard while he's under, and nobody falls off otherwise. | That he then dives and comes up asleep, and that the circle is drawn at its true size. |
-| A dunking only costs a paddle | Paddling makes no ring and never wakes him, so no froglet loses its place by it. | That slowing down sinks you, and that you reach the shore. |
+| The snout wakes him | Until the pond is won, a splash in the circle wakes a sleeping caiman, and nothing else does. He then glares, dives and dozes off, each for its full time. Nobody is aboard while he's under. | That the circle is drawn at its true size. |
+| A dunking only costs a paddle | The lizard can't run slowly, and sinks only by slowing down. From the step that sinks it to the one that lands it, it makes no ring and never wakes him, so no froglet loses its place by it. It makes for the nearest of 72 landings. Whatever is pressed, each step brings it nearer at a paddling pace or better, until it climbs out with all its breath. | That letting go or running out of breath slows it, that the landings are on the bank, and that it paddles no faster. From every spot of a 10-unit grid on each pond, it's ashore in under 3 seconds. |
+| A dash starts with a splash | | Its first foot lands on water, from every 3° of each bank, by keys or aimed at any spot of a 60-unit grid. A press that's held to the far bank starts no second dash. |
 
-Froglets also move by themselves: they shoulder each other apart, and swim clear of the bank, the snout and the caiman's flanks. That's what keeps them out of corners. No test listens to the sound.
+Froglets also move by themselves: they shoulder each other apart, and swim clear of the bank, the snout and the caiman's flanks. That's what keeps them out of corners, and it's only tested. No test listens to the sound.
+
+Where the proofs stop:
+
+- They're about any one step of the game. That the page feeds it the right controls and times, and paints what comes of it, is only tested.
+- The claims use the code's own geometry and tuning, such as distances, the bank's shape and how a ring fades. Only tests check those.
+- The paddle's progress is proved, to a hundredth of a unit, for steps of a millisecond to a second, and within 10,000 units of the middle. A tile is 20 units wide.
+- That froglets start in the pond is checked at run time, as each game is set up.
 
 ## The code
 
