@@ -68,3 +68,10 @@ test "it flies to where a turning caiman's seat is going to be" {
   for _ in 0..115 { caiman.step(0.01) }
   expect flight.seat is some(seat) and distance(flight.to, caiman.seat(seat)) < 0.01
 }
+
+test "tossed at a slanting bank, it still flies the way that it was tossed" {
+  var flier = Froglet { place: point(-400, -100) }, towers = copy no_towers
+  flier.step(oval, sleeper, hairpin_at(-400, -100), origin, edit towers, 0.02)
+  while flier.is_flying() { flier.step(oval, sleeper, [], origin, edit towers, 0.02) }
+  expect flier.place.x.is_near(-400, 0.01) and flier.place.y < -190.0
+}
