@@ -1,3 +1,6 @@
+import math { tau }
+import ./levels { Level }
+import ./lizard { water_grid }
 import ./plane { point }
 import ./ripples { ring_at }
 
@@ -74,4 +77,29 @@ test "tossed at a slanting bank, it still flies the way that it was tossed" {
   flier.step(oval, sleeper, hairpin_at(-400, -100), origin, edit towers, 0.02)
   while flier.is_flying() { flier.step(oval, sleeper, [], origin, edit towers, 0.02) }
   expect flier.place.x.is_near(-400, 0.01) and flier.place.y < -190.0
+}
+
+// Short, middling and long tosses, every 15°.
+fn all_tosses() -> List<Point> {
+  [30.0, 150.0, 300.0].flat_map(
+    length => List.filled_by(24, step => direction(tau * F64(step) / 24.0) * length)
+  )
+}
+
+test "any toss goes forward to a seat, or else straight on until it's spent or meets the bank" {
+  set_time_limit(2m)
+  level = each(Level.all)
+  pond = level.pond()
+  for from in water_grid(pond, 20).filter(place => pond.holds(place)) {
+    for toss in all_tosses() {
+      flight = plan_flight(from, toss, pond, level.caiman(), no_towers)
+      if flight.seat is not none {
+        expect (flight.to - from).dot(toss) > 0.0
+      } else {
+        expect distance(flight.to, nearest_on_line(flight.to, from, from + toss)) < 0.01
+        expect pond.holds(flight.to)
+        expect flight.to == from + toss or pond.room_at(flight.to) < 20.0
+      }
+    }
+  }
 }
