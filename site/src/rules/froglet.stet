@@ -153,7 +153,7 @@ fn shy_away(away: Point, gap: F64, berth: F64, top_speed: F64) -> Point {
 // It makes for the lowest tower in reach, and otherwise comes down in the water.
 fn plan_flight(from: Point, toss: Point, pond: Pond, caiman: Caiman, towers: Towers) -> Flight {
   target = caiman.after(flight_seconds)
-  var best = Flight { from, to: pond.keep_in(from, from + toss), seat: none }
+  var best = Flight { from, to: pond.furthest_toward(from, from + toss), seat: none }
   if not caiman.is_asleep() { return best }
 
   var least_effort = F64.infinity()

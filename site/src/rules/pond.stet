@@ -41,3 +41,16 @@ pub fn Pond.keep_in(self, from: Point, to: Point) -> Point {
   beside_bank = bank - bank.normalize_or_zero() * (bank_margin + 0.01)
   if @holds(beside_bank) { beside_bank } else { from }
 }
+
+// Where a froglet comes down if it's thrown from one place at another. It falls short of the bank.
+pub fn Pond.furthest_toward(self, from: Point, to: Point) -> Point {
+  claim if @holds(from) { @holds(result) }
+
+  if @holds(to) { return to }
+  for hundredths in reverse 1..100 {
+    place = from.mix(to, F64(hundredths) / 100.0)
+    if @holds(place) { return place }
+  }
+
+  from
+}
