@@ -103,3 +103,22 @@ test "any toss goes forward to a seat, or else straight on until it's spent or m
     }
   }
 }
+
+// Tosses a froglet northward from (x, y), and returns it as it lands. The caiman's time passes too.
+fn tossed_from(x: F64, y: F64, edit caiman: Caiman, seconds: F64) -> Froglet {
+  var froglet = Froglet { place: point(x, y) }, towers = copy no_towers
+  froglet.step(oval, caiman, hairpin_at(x, y), origin, edit towers, seconds)
+  while froglet.is_flying() {
+    caiman.step(seconds)
+    froglet.step(oval, caiman, [], origin, edit towers, seconds)
+  }
+
+  froglet
+}
+
+test "tossed at a caiman who's coming up, it stays on his back" {
+  var caiman = Caiman { ..sleeper, mood: :diving(3) }
+  froglet = tossed_from(5, 300, edit caiman, 0.02)
+  expect caiman.is_asleep() and caiman.has_body_at(froglet.place)
+  expect froglet.is_aboard()
+}
