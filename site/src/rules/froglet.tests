@@ -122,3 +122,14 @@ test "tossed at a caiman who's coming up, it stays on his back" {
   expect caiman.is_asleep() and caiman.has_body_at(froglet.place)
   expect froglet.is_aboard()
 }
+
+test "whenever in his waking it's tossed, it boards just if he's asleep as it comes down" {
+  seconds = each(0.02, 1.0 / 60.0, 1.0 / 144.0)
+  var caiman = Caiman { ..sleeper, spin: each(0.0, 0.08), mood: :glaring(0) }
+  for _ in 0..(5.0 / seconds).to_int_clamped() {
+    var later = copy caiman
+    froglet = tossed_from(5, 300, edit later, seconds)
+    expect froglet.is_aboard() == later.is_asleep()
+    caiman.step(seconds)
+  }
+}
