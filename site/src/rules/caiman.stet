@@ -55,6 +55,15 @@ pub fn Caiman.after(self, seconds: F64) -> Caiman {
   Caiman { ..self, angle: @angle + @spin * seconds }
 }
 
+// Whether it will be asleep after a while, if nothing more wakes it.
+pub fn Caiman.is_asleep_after(self, seconds: F64) -> Bool {
+  match @mood {
+    :asleep => true
+    :glaring(so_far) => so_far + seconds >= glare_seconds + dive_seconds
+    :diving(so_far) => so_far + seconds >= dive_seconds
+  }
+}
+
 // Returns whether the splash woke it.
 pub fn Caiman.hear(edit self, splash: Point) -> Bool {
   claim result == (old @is_asleep() and distance(splash, old @snout()) < earshot)

@@ -154,7 +154,9 @@ fn shy_away(away: Point, gap: F64, berth: F64, top_speed: F64) -> Point {
 fn plan_flight(from: Point, toss: Point, pond: Pond, caiman: Caiman, towers: Towers) -> Flight {
   target = caiman.after(flight_seconds)
   var best = Flight { from, to: pond.furthest_toward(from, from + toss), seat: none }
-  if not caiman.is_asleep() { return best }
+
+  // A flight runs over by a step or two, so a close call is left for the landing to settle.
+  if not caiman.is_asleep_after(flight_seconds + 0.05) { return best }
 
   var least_effort = F64.infinity()
   for seat in 0..seat_count {
