@@ -1,5 +1,6 @@
 // These play whole dashes, to check that the game can be played as the brief says.
 import math { pi, tau }
+import ./crowd { expect_smooth_landings }
 import ./game { Game, longest_step, play, sprint_toward }
 import ./levels { Level }
 import ./plane { direction, origin }
@@ -156,4 +157,15 @@ test "after a dive, the towers are built again from the bottom, on every pond" {
   play(edit game, Controls {}, 60)
   expect game.crowd.count_aboard() == 0 and game.caiman.is_asleep()
   board_a_dozen(edit game)
+}
+
+test "each froglet of the lesson's volley comes down at the height where it then sits" {
+  var game = Game(:soap_dish), pilot = Pilot { route: lesson_route }
+  for _ in 0..600 {
+    before = game.crowd
+    game.step(pilot.steer(game.lizard), longest_step)
+    expect_smooth_landings(before, game.crowd)
+  }
+
+  expect game.crowd.count_aboard() >= 12
 }
