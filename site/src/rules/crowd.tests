@@ -1,4 +1,4 @@
-import ./froglet { Doing, Flight, Perch }
+import ./froglet { Doing, Flight, Perch, hairpin_at }
 import ./plane { point }
 
 fn jostle_from(doing: Doing) -> Point {
@@ -16,6 +16,33 @@ pub fn expect_smooth_landings(before: Crowd, after: Crowd) {
   for index, froglet in after.froglets {
     if before.froglets[index].doing is :flying(flight) and froglet.doing is :aboard(perch) {
       expect flight.level == perch.level
+    }
+  }
+}
+
+type Pause = Int where 0 <= it <= 40
+data Pop { froglet: u8, wakes_caiman: Bool, pause: Pause }
+type Pops = List<Pop> where it.size <= 40
+
+test "however tosses and dives overlap, each froglet flies to the level that it takes" (
+  pops: Pops,
+) {
+  pond = Pond { half_width: 540, half_height: 330 }
+  var crowd = Crowd(pond, List.filled_by(12, index => point(22.0 * F64(index) - 150.0, 200)))
+  var caiman = Caiman { center: origin, angle: 0 }, rings = List<Ring>()
+  can_wake = each(false, true)
+  for at, pop in pops {
+    place = crowd.froglets[pop.froglet % 12].place
+    rings.append(hairpin_at(place.x, place.y))
+    if can_wake and pop.wakes_caiman { _ = caiman.hear(caiman.snout()) }
+
+    // With no pause, the next one is tossed in the same step. After the last, they all come down.
+    for _ in 0..(if at == pops.size - 1 { 60 } else { pop.pause }) {
+      before = crowd
+      caiman.step(0.02)
+      crowd.step(caiman, rings, 0.02)
+      rings.clear()
+      expect_smooth_landings(before, crowd)
     }
   }
 }

@@ -9,7 +9,7 @@ const sleeper = Caiman { center: origin, angle: 0 }
 const no_towers: Towers = [0; seat_count]
 
 // The rings of a hairpin that was run northward past (x, y).
-fn hairpin_at(x: F64, y: F64) -> List<Ring> {
+pub fn hairpin_at(x: F64, y: F64) -> List<Ring> {
   [ring_at(x - 70.0, y, 70, heading: point(0, -1)), ring_at(x + 30.0, y, 30, heading: point(0, 1))]
 }
 
