@@ -71,7 +71,8 @@ pub fn Crowd.step(edit self, caiman: Caiman, rings: [Ring], seconds: F64) {
     }
 
     jostle = jostle_of(@froglets, index)
-    @froglets[index].step(@pond, caiman, rings, jostle, edit towers, seconds)
+    booked = booked_by(@froglets)
+    @froglets[index].step(@pond, caiman, rings, jostle, booked, edit towers, seconds)
   }
 }
 
@@ -119,6 +120,16 @@ fn towers_of(froglets: [Froglet]) -> Towers {
   }
 
   towers
+}
+
+// Flights all last as long, so one that takes off now lands on top of these.
+fn booked_by(froglets: [Froglet]) -> Towers {
+  var booked = towers_of(froglets)
+  for froglet in froglets {
+    if froglet.doing is :flying(flight) and flight.seat is some(seat) { booked[seat] += 1 }
+  }
+
+  booked
 }
 
 // Floating froglets shoulder each other aside, so that a gathered crowd can still be counted.

@@ -19,7 +19,7 @@ const flank_berth = girth + 30.0
 // How quickly a floating froglet takes on the speed of the water, in shares a second.
 const grip = 9.0
 
-// `level` is how tall the tower on its seat was when it took off.
+// `level` is how tall the tower on its seat will be when it gets there.
 pub data Flight { from: Point, to: Point, seat: Seat?, level: Int = 0, seconds: F64 = 0.0 }
 
 // `level` counts the froglets underneath, and `seconds` is how long it has been there.
@@ -58,13 +58,15 @@ pub spec fn Froglet.has_flown(self, flight: Flight, caiman: Caiman, seconds: F64
   }
 }
 
-// `jostle` is the velocity that its neighbors give it.
+// `jostle` is the velocity that its neighbors give it. `booked` is the towers as they'll be once
+// everyone in the air has landed.
 pub fn Froglet.step(
   edit self,
   pond: Pond,
   caiman: Caiman,
   rings: [Ring],
   jostle: Point,
+  booked: Towers,
   edit towers: Towers,
   seconds: F64,
 ) {
@@ -94,7 +96,7 @@ pub fn Froglet.step(
   match @doing {
     :floating => {
       if toss_at(rings, @place) is some(toss) {
-        @doing = :flying(plan_flight(@place, toss, pond, caiman, towers))
+        @doing = :flying(plan_flight(@place, toss, pond, caiman, booked))
       } else {
         goal = @drift(push_at(rings, @place) + jostle + swimming_at(@place, pond, caiman), seconds)
       }
