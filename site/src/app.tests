@@ -8,7 +8,7 @@ import ./rules/lizard { Controls }
 import ./rules/plane { Point, direction, distance, origin, point }
 import ./rules/ripples { push_at }
 import ./tabs {
-  advice, canvas, color_on_pond, open_game, open_page, open_with_records, score, screen,
+  advice, canvas, color_on_pond, open_game, open_page, open_with_records, point_at, score, screen,
   shows_froglet_at, shows_lizard_at,
 }
 
@@ -245,4 +245,23 @@ test "random clicks and keys never break the page" {
   tab = open_page()
   tab.set_frame_rate(4)
   tab.run_random_steps(30)
+}
+
+test "a stray key doesn't turn a press on the land into a dash" {
+  tab = open_game()
+  point_at(tab, point(-600, 0))
+  tab.pointer_down()
+  tab.key_down("left")
+  wait(1s)
+  expect score(tab)[1] == "0:00.0"
+}
+
+test "a stray key doesn't stop the lizard from circling a pointer that's held still" {
+  tab = open_game()
+  point_at(tab, point(-240, 60))
+  tab.pointer_down()
+  wait(2s)
+  tab.press("space")
+  wait(4050ms)
+  expect score(tab)[1] == "0:06.0"
 }
