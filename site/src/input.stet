@@ -16,12 +16,14 @@ pub fn is_game_key(code: Str) -> Bool { command_for(code) is not none }
 
 // `pressed` is the id of the pointer that's down. Any other finger is ignored until it lifts.
 pub type Input { target: Point? = none, pressed: Int? = none, keys: Set<Text> = Set() }
+  // A pointer that's down has the steering. Failing that, any keys that are held have it.
+  claim if @pressed is not none { @target is not none } else { @keys.is_empty() or @target is none }
 
 pub fn Input.new() -> Input { Input {} }
 
 pub fn Input.press(edit self, pointer: Int, target: Point) {
   if @pressed is none { @pressed = pointer }
-  @move(pointer, target)
+  if @pressed == pointer { @target = target }
 }
 
 pub fn Input.move(edit self, pointer: Int, target: Point) {
@@ -43,6 +45,12 @@ pub fn Input.release_key(edit self, code: Str) { @keys.swap_remove(code) }
 fn Input.is_held(self, command: Command) -> Bool { @keys.any(code => command_for(code) == command) }
 
 pub fn Input.controls(self) -> Controls {
+  claim if @pressed is not none {
+    result.steering is :toward(_)
+  } else {
+    @keys.is_empty() or result.steering is :turn(_)
+  }
+
   turn = (if @is_held(:right) { 1.0 } else { 0.0 }) - (if @is_held(:left) { 1.0 } else { 0.0 })
   Controls {
     is_sprinting: @pressed is not none or @is_held(:sprint),
