@@ -32,12 +32,14 @@ pub fn Input.move(edit self, pointer: Int, target: Point) {
 }
 
 pub fn Input.lift(edit self, pointer: Int) {
-  if @pressed == pointer { @pressed = none }
+  if @pressed != pointer { return }
+  @pressed = none
+  if not @keys.is_empty() { @target = none }
 }
 
 pub fn Input.hold_key(edit self, code: Str) {
   @keys.add(code)
-  @target = none
+  if @pressed is none { @target = none }
 }
 
 pub fn Input.release_key(edit self, code: Str) { @keys.swap_remove(code) }
