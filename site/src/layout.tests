@@ -1,9 +1,12 @@
 // Checks that the panels which float over the canvas leave the game in view.
-import test_tabs { BoundingBox, BrowserTab, css }
+import math { tau }
+import test_tabs { BoundingBox, BrowserTab, css, wait }
 import ./picture/camera { Camera }
 import ./rules/game { Game }
+import ./rules/levels { Level }
+import ./rules/lizard { Lizard, water_grid }
 import ./rules/plane { Point, point }
-import ./tabs { open_page }
+import ./tabs { advice, open_page }
 
 with test_tabs
 
@@ -22,4 +25,36 @@ fn covered(tab: BrowserTab, size: Point, places: [Point]) -> List<Point> {
 test "on a small phone, the lizard starts in view" {
   size = point(375, 553)
   expect covered(open_page(size: size), size, [Game(:soap_dish).lizard.place]) == []
+}
+
+// Spots all over every pond, and all round the lizard's path on its bank.
+fn everywhere() -> List<Point> {
+  Level.all.flat_map(level => {
+    path = List.filled_by(120, step => Lizard(level.pond(), tau * F64(step) / 120.0).place)
+    path + water_grid(level.pond(), 60)
+  })
+}
+
+// These include both sides of each size at which the panels are rearranged.
+const widths = [320, 360, 412, 479, 480, 568, 639, 640, 667, 844, 1024, 1280, 1920]
+const heights = [280, 320, 375, 479, 480, 553, 640, 720, 1080]
+
+test "in any window, no panel covers the water or the lizard's path round it" {
+  set_time_limit(4m)
+  tab = open_page()
+  tab.set_frame_rate(10)
+  wait(11s)
+  expect advice(tab).starts_with("Reach the bank")  // This is the longest advice.
+  places = everywhere()
+  var cramped = List<(Int, Int)>()
+  for width in widths {
+    for height in heights {
+      tab.resize(width, height)
+      if not covered(tab, point(F64(width), F64(height)), places).is_empty() {
+        cramped.push((width, height))
+      }
+    }
+  }
+
+  expect cramped == []
 }
