@@ -96,7 +96,9 @@ pub fn Froglet.step(
   match @doing {
     :floating => {
       if toss_at(rings, @place) is some(toss) {
-        @doing = :flying(plan_flight(@place, toss, pond, caiman, booked))
+        flight = plan_flight(@place, toss, pond, caiman, towers)
+        level = if flight.seat is some(seat) { booked[seat] } else { 0 }
+        @doing = :flying(Flight { ..flight, level })
       } else {
         goal = @drift(push_at(rings, @place) + jostle + swimming_at(@place, pond, caiman), seconds)
       }
@@ -167,7 +169,7 @@ fn plan_flight(from: Point, toss: Point, pond: Pond, caiman: Caiman, towers: Tow
     is_in_reach = stretch < reach + swerve * toss.length() and (to - from).dot(toss) > 0.0
     effort = stretch + 20.0 * F64(towers[seat])
     if is_in_reach and effort < least_effort {
-      best = Flight { from, to, seat, level: towers[seat] }
+      best = Flight { from, to, seat }
       least_effort = effort
     }
   }
