@@ -31,7 +31,8 @@ canvas {
   outline: none;
 }
 
-/* The words float over the pond, and let the pointer through to it. */
+/* The words float over the canvas, and let the pointer through to it. picture/camera.stet keeps
+   the pond clear of them, in each of the layouts below. */
 main > header {
   position: absolute;
   inset: 0 0 auto;
@@ -177,9 +178,10 @@ kbd { border-radius: 5px; color: var(--cream) }
 }
 
 /* A phone on its side has room beside the pond, and none above it. */
-@media (height < 480px) and (width >= 640px) {
+@media (height < 480px) and (orientation: landscape) {
   main > header { padding-inline: 12px; background: none }
-  .score { position: absolute; top: 70px; left: 12px; flex-direction: column; gap: 4px; padding: 10px; border-radius: 16px }
+  .score { position: absolute; top: 70px; left: 12px; grid-column: auto; flex-direction: column; gap: 4px; padding: 10px; border-radius: 16px }
+  .tools { display: grid; grid-template-columns: auto auto }
   .placard { gap: 6px; padding: 10px 14px; font-size: 0.8rem }
   .placard:not(.victory) { right: 12px; bottom: 34px; width: 14.5rem }
   h2 { font-size: 1.1rem }

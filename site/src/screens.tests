@@ -12,9 +12,9 @@ with test_tabs
 
 // `scale` is pixels to a unit of the pond. It's worked out by hand, so as not to trust the camera.
 table Screen     | width: Int | height: Int | pixel_ratio: F64 | scale: F64 | is_turned: Bool {
-  laptop         | 1280       | 720         | 1.25             | 0.78072    | false
+  laptop         | 1280       | 720         | 1.25             | 0.76242    | false
   upright_phone  | 390        | 800         | 3.0              | 0.46988    | true
-  sideways_phone | 844        | 390         | 2.0              | 0.42289    | false
+  sideways_phone | 844        | 390         | 2.0              | 0.44832    | false
 }
 
 fn Screen.pixel_of(self, place: Point) -> Point {

@@ -8,7 +8,7 @@ pub const canvas = css("canvas")
 pub const screen = point(1290, 920)
 
 // Here it's half a pixel, which is quicker to paint.
-pub const small_screen = point(645, 500)
+pub const small_screen = point(645, 540)
 
 pub fn open_page(size: Point = small_screen) -> BrowserTab {
   tab = open_blank_tab()

@@ -1,10 +1,12 @@
 // How the pond is fitted to the screen. On a tall screen it's given a quarter turn.
 import math { pi }
-import ../rules/plane { Point, direction, origin }
+import ../rules/plane { Point, direction, origin, point }
 
 // Every pond fits in this, along with its bank.
-const scene_length = 1290.0
-const scene_breadth = 830.0
+const scene = point(1290, 830)
+
+// The water, and the lizard's path round it, fit in this.
+const play_area = point(1190, 745)
 
 // `size` is the screen's, in CSS pixels, and `focus` is the spot on the pond that's in its middle.
 pub data Camera { size: Point, focus: Point = origin, zoom: F64 = 1.0 }
@@ -18,16 +20,28 @@ pub fn Camera.turn(self) -> F64 {
 // The direction on the pond that's up on the screen. Height is drawn that way too.
 pub fn Camera.up(self) -> Point { direction(-pi / 2.0 - @turn()) }
 
-// Pixels to a unit of the pond. This leaves room for the words above and below it.
-pub fn Camera.scale(self) -> F64 {
-  height = @size.y - min(90.0, @size.y * 0.1)
-  fit = if @is_turned() {
-    min(@size.x / scene_breadth, height / scene_length)
-  } else {
-    min(@size.x / scene_length, height / scene_breadth)
-  }
+// The pixels that style.css needs for its panels, at each side and at the top and bottom.
+table margin_for(is_sideways_phone: Bool, is_narrow: Bool) -> Point {
+  false | false => point(0, 76)
+  false | true  => point(0, 106)
+  true  | false => point(104, 28)
+  true  | true  => point(104, 46)
+}
 
-  fit * @zoom
+// How much of the screen's middle is clear of the panels. A tiny window still shows a pond.
+fn Camera.clearing(self) -> Point {
+  room = @size - margin_for(@size.y < min(@size.x, 480.0), @size.x < 640.0) * 2.0
+  point(max(room.x, @size.x / 4.0), max(room.y, @size.y / 4.0))
+}
+
+// Pixels to a unit of the pond.
+pub fn Camera.scale(self) -> F64 {
+  min(@fit(scene, @size), @fit(play_area, @clearing())) * @zoom
+}
+
+fn Camera.fit(self, area: Point, pixels: Point) -> F64 {
+  shown = if @is_turned() { point(area.y, area.x) } else { area }
+  min(pixels.x / shown.x, pixels.y / shown.y)
 }
 
 pub fn Camera.to_screen(self, place: Point) -> Point {
