@@ -6,25 +6,17 @@ import ../rules/froglet { Flight, Froglet, Perch, flight_seconds }
 import ../rules/game { Game }
 import ../rules/plane { Point, origin, point }
 import ./brush { Brush, ink, shade }
+import ./camera { Camera }
 
 const skins = ["#ffd23f", "#ff8a3d", "#b6e23a", "#ffb02e", "#6cb8ff"]
 
 const flight_height = 130.0
 const storey_height = 17.0
 
-// Paints those that `is_wanted` picks, from the back of the pond to the front. A tower is painted
-// from the top down, so that every face shows.
+// Paints those that `is_wanted` picks.
 pub fn paint_froglets(brush: Brush, game: Game, time: F64, is_wanted: fn(Froglet) -> Bool) {
   froglets = game.crowd.froglets
-  var order =
-    List.filled_by(froglets.size, index => index).filter(index => is_wanted(froglets[index]))
-  order.sort_by(
-    index => (
-      brush.camera.to_screen(froglets[index].place).y.to_int_clamped(),
-      -level_of(froglets[index]),
-    )
-  )
-  for index in order {
+  for index in painting_order(brush.camera, froglets).filter(index => is_wanted(froglets[index])) {
     (froglet, skin) = (froglets[index], skins[index % skins.size])
     look = brush.camera.on_screen(game.lizard.place - froglet.place)
     brush.upright_at(froglet.place, () => match froglet.doing {
@@ -33,6 +25,27 @@ pub fn paint_froglets(brush: Brush, game: Game, time: F64, is_wanted: fn(Froglet
       :aboard(perch) => paint_sitter(brush, skin, perch, game.caiman, time)
     })
   }
+}
+
+// This runs from the back of the pond to the front. A tower is painted from the top down, so that
+// every face shows.
+fn painting_order(camera: Camera, froglets: [Froglet]) -> List<Int> {
+  claim is_permutation(result, range_list(0, froglets.size))
+
+  // No tower is painted over a froglet that's still loose.
+  claim every later in 0..result.size {
+    every earlier in 0..later {
+      if froglets[result[later]].is_aboard() { froglets[result[earlier]].is_aboard() }
+    }
+  }
+
+  var order = List.filled_by(froglets.size, index => index)
+  order.sort_by(index => {
+    froglet = froglets[index]
+    (camera.to_screen(froglet.place).y.to_int_clamped(), -level_of(froglet))
+  })
+
+  order
 }
 
 fn level_of(froglet: Froglet) -> Int {
