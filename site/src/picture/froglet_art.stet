@@ -1,10 +1,9 @@
 // Froglets: wide-eyed in the water, flailing in the air, and smug in their towers.
 import browser
 import math { tau }
-import ../rules/caiman { Caiman }
 import ../rules/froglet { Flight, Froglet, Perch, flight_seconds }
 import ../rules/game { Game }
-import ../rules/plane { Point, origin, point }
+import ../rules/plane { Point, direction, distance, origin, point }
 import ./brush { Brush, ink, shade }
 import ./camera { Camera }
 
@@ -22,13 +21,13 @@ pub fn paint_froglets(brush: Brush, game: Game, time: F64, is_wanted: fn(Froglet
     brush.upright_at(froglet.place, () => match froglet.doing {
       :floating => paint_swimmer(brush, skin, look, time + F64(index) * 1.7)
       :flying(flight) => paint_flier(brush, skin, flight, if index % 2 == 0 { tau } else { -tau })
-      :aboard(perch) => paint_sitter(brush, skin, perch, game.caiman, time)
+      :aboard(perch) => paint_sitter(brush, skin, perch, game, time)
     })
   }
 }
 
-// This runs from the back of the pond to the front. A tower is painted from the top down, so that
-// every face shows.
+// The towers and then the rest, each from the back of the pond to the front. A tower is painted
+// from the top down, so that every face shows.
 fn painting_order(camera: Camera, froglets: [Froglet]) -> List<Int> {
   claim is_permutation(result, range_list(0, froglets.size))
 
@@ -42,7 +41,11 @@ fn painting_order(camera: Camera, froglets: [Froglet]) -> List<Int> {
   var order = List.filled_by(froglets.size, index => index)
   order.sort_by(index => {
     froglet = froglets[index]
-    (camera.to_screen(froglet.place).y.to_int_clamped(), -level_of(froglet))
+    (
+      Int(not froglet.is_aboard()),
+      camera.to_screen(froglet.place).y.to_int_clamped(),
+      -level_of(froglet),
+    )
   })
 
   order
@@ -78,7 +81,8 @@ fn paint_flier(brush: Brush, skin: Str, flight: Flight, somersault: F64) {
   paint_alarm(brush)
 }
 
-fn paint_sitter(brush: Brush, skin: Str, perch: Perch, caiman: Caiman, time: F64) {
+fn paint_sitter(brush: Brush, skin: Str, perch: Perch, game: Game, time: F64) {
+  caiman = game.caiman
   is_smug = caiman.is_asleep()
 
   // When the caiman lies up and down the screen, its towers lean apart so as not to hide each
@@ -89,13 +93,26 @@ fn paint_sitter(brush: Brush, skin: Str, perch: Perch, caiman: Caiman, time: F64
   // A wave runs up each tower, and grows as it goes.
   level = F64(perch.level)
   wave = (time * (if is_smug { 2.3 } else { 16.0 }) + F64(perch.seat) * 1.9 - level * 0.45).sin()
-  brush.pen.translate((lean + wave * 1.5) * level, -5.0 - storey_height * level)
+  rise = point((lean + wave * 1.5) * level, -5.0 - storey_height * level)
+  brush.pen.global_alpha =
+    opacity_at(seat + rise.rotate(direction(-brush.camera.turn())), game.crowd.froglets)
+  brush.pen.translate(rise.x, rise.y)
   brush.pen.rotate(wave * min(level * 0.05, 0.22))
   squash = 0.45 * (-5.0 * perch.seconds).exp() * (perch.seconds * 22.0).cos()
   brush.pen.scale(1.08 + squash, 1.08 - squash)
   for x in [-9.0, 9.0] { brush.oval(x, 4, 4.6, 4.2, skin, edge: 1.3) }
   paint_body(brush, skin)
   if is_smug { paint_smirk(brush, skin) } else { paint_alarm(brush) }
+}
+
+// A tower fades where it stands before a swimmer, who'd otherwise look like part of it.
+fn opacity_at(place: Point, froglets: [Froglet]) -> F64 {
+  var gap = F64.infinity()
+  for froglet in froglets {
+    if froglet.is_floating() { gap = min(gap, distance(froglet.place, place)) }
+  }
+
+  ((gap - 28.0) / 20.0).clamp(0.2, 1)
 }
 
 fn paint_body(brush: Brush, skin: Str) {
