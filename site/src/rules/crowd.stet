@@ -1,6 +1,6 @@
 // All the froglets in one pond.
 import ./caiman { Caiman, Seat, seat_count }
-import ./froglet { Froglet, Towers, has_drifted }
+import ./froglet { Froglet, Towers, has_drifted, has_kept_course }
 import ./plane { Point, direction, limited, origin }
 import ./pond { Pond }
 import ./ripples { Ring, have_meeting_at, push_at }
@@ -85,6 +85,7 @@ pub spec fn can_follow(
   rings: [Ring],
   seconds: F64,
 ) -> Bool {
+  if not has_kept_course(before, after, pond) { return false }
   match before.doing {
     :floating => not after.is_aboard() and after.is_flying() == have_meeting_at(rings, before.place)
     :flying(flight) => after.has_flown(flight, caiman, seconds)

@@ -58,6 +58,22 @@ pub spec fn Froglet.has_flown(self, flight: Flight, caiman: Caiman, seconds: F64
   }
 }
 
+// A flight sets out from where the froglet was, and carries it evenly to its end. Only the bank can
+// move it off that line. This isn't given the rings, so they can't.
+pub spec fn has_kept_course(before: Froglet, after: Froglet, pond: Pond) -> Bool {
+  match (before.doing, after.doing) {
+    (:flying(_), :flying(flight)) => {
+      along = min(flight.seconds / flight_seconds, 1.0)
+      identical(after.place, pond.keep_in(before.place, flight.from.mix(flight.to, along)))
+    }
+    (_, :flying(flight)) => identical(flight.from, before.place)
+      and flight.seconds == 0.0
+      and identical(after.place, before.place)
+    (:flying(_), _) => identical(after.place, before.place)
+    else => true
+  }
+}
+
 // `jostle` is the velocity that its neighbors give it. `booked` is the towers as they'll be once
 // everyone in the air has landed.
 pub fn Froglet.step(
@@ -78,6 +94,7 @@ pub fn Froglet.step(
   }
 
   claim if (old @doing) is :flying(flight) { @has_flown(flight, caiman, seconds) }
+  claim if pond.holds(old @place) { has_kept_course(old self, self, pond) }
   claim if not caiman.is_afloat() { not @is_aboard() }
   claim if old @is_floating() and @is_floating() {
     has_drifted(old self, self, pond, caiman, push_at(rings, old @place), jostle, seconds)
