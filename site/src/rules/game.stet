@@ -35,6 +35,8 @@ pub fn Game.with_froglets(level: Level, places: [Point]) -> Game {
 }
 
 pub fn Game.is_won(self) -> Bool {
+  claim result == (@caiman.mood is :asleep and @crowd.count_aboard() == @crowd.froglets.size)
+
   @caiman.is_asleep() and @crowd.froglets.all(froglet => froglet.is_aboard())
 }
 
@@ -109,6 +111,17 @@ pub fn Game.step(edit self, controls: Controls, seconds: F64) {
 
   // Neither the rings, the froglets nor the caiman can hold the lizard up.
   claim identical(@lizard, stepped(old @lizard, @crowd.pond, controls, seconds))
+
+  // The pond and the caiman stay where they are, though he may turn.
+  claim identical(@crowd.pond, old @crowd.pond) and identical(@caiman.center, old @caiman.center)
+
+  // Until the win, the clock counts just the time off the bank.
+  claim if not old @is_won() {
+    identical(
+      @seconds,
+      if (old @lizard.gait) is :ashore { old @seconds } else { old @seconds + seconds },
+    )
+  }
 
   // Nothing can spoil a win, or change its time.
   claim if old @is_won() { @is_won() and identical(@seconds, old @seconds) }

@@ -85,6 +85,15 @@ pub fn Lizard.step(edit self, pond: Pond, controls: Controls, seconds: F64) -> F
       and is_nearest_landing(pond, @place, landing)
   }
 
+  // A sprint carries it forward at its speed, and can't end on the water without a dunking.
+  claim if (old @gait) is :sprinting {
+    if @gait is :ashore {
+      not pond.is_water(@place)
+    } else {
+      identical(@place, old @place + direction(@heading) * (@speed * seconds))
+    }
+  }
+
   // Whatever is pressed, a dunked lizard gains on its landing until it climbs out there, rested.
   claim if (old @gait) is :paddling(landing) {
     if distance(old @place, landing) > paddle_speed * seconds {
