@@ -13,8 +13,9 @@ pub fn ring_at(x: F64, y: F64, radius: F64, heading: Point = east) -> Ring {
 
 test "a ring pushes straight outward, and only under its band" {
   rings = [ring_at(0, 0, 80)]
-  expect distance(push_at(rings, point(0, each(73.0, 80.0, 87.0))), point(0, 39)) < 0.001
-  expect push_at(rings, point(0, each(0.0, 71.0, 89.0))) == origin
+  expect distance(push_at(rings, point(0, each(72.1, 73.0, 80.0, 87.0, 87.9))), point(0, 39))
+    < 0.001
+  expect push_at(rings, point(0, each(0.0, 71.0, 71.9, 88.1, 89.0))) == origin
 }
 
 test "many rings together never push as fast as they spread" {
