@@ -20,7 +20,13 @@ pub fn paint_froglets(brush: Brush, game: Game, time: F64, is_wanted: fn(Froglet
     look = brush.camera.on_screen(game.lizard.place - froglet.place)
     brush.upright_at(froglet.place, () => match froglet.doing {
       :floating => paint_swimmer(brush, skin, look, time + F64(index) * 1.7)
-      :flying(flight) => paint_flier(brush, skin, flight, if index % 2 == 0 { tau } else { -tau })
+      :flying(flight) => paint_flier(
+        brush,
+        skin,
+        flight,
+        game.crowd.landing_level(index),
+        if index % 2 == 0 { tau } else { -tau },
+      )
       :aboard(perch) => paint_sitter(brush, skin, perch, game, time)
     })
   }
@@ -67,11 +73,11 @@ fn paint_swimmer(brush: Brush, skin: Str, look: Point, time: F64) {
   brush.curve("M-4 1Q0 3.5 4 1", ink, 1.2)
 }
 
-fn paint_flier(brush: Brush, skin: Str, flight: Flight, somersault: F64) {
+fn paint_flier(brush: Brush, skin: Str, flight: Flight, level: Int, somersault: F64) {
   along = min(flight.seconds / flight_seconds, 1.0)
   arc = 4.0 * along * (1.0 - along)
   brush.oval(0, 6, 11.0 - 4.0 * arc, 6.0 - 2.0 * arc, shade)
-  brush.pen.translate(0, -flight_height * arc - storey_height * F64(flight.level) * along)
+  brush.pen.translate(0, -flight_height * arc - storey_height * F64(level) * along)
   brush.pen.rotate(somersault * along)
   brush.pen.scale(1.0 + 0.7 * arc, 1.0 + 0.7 * arc)
   limbs = "M-5 4L-12 11L-11 19M5 4L12 11L11 19M-7 0L-17 -6M7 0L17 -6"

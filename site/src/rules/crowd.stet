@@ -1,6 +1,6 @@
 // All the froglets in one pond.
 import ./caiman { Caiman, Seat, seat_count }
-import ./froglet { Froglet, Towers, has_drifted, has_kept_course }
+import ./froglet { Flight, Froglet, Towers, has_drifted, has_kept_course }
 import ./plane { Point, direction, limited, origin }
 import ./pond { Pond }
 import ./ripples { Ring, have_meeting_at, push_at }
@@ -55,6 +55,20 @@ pub fn Crowd.new(pond: Pond, places: [Point]) -> Crowd {
 
 pub fn Crowd.count_aboard(self) -> Int { @froglets.count(froglet => froglet.is_aboard()) }
 
+// The level that a froglet is flying to, or 0 if it's bound for no tower. Flights all last as long,
+// so it lands on top of those that set out before it.
+pub fn Crowd.landing_level(self, index: Int) -> Int {
+  :flying(Flight { seat: some(seat), seconds, .. }) = @froglets[index].doing else return 0
+  var level = towers_of(@froglets)[seat]
+  for other_index, other in @froglets {
+    :flying(flight) = other.doing else continue
+    is_ahead = flight.seconds > seconds or (flight.seconds == seconds and other_index < index)
+    if is_ahead and flight.seat == seat { level += 1 }
+  }
+
+  level
+}
+
 pub fn Crowd.step(edit self, caiman: Caiman, rings: [Ring], seconds: F64) {
   claim @froglets.size == old @froglets.size and identical(@pond, old @pond)
   claim every index in 0..@froglets.size {
@@ -71,8 +85,7 @@ pub fn Crowd.step(edit self, caiman: Caiman, rings: [Ring], seconds: F64) {
     }
 
     jostle = jostle_of(@froglets, index)
-    booked = booked_by(@froglets)
-    @froglets[index].step(@pond, caiman, rings, jostle, booked, edit towers, seconds)
+    @froglets[index].step(@pond, caiman, rings, jostle, edit towers, seconds)
   }
 }
 
@@ -121,16 +134,6 @@ fn towers_of(froglets: [Froglet]) -> Towers {
   }
 
   towers
-}
-
-// Flights all last as long, so one that takes off now lands on top of these.
-fn booked_by(froglets: [Froglet]) -> Towers {
-  var booked = towers_of(froglets)
-  for froglet in froglets {
-    if froglet.doing is :flying(flight) and flight.seat is some(seat) { booked[seat] += 1 }
-  }
-
-  booked
 }
 
 // Floating froglets shoulder each other aside, so that a gathered crowd can still be counted.

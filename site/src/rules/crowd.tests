@@ -14,8 +14,8 @@ test "only a neighbor that's afloat jostles a froglet" {
 // Whoever boarded in this step took the level that it was flying to.
 pub fn expect_smooth_landings(before: Crowd, after: Crowd) {
   for index, froglet in after.froglets {
-    if before.froglets[index].doing is :flying(flight) and froglet.doing is :aboard(perch) {
-      expect flight.level == perch.level
+    if before.froglets[index].is_flying() and froglet.doing is :aboard(perch) {
+      expect before.landing_level(index) == perch.level
     }
   }
 }
@@ -24,13 +24,10 @@ type Pause = Int where 0 <= it <= 40
 data Pop { froglet: u8, wakes_caiman: Bool, pause: Pause }
 type Pops = List<Pop> where it.size <= 40
 
-test "however tosses and dives overlap, each froglet flies to the level that it takes" (
-  pops: Pops,
-) {
+fn expect_smooth_volleys(pops: [Pop], can_wake: Bool) {
   pond = Pond { half_width: 540, half_height: 330 }
   var crowd = Crowd(pond, List.filled_by(12, index => point(22.0 * F64(index) - 150.0, 200)))
   var caiman = Caiman { center: origin, angle: 0 }, rings = List<Ring>()
-  can_wake = each(false, true)
   for at, pop in pops {
     place = crowd.froglets[pop.froglet % 12].place
     rings.append(hairpin_at(place.x, place.y))
@@ -45,4 +42,20 @@ test "however tosses and dives overlap, each froglet flies to the level that it 
       expect_smooth_landings(before, crowd)
     }
   }
+}
+
+test "however tosses and dives overlap, each froglet flies to the level that it takes" (
+  pops: Pops,
+) {
+  expect_smooth_volleys(pops, can_wake: each(false, true))
+}
+
+test "so does one that follows a froglet who just missed the surfacing caiman" {
+  pops = [(0, 40), (0, 40), (0, 40), (0, 25), (5, 2), (4, 0)].map(((froglet, pause)) => Pop {
+    froglet: u8(froglet),
+    wakes_caiman: true,
+    pause,
+  })
+
+  expect_smooth_volleys(pops, can_wake: true)
 }

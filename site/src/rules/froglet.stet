@@ -19,8 +19,7 @@ const flank_berth = girth + 30.0
 // How quickly a floating froglet takes on the speed of the water, in shares a second.
 const grip = 9.0
 
-// `level` is how tall the tower on its seat will be when it gets there.
-pub data Flight { from: Point, to: Point, seat: Seat?, level: Int = 0, seconds: F64 = 0.0 }
+pub data Flight { from: Point, to: Point, seat: Seat?, seconds: F64 = 0.0 }
 
 // `level` counts the froglets underneath, and `seconds` is how long it has been there.
 pub data Perch { seat: Seat, level: Int, seconds: F64 = 0.0 }
@@ -74,15 +73,13 @@ pub spec fn has_kept_course(before: Froglet, after: Froglet, pond: Pond) -> Bool
   }
 }
 
-// `jostle` is the velocity that its neighbors give it. `booked` is the towers as they'll be once
-// everyone in the air has landed.
+// `jostle` is the velocity that its neighbors give it.
 pub fn Froglet.step(
   edit self,
   pond: Pond,
   caiman: Caiman,
   rings: [Ring],
   jostle: Point,
-  booked: Towers,
   edit towers: Towers,
   seconds: F64,
 ) {
@@ -113,9 +110,7 @@ pub fn Froglet.step(
   match @doing {
     :floating => {
       if toss_at(rings, @place) is some(toss) {
-        flight = plan_flight(@place, toss, pond, caiman, towers)
-        level = if flight.seat is some(seat) { booked[seat] } else { 0 }
-        @doing = :flying(Flight { ..flight, level })
+        @doing = :flying(plan_flight(@place, toss, pond, caiman, towers))
       } else {
         goal = @drift(push_at(rings, @place) + jostle + swimming_at(@place, pond, caiman), seconds)
       }
