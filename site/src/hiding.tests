@@ -8,7 +8,8 @@ import ./tabs { color_on_pond, open_game, screen }
 
 with test_tabs
 
-// These build a tall tower on the first pond, and leave a straggler just beyond it.
+// These build a tall tower on the first pond, and leave a straggler just beyond it. If the rules
+// are retuned, find others with a search like the one in mouse_player.tests.
 const moves = [
   point(-24, -112), point(-230, 114), point(-44, -62), point(-50, 252), point(-98, 156),
   point(-300, 88), point(-120, 240), point(110, 64), point(18, 92), point(106, -76),
