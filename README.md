@@ -9,17 +9,6 @@ It's a web page that draws on a 2D canvas, written in Stet. Stet's pages are exp
     stet prove
     stet release        # writes the site to site/dist
 
-## Questions for the owner
-
-The spec doesn't settle these. Each says what the game does today.
-
-- **Should a late press be ignored?** One that's made while paddling, and held, starts a dash on landing. That includes a press that came just too late to catch a stumble.
-- **Should Space on "My turn" only end the lesson?** It starts a dash too, so a tap costs a dunking and over a second on the clock.
-- **How far may a froglet swerve for a seat?** It takes any in reach that isn't behind it, so it can fly almost at right angles to the toss.
-- **Should an unfinished game be kept?** A reload loses it. So does "Start this pond again" during the lesson, which starts the lesson's pond and not the player's.
-- **Should the caiman's body match his picture?** The rules use a plainer shape. A foot on the water within about 13 units of his hips or cheeks makes no ring, even in the red circle, and one on his snout or tail does.
-- **Should the cards move out of the way?** On a phone held sideways, the welcome can cover the caiman, and the victory can cover his final expression after 0.8 seconds. The last close-up can also cut off the tallest towers.
-
 ## How to play
 
 | | Mouse or finger | Keys |
@@ -29,11 +18,13 @@ The spec doesn't settle these. Each says what the game does today.
 | Walk round the bank | Point at the land | ← →, or A and D |
 
 - **Loop** wide round the froglets to gather them.
-- **Hairpin** to toss them: charge at the caiman past one side of the crowd, and turn hard back round the other. Those inside the bend fly the way you were going, and swerve a little to grab a seat.
-- **Reach the bank** within your 14 seconds of breath. If you run out, or let go, you sink and paddle ashore.
+- **Hairpin** to toss them: charge at the caiman past one side of the crowd, and turn hard back round the other. Those inside the bend fly the way you were going, and swerve to grab a seat. A froglet may take any in reach that isn't behind it, even almost at right angles to the toss.
+- **Reach the bank** within your 14 seconds of breath. If you run out, or let go, you sink and paddle ashore. A press that's made while paddling, and held, starts a dash on landing.
 - **Don't splash in the red circle,** or he dives and everyone floats off.
 
-A pointer that's held down has the steering, and otherwise any keys that are held have it. The clock only runs while you're off the bank, and the browser keeps your best time on each pond. A first visit opens with a lesson, which the footprints button plays again.
+A pointer that's held down has the steering, and otherwise any keys that are held have it. The clock only runs while you're off the bank. A reload drops an unfinished game, and keeps your best time on each pond.
+
+A first visit opens with a lesson, which the footprints button plays again.
 
 ## The rules that it keeps
 
