@@ -1,5 +1,6 @@
 // Opens the page for a test, and reads back its words and its pixels.
 import test_tabs { BrowserTab, TestColor, css, open_blank_tab, role, wait }
+import ./rules/levels { Level }
 import ./rules/plane { Point, direction, distance, origin, point }
 
 pub const canvas = css("canvas")
@@ -23,6 +24,11 @@ pub fn open_game(size: Point = small_screen) -> BrowserTab {
   tab.click("My turn")
   wait(200ms)
   tab
+}
+
+pub fn pick_pond(tab: BrowserTab, level: Level) {
+  tab.click("Pick a pond")
+  tab.click(css(".choices strong", text: level.title))
 }
 
 pub fn point_at(tab: BrowserTab, place: Point) {

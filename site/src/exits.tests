@@ -1,0 +1,32 @@
+// Checks each way of leaving the lesson.
+import test_tabs { BrowserTab, css, wait }
+import ./tabs { open_page, pick_pond, score }
+
+with test_tabs
+
+// Makes one short dash on the Clover, which ends in a paddle, and then asks for the lesson.
+fn open_lesson_from_clover() -> BrowserTab {
+  tab = open_page()
+  pick_pond(tab, :clover)
+  tab.key_down("space")
+  wait(500ms)
+  tab.key_up("space")
+  wait(3s)
+  expect score(tab) == ["0 / 48", "0:02.3"]
+  tab.click("Show me how")
+  wait(500ms)
+  tab
+}
+
+test "starting again during the lesson starts the Clover that was being played" {
+  tab = open_lesson_from_clover()
+  tab.click("Start this pond again")
+  expect score(tab) == ["0 / 48", "0:00.0"]
+  expect tab.is_visible("The Clover") and not tab.is_visible("My turn")
+}
+
+test "taking my turn brings the Clover back as it was" {
+  tab = open_lesson_from_clover()
+  tab.click("My turn")
+  expect score(tab) == ["0 / 48", "0:02.3"] and tab.is_visible("The Clover")
+}
