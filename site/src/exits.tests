@@ -1,5 +1,6 @@
 // Checks each way of leaving the lesson.
 import test_tabs { BrowserTab, css, wait }
+import ./rules/levels { Level }
 import ./tabs { open_page, pick_pond, score }
 
 with test_tabs
@@ -29,4 +30,19 @@ test "taking my turn brings the Clover back as it was" {
   tab = open_lesson_from_clover()
   tab.click("My turn")
   expect score(tab) == ["0 / 48", "0:02.3"] and tab.is_visible("The Clover")
+}
+
+test "on any pond, no button takes the lesson's pond for the player's" {
+  set_time_limit(2m)
+  level = each(Level.all)
+  tab = open_page()
+  pick_pond(tab, level)
+  for button in ["My turn", "Start this pond again"] {
+    tab.click("Show me how")
+    tab.click("Pick a pond")
+    expect tab.texts(css(`[aria-current="true"] strong`)) == [level.title]
+    tab.click("Back to the game")
+    tab.click(button)
+    expect tab.texts(css("h1 small")) == [level.title] and not tab.is_visible("My turn")
+  }
 }
