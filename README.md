@@ -24,7 +24,7 @@ It's a web page that draws on a 2D canvas, written in Stet. Stet's pages are exp
 
 A pointer that's held down has the steering, and otherwise any keys that are held have it. The clock only runs while you're off the bank. A reload drops an unfinished game, and keeps your best time on each pond.
 
-A first visit opens with a lesson, which the footprints button plays again.
+A first visit opens with a lesson, which the footprints button plays again. Your own game waits meanwhile: "My turn" brings it back, and "Start this pond again" starts it afresh.
 
 ## The rules that it keeps
 

@@ -30,7 +30,7 @@ view Page() {
     if session.is_choosing_pond {
       <PondMenu
         records={session.records}
-        current={session.game.level}
+        current={session.own_level}
         on.choose={session.start(value)}
         on.close={session.set_choosing_pond(false)}
       />
@@ -105,7 +105,7 @@ view Tools() {
     <Tool label="Pick a pond" on.click={session.set_choosing_pond(true)}>
       <Icon name={icons.layout_grid}/>
     </Tool>
-    <Tool label="Start this pond again" on.click={session.start(session.game.level)}>
+    <Tool label="Start this pond again" on.click={session.start(session.own_level)}>
       <Icon name={icons.rotate_ccw}/>
     </Tool>
     <Tool

@@ -28,6 +28,7 @@ var input = Input()
 // While the lesson plays, the player's own game waits.
 pub var lesson: Lesson? = if @records.best_tenths.is_empty() { Lesson {} } else { none }
 var waiting_game = Game(:soap_dish)
+pub live own_level = if @lesson is none { @game.level } else { @waiting_game.level }
 
 pub fn start(level: Level) {
   @is_choosing_pond = false
