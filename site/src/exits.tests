@@ -1,7 +1,7 @@
 // Checks each way of leaving the lesson.
 import test_tabs { BrowserTab, css, wait }
 import ./rules/levels { Level }
-import ./tabs { open_page, pick_pond, score }
+import ./tabs { advice, open_page, pick_pond, score }
 
 with test_tabs
 
@@ -45,4 +45,14 @@ test "on any pond, no button takes the lesson's pond for the player's" {
     tab.click(button)
     expect tab.texts(css("h1 small")) == [level.title] and not tab.is_visible("My turn")
   }
+}
+
+test "a tap of Space ends the lesson, and costs no dunking" {
+  tab = open_page()
+  tab.key_down("space")
+  wait(100ms)
+  tab.key_up("space")
+  wait(3s)
+  expect score(tab) == ["0 / 24", "0:00.0"] and not tab.is_visible("My turn")
+  expect advice(tab).starts_with("Press and hold on the water")
 }
