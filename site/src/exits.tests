@@ -1,7 +1,8 @@
 // Checks each way of leaving the lesson.
 import test_tabs { BrowserTab, css, wait }
 import ./rules/levels { Level }
-import ./tabs { advice, open_page, pick_pond, score }
+import ./rules/plane { origin, point }
+import ./tabs { advice, canvas, open_game, open_page, pick_pond, point_at, score }
 
 with test_tabs
 
@@ -55,4 +56,128 @@ test "a tap of Space ends the lesson, and costs no dunking" {
   wait(3s)
   expect score(tab) == ["0 / 24", "0:00.0"] and not tab.is_visible("My turn")
   expect advice(tab).starts_with("Press and hold on the water")
+}
+
+// Everything that can start a dash.
+type Press = space | up | w | mouse | finger
+
+fn Press.make(self, tab: BrowserTab) {
+  match self {
+    :mouse => {
+      point_at(tab, origin)
+      tab.pointer_down()
+    }
+    :finger => tab.finger_down(canvas, 300, 270)
+    else => tab.key_down(@name)
+  }
+}
+
+// A key repeats while it's held.
+fn Press.hold(self, tab: BrowserTab, half_seconds: Int) {
+  for _ in 0..half_seconds {
+    if self is :space | :up | :w { tab.key_repeat(@name) }
+    wait(500ms)
+  }
+}
+
+fn Press.release(self, tab: BrowserTab) {
+  match self {
+    :mouse => tab.pointer_up()
+    :finger => tab.finger_up()
+    else => tab.key_up(@name)
+  }
+}
+
+const let_go = "Let go, then press again to dash."
+
+test "whatever press ends the lesson, it starts no dash, and the next one does" {
+  set_time_limit(2m)
+  press = each(Press.all)
+  tab = open_page()
+  press.make(tab)
+  press.hold(tab, 6)
+  expect score(tab) == ["0 / 24", "0:00.0"] and not tab.is_visible("My turn")
+  expect advice(tab) == let_go
+  press.release(tab)
+  expect advice(tab).starts_with("Press and hold on the water")
+  press.make(tab)
+  wait(550ms)
+  expect score(tab)[1] == "0:00.5"
+}
+
+test "another press dashes even while that one is held" {
+  set_time_limit(2m)
+  (first, second) = each((Press.space, Press.w), (Press.w, Press.mouse), (Press.finger, Press.up))
+  tab = open_page()
+  first.make(tab)
+  first.hold(tab, 1)
+  second.make(tab)
+  wait(550ms)
+  expect score(tab)[1] == "0:00.5" and advice(tab) != let_go
+}
+
+type Distraction = steering | press_on_land | starting_again | menu
+
+test "nothing else that's pressed turns the key that ended the lesson into a dash" {
+  set_time_limit(2m)
+  tab = open_page()
+  Press.w.make(tab)
+  match each(Distraction.all) {
+    :steering => tab.press("left")
+    :press_on_land => {
+      point_at(tab, point(-600, 0))
+      tab.pointer_down()
+      tab.pointer_up()
+    }
+    :starting_again => tab.click("Start this pond again")
+    :menu => pick_pond(tab, :soap_dish)
+  }
+
+  Press.w.hold(tab, 1)
+  expect score(tab)[1] == "0:00.0" and advice(tab) == let_go
+}
+
+test "a press on the land that ends the lesson needs no advice until it's dragged onto the water" {
+  tab = open_page()
+  point_at(tab, point(-600, 0))
+  tab.pointer_down()
+  wait(200ms)
+  expect advice(tab).starts_with("Press and hold on the water")
+  point_at(tab, origin)
+  wait(500ms)
+  expect score(tab)[1] == "0:00.0" and advice(tab) == let_go
+}
+
+// Dashes for half a second, lets go for a while, and then asks for the lesson.
+fn open_lesson_after_letting_go(time: Duration) -> BrowserTab {
+  tab = open_game()
+  tab.key_down("w")
+  wait(500ms)
+  tab.key_up("w")
+  wait(time)
+  tab.click("Show me how")
+  tab
+}
+
+test "a press that brings back a paddling lizard starts no dash on landing" {
+  tab = open_lesson_after_letting_go(700ms)
+  Press.w.make(tab)
+  Press.w.hold(tab, 6)
+  expect score(tab)[1] == "0:02.4" and advice(tab) == let_go
+}
+
+test "a press that brings back a sprinting lizard keeps it from sinking" {
+  tab = open_lesson_after_letting_go(50ms)
+  Press.w.make(tab)
+  Press.w.hold(tab, 2)
+  expect advice(tab).starts_with("Loop wide")
+}
+
+test "any other press that's made while paddling, and held, starts a dash on landing" {
+  tab = open_lesson_after_letting_go(700ms)
+  tab.click("My turn")
+  Press.w.make(tab)
+  expect advice(tab).starts_with("Slow down and you sink!")
+  Press.w.hold(tab, 4)
+  expect advice(tab).starts_with("Loop wide")
 }
