@@ -24,7 +24,7 @@ It's a web page that draws on a 2D canvas, written in Stet. Stet's pages are exp
 
 A pointer that's held down has the steering, and otherwise any keys that are held have it. The clock only runs while you're off the bank. A reload drops an unfinished game, and keeps your best time on each pond.
 
-A first visit opens with a lesson, which the footprints button plays again. Your own game waits meanwhile: "My turn" brings it back, and "Start this pond again" starts it afresh.
+A first visit opens with a lesson, which the footprints button plays again. Your own game waits meanwhile: "My turn" brings it back, and "Start this pond again" starts it afresh. A press on the pond or a game key also ends the lesson. That press starts no dash however long it's held, even through a paddle, and the advice says to let go. It does keep up a dash that the lesson interrupted.
 
 ## The rules that it keeps
 
@@ -39,6 +39,7 @@ A first visit opens with a lesson, which the footprints button plays again. Your
 | The snout wakes him | Until the pond is won, a splash in the circle wakes a sleeping caiman, and nothing else does. He then glares, dives and dozes off, each for its full time. Nobody is aboard while he's under. | That the circle is drawn at its true size. |
 | A dunking only costs a paddle | The lizard can't run slowly or end a dash standing on the water, and sinks only by slowing down. From the step that sinks it to the one that lands it, it makes no ring and never wakes him, so no froglet loses its place by it. It makes for the nearest of 72 landings. Whatever is pressed, each step brings it nearer at a paddling pace or better, until it climbs out with all its breath. | That letting go or running out of breath slows it, that the landings are on the bank, and that it paddles no faster. From every spot of a 10-unit grid on each pond, it's ashore in under 3 seconds. |
 | A dash starts with a splash | | Its first foot lands on water, from every 3° of each bank, by keys or aimed at any spot of a 60-unit grid. A press that's held to the far bank starts no second dash. |
+| Leaving the lesson starts no dash | The lizard sets off only when the controls ask, and they don't ask until some press has counted as fresh. | That a press is fresh just if it's made after the lesson, by each key, the mouse and a finger. That the one which ended the lesson stays stale through other presses. |
 | A win takes every froglet | A pond is won just when they're all aboard and he's asleep. Until then, the clock counts just the time off the bank, and afterward it stands still. Only a quicker win replaces a best time. | That the page shows the time and saves it. |
 | One hand steers at a time | While a pointer is down, the steering is toward a spot, whatever keys are pressed. Otherwise, while a key is held, it's a turn. | That the spot is the pointer's, and which way each key turns. |
 

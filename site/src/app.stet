@@ -24,7 +24,9 @@ view Page() {
       <Score/>
       <Tools/>
     </header>
-    <p class="advice" role="status">{session.lesson?.caption() else advice_for(session.game)}</p>
+    <p class="advice" role="status">
+      {session.lesson?.caption() else advice_for(session.game, session.holds_stale_press)}
+    </p>
     if session.lesson is not none { <Welcome/> }
     if session.since_win > seconds_before_victory { <Victory/> }
     if session.is_choosing_pond {

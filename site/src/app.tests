@@ -115,6 +115,7 @@ test "on a phone, a touch that's interrupted is a dunking and no worse" {
   tab.set_frame_rate(10)
   tab.visit("/")
   expect not tab.overflows_horizontally(css("header"))
+  tab.tap("My turn")
   tab.finger_down(canvas, 300, 400)
   wait(500ms)
   tab.cancel_touch()

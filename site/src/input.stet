@@ -1,5 +1,5 @@
 // What the player's hands are doing, and the controls that come of it.
-import ./rules/lizard { Controls }
+import ./rules/lizard { Controls, Lizard }
 import ./rules/plane { Point }
 
 type Command = sprint | left | right
@@ -15,15 +15,27 @@ table command_for(code: Str) -> Command? {
 pub fn is_game_key(code: Str) -> Bool { command_for(code) is not none }
 
 // `pressed` is the id of the pointer that's down. Any other finger is ignored until it lifts.
-pub type Input { target: Point? = none, pressed: Int? = none, keys: Set<Text> = Set() }
+// A press is fresh if it was made after the lesson had ended, and only then can it start a dash.
+pub type Input {
+  target: Point? = none,
+  pressed: Int? = none,
+  keys: Set<Text> = Set(),
+  is_pointer_fresh: Bool = false,
+  fresh_keys: Set<Text> = Set(),
+}
   // A pointer that's down has the steering. Failing that, any keys that are held have it.
   claim if @pressed is not none { @target is not none } else { @keys.is_empty() or @target is none }
 
 pub fn Input.new() -> Input { Input {} }
 
-pub fn Input.press(edit self, pointer: Int, target: Point) {
+// A key that's really still down will repeat, and is then no more or less fresh than it was.
+pub fn Input.let_go(edit self) { self = Input { fresh_keys: @fresh_keys } }
+
+pub fn Input.press(edit self, pointer: Int, target: Point, is_fresh: Bool = true) {
   if @pressed is none { @pressed = pointer }
-  if @pressed == pointer { @target = target }
+  if @pressed != pointer { return }
+  @target = target
+  @is_pointer_fresh = is_fresh
 }
 
 pub fn Input.move(edit self, pointer: Int, target: Point) {
@@ -37,8 +49,9 @@ pub fn Input.lift(edit self, pointer: Int) {
   if not @keys.is_empty() { @target = none }
 }
 
-pub fn Input.hold_key(edit self, code: Str) {
+pub fn Input.hold_key(edit self, code: Str, is_fresh: Bool = true) {
   @keys.add(code)
+  if is_fresh { @fresh_keys.add(code) }
   if @pressed is none { @target = none }
 }
 
@@ -58,4 +71,17 @@ pub fn Input.controls(self) -> Controls {
     is_sprinting: @pressed is not none or @is_held(:sprint),
     steering: if @target is some(target) { :toward(target) } else { :turn(turn) },
   }
+}
+
+// Any press keeps a dash going, but it takes a fresh one to start it.
+pub fn Input.controls_for(self, lizard: Lizard) -> Controls {
+  claim identical(result.steering, @controls().steering)
+  claim if lizard.gait is not :sprinting and not @is_pointer_fresh and @fresh_keys.is_empty() {
+    not result.is_sprinting
+  }
+
+  if lizard.gait is :sprinting { return @controls() }
+  is_sprinting = (@pressed is not none and @is_pointer_fresh)
+    or @keys.any(code => command_for(code) == :sprint and @fresh_keys.has(code))
+  Controls { ..@controls(), is_sprinting }
 }

@@ -9,7 +9,7 @@ import ./picture/scene { Scene }
 import ./picture/spray { Spray }
 import ./rules/game { Game, longest_step }
 import ./rules/levels { Level }
-import ./rules/lizard { Controls }
+import ./rules/lizard { Controls, asks_for_dash }
 import ./rules/pilot { lesson_route }
 import ./rules/plane { Point, point }
 import ./rules/records { Records }
@@ -24,6 +24,10 @@ pub var since_win = 0.0
 var tail = Tail(@game.lizard)
 var spray = Spray()
 var input = Input()
+
+// Whether a press is held that would start a dash, if it weren't left over from the lesson.
+pub live holds_stale_press = asks_for_dash(@input.controls(), @game.crowd.pond)
+  and not @input.controls_for(@game.lizard).is_sprinting
 
 // While the lesson plays, the player's own game waits.
 pub var lesson: Lesson? = if @records.best_tenths.is_empty() { Lesson {} } else { none }
@@ -40,13 +44,14 @@ pub fn start(level: Level) {
 // The game stands still behind the menu.
 pub fn set_choosing_pond(is_choosing: Bool) {
   @is_choosing_pond = is_choosing
-  @input = Input()
+  @input.let_go()
   if not is_choosing { Window.focus("pond") }
 }
 
 pub fn begin_lesson() {
   if @lesson is none { @waiting_game = @game }
   @lesson = Lesson {}
+  @input = Input()
   show(Game(:soap_dish))
 }
 
@@ -59,7 +64,7 @@ pub fn end_lesson() {
 
 fn show(take next: Game) {
   @tail = Tail(next.lizard)
-  @input = Input()
+  @input.let_go()
   @spray = Spray()
   @since_win = 0
   @game = next
@@ -100,7 +105,7 @@ fn steer(seconds: F64) -> Controls {
     return Controls { is_sprinting: @game.lizard.gait is :sprinting }
   }
 
-  @input.controls()
+  @input.controls_for(@game.lizard)
 }
 
 pub fn scene(time: F64) -> Scene {
@@ -125,8 +130,9 @@ fn place_of(event: PointerEvent) -> Point {
 pub fn press(event: PointerEvent) {
   if event.button != 0 { return }
   if not event.touch { sound.allow() }
+  is_fresh = @lesson is none
   end_lesson()
-  @input.press(event.id, place_of(event))
+  @input.press(event.id, place_of(event), is_fresh: is_fresh)
 }
 
 pub fn move(event: PointerEvent) { @input.move(event.id, place_of(event)) }
@@ -139,8 +145,9 @@ pub fn hold_key(event: KeyEvent) {
   if @game.is_won() and not event.repeat { return }
   event.prevent_default()
   sound.allow()
+  is_fresh = @lesson is none and not event.repeat
   end_lesson()
-  @input.hold_key(event.code)
+  @input.hold_key(event.code, is_fresh: is_fresh)
 }
 
 pub fn release_key(event: KeyEvent) { @input.release_key(event.code) }
@@ -149,6 +156,6 @@ pub fn release_key(event: KeyEvent) { @input.release_key(event.code) }
 task let_go_on_leaving {
   loop {
     await Window.wait_for(["blur"])
-    @input = Input()
+    @input.let_go()
   }
 }

@@ -3,10 +3,11 @@ import ./rules/game { Game }
 import ./rules/levels { Face }
 import ./rules/lizard { low_breath }
 
-pub fn advice_for(game: Game) -> Text {
+pub fn advice_for(game: Game, holds_stale_press: Bool) -> Text {
   aboard = game.crowd.count_aboard()
   loose = game.crowd.froglets.size - aboard
   if game.is_won() { return "Everyone’s aboard!" }
+  if holds_stale_press { return "Let go, then press again to dash." }
   if not game.caiman.is_asleep() { return "Too near the snout! Everyone floats off." }
 
   match game.lizard.gait {

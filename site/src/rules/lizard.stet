@@ -77,6 +77,9 @@ pub fn Lizard.step(edit self, pond: Pond, controls: Controls, seconds: F64) -> F
 
   claim (result is not none) == (@is_on_left_foot != old @is_on_left_foot)
 
+  // It never starts a dash unasked.
+  claim if @gait is :sprinting and (old @gait) is not :sprinting { controls.is_sprinting }
+
   // It can't run slowly. It sinks only by slowing down, and then makes for the nearest landing.
   claim if @gait is :sprinting { not (@speed < sinking_speed) }
   claim if @gait is :paddling(landing) and not old @is_dunked() {
@@ -134,7 +137,7 @@ pub spec fn is_nearest_landing(pond: Pond, place: Point, landing: Point) -> Bool
 }
 
 // A press on land only sends it round the bank, since a finger can't point without pressing.
-fn asks_for_dash(controls: Controls, pond: Pond) -> Bool {
+pub fn asks_for_dash(controls: Controls, pond: Pond) -> Bool {
   if controls.steering is :toward(target) and not pond.is_water(target) { return false }
   controls.is_sprinting
 }
