@@ -92,6 +92,7 @@ h1 small {
 
 .score progress { width: 4.2rem; height: 9px; color: var(--mint) }
 .score .low progress { color: #ff6b7f }
+.score progress::-webkit-progress-bar { height: 100% }
 .score progress::-webkit-progress-value { background: currentColor }
 .score progress::-moz-progress-bar { background: currentColor }
 
