@@ -4,9 +4,12 @@ import widgets/tooltips
 import ./pond_menu { PondMenu }
 import ./rules/lizard { low_breath }
 import ./session
+import ./setup { UsualSetup, Setup }
 import ./sound
 import ./stage { Stage }
 import ./words { advice_for, clock_text, remark_for }
+
+with Setup = UsualSetup {}
 
 // This leaves time to see the caiman's face first.
 const seconds_before_victory = 2.2

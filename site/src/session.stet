@@ -13,6 +13,7 @@ import ./rules/lizard { Controls, asks_for_dash }
 import ./rules/pilot { lesson_route }
 import ./rules/plane { Point, point }
 import ./rules/records { Records }
+import ./setup { Setup }
 import ./sound
 
 live saved = storage.slot("records", Records {})
@@ -37,7 +38,7 @@ pub live own_level = if @lesson is none { @game.level } else { @waiting_game.lev
 pub fn start(level: Level) {
   @is_choosing_pond = false
   @lesson = none
-  show(Game(level))
+  show(Game.from_opening(level, Setup.opening_of(level)))
   Window.focus("pond")
 }
 

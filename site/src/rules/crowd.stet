@@ -46,11 +46,11 @@ pub proof fn towers_are_sound(crowd: Crowd, index: Int, seat: Seat, level: Int) 
   prove level == 0 or count_at(froglets, seat, level - 1) == 1
 }
 
-pub fn Crowd.new(pond: Pond, places: [Point]) -> Crowd {
-  require places.all(place => pond.holds(place))
-  claim result.froglets.size == places.size
+pub fn Crowd.new(pond: Pond, froglets: [Froglet]) -> Crowd {
+  require froglets.all(froglet => pond.holds(froglet.place) and not froglet.is_aboard())
+  claim result.froglets.size == froglets.size
 
-  Crowd { pond, froglets: places.map(place => Froglet { place }) }
+  Crowd { pond, froglets }
 }
 
 pub fn Crowd.count_aboard(self) -> Int { @froglets.count(froglet => froglet.is_aboard()) }

@@ -26,7 +26,10 @@ type Pops = List<Pop> where it.size <= 40
 
 fn expect_smooth_volleys(pops: [Pop], can_wake: Bool) {
   pond = Pond { half_width: 540, half_height: 330 }
-  var crowd = Crowd(pond, List.filled_by(12, index => point(22.0 * F64(index) - 150.0, 200)))
+  var crowd = Crowd(pond, List.filled_by(12, index => Froglet {
+    place: point(22.0 * F64(index) - 150.0, 200),
+  }))
+
   var caiman = Caiman { center: origin, angle: 0 }, rings = List<Ring>()
   for at, pop in pops {
     place = crowd.froglets[pop.froglet % 12].place

@@ -1,7 +1,7 @@
 // One game on one pond. This joins the lizard's feet to the rings, the froglets and the caiman.
 import ./caiman { Caiman, earshot, is_next_mood }
 import ./crowd { Crowd, can_follow }
-import ./levels { Level }
+import ./levels { Level, Opening }
 import ./lizard { Controls, Lizard }
 import ./plane { Point, direction, distance }
 import ./pond { Pond }
@@ -20,16 +20,16 @@ pub type Game {
   pub readonly seconds: F64 = 0.0,
 }
 
-pub fn Game.new(level: Level) -> Game { Game.with_froglets(level, level.froglet_places()) }
+pub fn Game.new(level: Level) -> Game { Game.from_opening(level, level.opening()) }
 
-pub fn Game.with_froglets(level: Level, places: [Point]) -> Game {
+pub fn Game.from_opening(level: Level, opening: Opening) -> Game {
   claim result.rings.is_empty()
 
   pond = level.pond()
   Game {
     level,
-    crowd: Crowd(pond, places),
-    caiman: level.caiman(),
+    crowd: Crowd(pond, opening.froglets),
+    caiman: opening.caiman,
     lizard: Lizard(pond, level.bearing()),
   }
 }

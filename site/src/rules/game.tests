@@ -1,5 +1,6 @@
 import math { pi }
-import ./caiman { seat_count }
+import ./caiman { Seat, seat_count }
+import ./froglet { Flight, Froglet, flight_seconds }
 import ./lizard { Steering }
 import ./plane { angle_of, point }
 
@@ -9,6 +10,31 @@ pub fn sprint_toward(target: Point) -> Controls {
 
 pub fn play(edit game: Game, controls: Controls, tenths: Int) {
   for _ in 0..tenths * 5 { game.step(controls, longest_step) }
+}
+
+pub fn game_with(level: Level, places: [Point]) -> Game {
+  froglets = places.map(place => Froglet { place })
+  Game.from_opening(level, Opening { caiman: level.caiman(), froglets })
+}
+
+// A froglet is about to land on each of `seats`, so the first step wins.
+pub fn about_to_win(caiman: Caiman, seats: [Seat]) -> Opening {
+  froglets = seats.map(seat => {
+    place = caiman.seat(seat)
+    Froglet {
+      place,
+      doing: :flying(Flight { from: place, to: place, seat, seconds: flight_seconds }),
+    }
+  })
+
+  Opening { caiman, froglets }
+}
+
+// The seats of the froglets in towers of these heights.
+pub fn seats_for(towers: [Int]) -> List<Seat> {
+  var seats = List<Seat>()
+  for seat in 0..seat_count { seats.grow_by(towers[seat], seat) }
+  seats
 }
 
 test "each pond starts calm, with its dozens of froglets and a stopped clock" {
@@ -58,7 +84,7 @@ test "a ring spreads for a second and three quarters, and is then gone" {
 
 test "a lone froglet lies still until a ring's edge reaches it, and then moves straight away" {
   resting = point(-380, 130)
-  var game = Game.with_froglets(:soap_dish, [resting])
+  var game = game_with(:soap_dish, [resting])
   while game.rings.all(ring => distance(ring.footfall.place, resting) > ring.radius() + 8.0) {
     expect game.crowd.froglets[0].place == resting
     game.step(sprint_toward(point(0, 0)), longest_step)
@@ -72,8 +98,7 @@ test "a lone froglet lies still until a ring's edge reaches it, and then moves s
 
 test "with no rings, froglets that touch shoulder each other apart, and the rest lie still" {
   alone = point(-200, 100)
-  var game =
-    Game.with_froglets(:soap_dish, [point(-200, 60), point(each(-200.0, -195.0), 60), alone])
+  var game = game_with(:soap_dish, [point(-200, 60), point(each(-200.0, -195.0), 60), alone])
   play(edit game, Controls {}, 20)
   froglets = game.crowd.froglets
   expect 20.0 < distance(froglets[0].place, froglets[1].place) < 35.0
@@ -97,7 +122,7 @@ test "however the lizard runs, no froglet is lost, and letting go brings it asho
   level: Level,
   moves: Moves,
 ) {
-  var game = Game.with_froglets(level, level.froglet_places()[..8])
+  var game = game_with(level, level.froglet_places()[..8])
   for move in moves {
     target = point(F64(move.x), F64(move.y)) * 6.0
     play(edit game, Controls { is_sprinting: move.is_sprinting, steering: :toward(target) }, 8)
@@ -130,7 +155,7 @@ test "in any play, at any frame rate, dashes make rings, only on water, and padd
   rate: FrameRate,
   holds: Holds,
 ) {
-  var game = Game.with_froglets(level, level.froglet_places()[..1]), owes_ring = false, strokes = 0
+  var game = game_with(level, level.froglet_places()[..1]), owes_ring = false, strokes = 0
   for hold in holds {
     for _ in 0..hold.tenths * rate / 10 {
       was_ashore = game.lizard.gait is :ashore

@@ -1,6 +1,7 @@
 // The ponds, in the order that they're played.
 import math { pi }
 import ./caiman { Caiman }
+import ./froglet { Froglet }
 import ./plane { Point, direction, point }
 import ./pond { Lobes, Pond }
 
@@ -69,4 +70,11 @@ pub fn Level.froglet_places(self) -> List<Point> {
     seed = F64(index / patches.size) + 0.5
     patches[index % patches.size] + direction(seed * 2.4) * (seed.sqrt() * spacing)
   })
+}
+
+// The caiman and the froglets as a game begins.
+pub data Opening { caiman: Caiman, froglets: List<Froglet> }
+
+pub fn Level.opening(self) -> Opening {
+  Opening { caiman: @caiman(), froglets: @froglet_places().map(place => Froglet { place }) }
 }

@@ -1,7 +1,7 @@
 // These play whole dashes, to check that the game can be played as the brief says.
 import math { pi, tau }
 import ./crowd { expect_smooth_landings }
-import ./game { Game, longest_step, play, sprint_toward }
+import ./game { Game, game_with, longest_step, play, sprint_toward }
 import ./levels { Level }
 import ./plane { direction, origin }
 
@@ -114,13 +114,13 @@ test "a last froglet can be got aboard from anywhere along the bank" {
   set_time_limit(2m)
   level = each(Level.all)
   by_bank = level.pond().keep_in(origin, direction(tau * F64(each(0..24)) / 24.0) * 2000.0)
-  expect can_be_won(Game.with_froglets(level, [by_bank]))
+  expect can_be_won(game_with(level, [by_bank]))
 }
 
 test "and from the caiman's snout, flank or tail" {
   level = each(Level.all)
   place = level.caiman().spot(each(260.0, 196.0, 0.0, -200.0), each(0.0, 45.0))
-  expect can_be_won(Game.with_froglets(level, [place]))
+  expect can_be_won(game_with(level, [place]))
 }
 
 fn expect_sound_towers(game: Game) {
