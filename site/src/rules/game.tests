@@ -1,7 +1,7 @@
 import math { pi }
-import ./caiman { Seat, seat_count }
+import ./caiman { Mood, Seat, seat_count }
 import ./froglet { Flight, Froglet, flight_seconds }
-import ./lizard { Steering }
+import ./lizard { Steering, sprint_speed, straddle }
 import ./plane { angle_of, point }
 
 pub fn sprint_toward(target: Point) -> Controls {
@@ -113,6 +113,35 @@ test "running over the caiman's back makes no rings there, and doesn't wake it" 
   }
 
   expect game.caiman.has_body_at(game.lizard.place) and game.caiman.is_asleep()
+}
+
+// The game once a sprinting foot has come down at a spot on the caiman.
+pub fn after_footfall(game: Game, x: F64, y: F64) -> Game {
+  place = game.caiman.spot(x, y) + point(0, straddle)
+  lizard = Lizard { place, heading: 0, gait: :sprinting, speed: sprint_speed, stride: 1 }
+  var next = Game { ..game, lizard }
+  next.step(Controls { is_sprinting: true }, 0)
+  expect distance(next.lizard.foot(), game.caiman.spot(x, y)) < 0.001
+  next
+}
+
+test "a foot splashes beside him and on his snout or tail, but not on his back" {
+  (x, y, rings, wakes) = each(
+    (-118.0, 37.0, 1, false),  // by a hip
+    (140.0, 34.0, 1, true),    // by a cheek
+    (0.0, 0.0, 0, false),
+    (0.0, 41.0, 0, false),
+    (-170.0, 0.0, 1, false),
+    (180.0, 0.0, 1, true),
+  )
+  game = after_footfall(Game(each(Level.all)), x, y * each(1.0, -1.0))
+  expect game.rings.size == rings and game.caiman.is_asleep() != wakes
+}
+
+test "his back keeps a foot dry while he glares, and not while he's under" {
+  (mood, rings) = each((Mood.glaring(0.5), 0), (Mood.diving(1.5), 1))
+  game = Game { ..Game(:soap_dish), caiman: Caiman { ..Level.soap_dish.caiman(), mood } }
+  expect after_footfall(game, 0, 0).rings.size == rings
 }
 
 data Move { x: i8, y: i8, is_sprinting: Bool }
