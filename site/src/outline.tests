@@ -1,0 +1,48 @@
+// Compares where a foot splashes with where the caiman is painted.
+import test_tabs { BrowserTab, TestColor, wait }
+import ./rules/caiman { Caiman }
+import ./rules/game { Game, after_footfall }
+import ./rules/levels { Level }
+import ./tabs { color_on_pond, open_page, pick_pond, screen }
+
+with test_tabs
+
+// His back runs from the crease at his hips to the front of his eyes.
+const hips = -112
+const eyes = 128
+
+const hide_and_eyelid = [
+  TestColor { r: 93, g: 122, b: 72, a: 255 },
+  TestColor { r: 127, g: 154, b: 90, a: 255 },
+]
+
+// How far out from his spine the outline is. Its middle is about 2 beyond the last of his hide.
+fn outline_at(tab: BrowserTab, caiman: Caiman, x: Int, side: Int) -> Int {
+  for y in reverse 0..50 {
+    if hide_and_eyelid.has(color_on_pond(tab, caiman.spot(F64(x), F64(y * side)))) { return y + 2 }
+  }
+
+  panic("he isn't painted there")
+}
+
+test "a foot splashes everywhere but on his painted back, to within 3 units" {
+  set_time_limit(2m)
+  game = Game(each(Level.soap_dish, Level.jelly_bean))
+  tab = open_page(size: screen)
+  pick_pond(tab, game.level)
+  wait(100ms)
+
+  var wrong = List<(Int, Int)>()
+  for x in -260..=280 by 2 {
+    if (x - hips).abs() < 3 or (x - eyes).abs() < 3 { continue }
+    for side in [-1, 1] {
+      outline = if hips < x < eyes { outline_at(tab, game.caiman, x, side) } else { -3 }
+      for y in 0..=90 {
+        splashes = after_footfall(game, F64(x), F64(y * side)).rings.size == 1
+        if (y - outline).abs() >= 3 and splashes != (y > outline) { wrong.push((x, y * side)) }
+      }
+    }
+  }
+
+  expect wrong == []
+}
