@@ -11,15 +11,16 @@ with test_tabs
 const hips = -112
 const eyes = 128
 
-const hide_and_eyelid = [
-  TestColor { r: 93, g: 122, b: 72, a: 255 },
-  TestColor { r: 127, g: 154, b: 90, a: 255 },
-]
+const neck = 90
+const hide = TestColor { r: 93, g: 122, b: 72, a: 255 }
 
-// How far out from his spine the outline is. Its middle is about 2 beyond the last of his hide.
+// How far out from his spine the outline is. On his head, that's where the water begins. Elsewhere
+// a leg may be in the way, so this goes by his hide, which ends about 2 short of it.
 fn outline_at(tab: BrowserTab, caiman: Caiman, x: Int, side: Int) -> Int {
   for y in reverse 0..50 {
-    if hide_and_eyelid.has(color_on_pond(tab, caiman.spot(F64(x), F64(y * side)))) { return y + 2 }
+    color = color_on_pond(tab, caiman.spot(F64(x), F64(y * side)))
+    if x > neck and color.b < 100 and color.r < 150 { return y }
+    if color == hide { return y + 2 }
   }
 
   panic("he isn't painted there")

@@ -4,8 +4,14 @@ import ./plane { Point, direction, distance, nearest_on_line, point }
 // A footfall this close to the snout wakes it.
 pub const earshot = 76.0
 
-// Its body reaches this far on each side of its spine.
+// Its body reaches about this far on each side of its spine.
 pub const girth = 40.0
+
+// One side of its back as that's painted, from the hips to the front of the eyes.
+const flank = [
+  point(-112, 27), point(-90, 35), point(-64, 41), point(-36, 44), point(-7, 45), point(21, 44),
+  point(46, 41), point(68, 37), point(84, 31), point(107, 36), point(122, 34), point(128, 32),
+]
 
 pub const seat_count = 6
 pub type Seat = Int where 0 <= it < seat_count
@@ -36,9 +42,17 @@ pub fn Caiman.nearest_on_spine(self, place: Point) -> Point {
   nearest_on_line(place, @spot(-110, 0), @spot(120, 0))
 }
 
-// The thin snout and tail lie awash, so they don't count.
+// The snout, the tail and the legs lie awash, so they don't count.
 pub fn Caiman.has_body_at(self, place: Point) -> Bool {
-  @is_afloat() and distance(place, @nearest_on_spine(place)) < girth
+  spot = (place - @center).rotate(direction(-@angle))
+  for at in 1..flank.size {
+    (from, to) = (flank[at - 1], flank[at])
+    if from.x <= spot.x <= to.x {
+      return @is_afloat() and spot.y.abs() < from.mix(to, (spot.x - from.x) / (to.x - from.x)).y
+    }
+  }
+
+  false
 }
 
 pub fn Caiman.is_asleep(self) -> Bool { @mood is :asleep }

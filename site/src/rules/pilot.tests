@@ -86,13 +86,14 @@ fn take_turn(edit game: Game, turn: Int) {
   place = loose[turn * 7 % loose.size].place
   behind = place + (place - game.caiman.center).normalize_or_zero() * 1200.0
   play(edit game, Controls { steering: :toward(behind) }, 22)
-  tries = [(1.0, 0.0), (-1.0, 0.0), (1.0, 0.4), (-1.0, -0.4)].map(((side, slant)) => {
+  ways = [(1.0, 0.0), (-1.0, 0.0), (1.0, 0.4), (-1.0, -0.4), (1.0, -0.8), (-1.0, 0.8)]
+  tries = ways.map(((side, slant)) => {
     var attempt = game
     dash(edit attempt, hairpin(game, place, side, slant))
     attempt
   })
 
-  best = tries.max_by(attempt => attempt.crowd.count_aboard()) else panic("there are four tries")
+  best = tries.max_by(attempt => attempt.crowd.count_aboard()) else panic("there are six tries")
   if best.crowd.count_aboard() >= game.crowd.count_aboard() { game = best }
 }
 
@@ -120,6 +121,13 @@ test "a last froglet can be got aboard from anywhere along the bank" {
 test "and from the caiman's snout, flank or tail" {
   level = each(Level.all)
   place = level.caiman().spot(each(260.0, 196.0, 0.0, -200.0), each(0.0, 45.0))
+  expect can_be_won(game_with(level, [place]))
+}
+
+test "and from all along either flank, where his back takes some of a hairpin's footfalls" {
+  set_time_limit(2m)
+  level = each(Level.all)
+  place = level.caiman().spot(20.0 * F64(each(-6..=6)), each(-70.0, 70.0))
   expect can_be_won(game_with(level, [place]))
 }
 
