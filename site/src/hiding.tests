@@ -17,7 +17,7 @@ const moves = [
   point(-32, -212), point(2, -228),
 ]
 
-const skins = [
+pub const skins = [
   TestColor { r: 255, g: 210, b: 63, a: 255 },
   TestColor { r: 255, g: 138, b: 61, a: 255 },
   TestColor { r: 182, g: 226, b: 58, a: 255 },
