@@ -1,6 +1,7 @@
 // Froglets: wide-eyed in the water, flailing in the air, and smug in their towers.
 import browser
 import math { tau }
+import ../rules/caiman { Caiman }
 import ../rules/froglet { Flight, Froglet, Perch, flight_seconds }
 import ../rules/game { Game }
 import ../rules/plane { Point, direction, distance, origin, point }
@@ -87,19 +88,26 @@ fn paint_flier(brush: Brush, skin: Str, flight: Flight, level: Int, somersault: 
   paint_alarm(brush)
 }
 
-fn paint_sitter(brush: Brush, skin: Str, perch: Perch, game: Game, time: F64) {
-  caiman = game.caiman
-  is_smug = caiman.is_asleep()
-
+// From a seat to the middle of a froglet in its tower, with x and y as on the screen. `wave` is its
+// wobble, from -1 to 1.
+pub fn rise_of(perch: Perch, caiman: Caiman, camera: Camera, wave: F64) -> Point {
   // When the caiman lies up and down the screen, its towers lean apart so as not to hide each
   // other.
   seat = caiman.seat(perch.seat)
-  lean = 5.5 * brush.camera.on_screen(seat - caiman.nearest_on_spine(seat)).x.powi(3)
+  lean = 5.5 * camera.on_screen(seat - caiman.nearest_on_spine(seat)).x.powi(3)
+  level = F64(perch.level)
+  point((lean + wave * 1.5) * level, -5.0 - storey_height * level)
+}
+
+fn paint_sitter(brush: Brush, skin: Str, perch: Perch, game: Game, time: F64) {
+  caiman = game.caiman
+  is_smug = caiman.is_asleep()
+  seat = caiman.seat(perch.seat)
 
   // A wave runs up each tower, and grows as it goes.
   level = F64(perch.level)
   wave = (time * (if is_smug { 2.3 } else { 16.0 }) + F64(perch.seat) * 1.9 - level * 0.45).sin()
-  rise = point((lean + wave * 1.5) * level, -5.0 - storey_height * level)
+  rise = rise_of(perch, caiman, brush.camera, wave)
   brush.pen.global_alpha =
     opacity_at(seat + rise.rotate(direction(-brush.camera.turn())), game.crowd.froglets)
   brush.pen.translate(rise.x, rise.y)

@@ -37,6 +37,14 @@ pub fn seats_for(towers: [Int]) -> List<Seat> {
   seats
 }
 
+// `turn` is how far the caiman has drifted round.
+pub fn won_with(level: Level, towers: [Int], turn: F64 = 0.0) -> Game {
+  caiman = Caiman { ..level.caiman(), angle: level.caiman().angle + turn }
+  var game = Game.from_opening(level, about_to_win(caiman, seats_for(towers)))
+  game.step(Controls {}, 0)
+  game
+}
+
 test "each pond starts calm, with its dozens of froglets and a stopped clock" {
   (level, count) = each(
     (Level.soap_dish, 24),
