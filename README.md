@@ -34,7 +34,7 @@ A first visit opens with a lesson, which the footprints button plays again. Your
 | They push where they're drawn | A ring pushes straight out from its footfall, and only under its band. A floating froglet gets the sum of those pushes, up to a top speed, and no other push from the rings. They can't turn a froglet in flight. | That pixels change just where there's a push, and that froglets are drawn where it leaves them. That's sampled round the rings of one dash, to within 2½ units of their edges, on a laptop and on a phone held both ways. |
 | Rings that meet head-on pop a froglet | A floating froglet takes off just when two rings meet head-on under it, and it can't get aboard without flying. It flies in a straight line, unless that crosses the bank. When its time is up it lands on the seat that it made for, or in the water if there's none or he's under. | What counts as head-on (over 135° apart), which way and how far it flies, and which seat it picks. A toss at the land falls short along its own line. One at a diving caiman boards if he's asleep again by the landing. |
 | No froglet is lost | Their number never changes, and each is always in the pond or above it. The order of painting has every froglet, with the towers before those that are loose. | Where the bank is. That the page paints in that order, and fades a tower that stands before a swimmer. That the score, the buttons and the advice leave every pond clear during play, in 117 sizes of window from 320 by 280 up, at the browser's usual text size. |
-| They stack in towers | No two share a place in a tower, and none sits on thin air, however often he has dived. Until he dives, each keeps its seat and level, and rides along with the seat wherever that's in the pond. | That the seats are always in the pond, that a tower is drawn at its true height, and that at a steady frame rate each froglet flies to the level that it takes. |
+| They stack in towers | No two share a place in a tower, and none sits on thin air, however often he has dived. Until he dives, each keeps its seat and level, and rides along with the seat wherever that's in the pond. | That the seats are always in the pond, that a tower is drawn at its true height, and that at a steady frame rate each froglet flies to the level that it takes. In a wide window, on the four ponds where he lies still, at least half of each froglet aboard shows past the others, wobble aside. That's worked out from a plain outline for any stacking, and read from the canvas for one. |
 | None is stuck | | A scripted player, which tries its moves in advance, wins every pond, and gets a last froglet aboard from 24 spots round each bank and 34 round the caiman. |
 | The snout wakes him | Until the pond is won, a splash in the circle wakes a sleeping caiman, and nothing else does. He then glares, dives and dozes off, each for its full time. Nobody is aboard while he's under. | That the circle is drawn at its true size. |
 | A dunking only costs a paddle | The lizard can't run slowly or end a dash standing on the water, and sinks only by slowing down. From the step that sinks it to the one that lands it, it makes no ring and never wakes him, so no froglet loses its place by it. It makes for the nearest of 72 landings. Whatever is pressed, each step brings it nearer at a paddling pace or better, until it climbs out with all its breath. | That letting go or running out of breath slows it, that the landings are on the bank, and that it paddles no faster. From every spot of a 10-unit grid on each pond, it's ashore in under 3 seconds. |

@@ -11,7 +11,7 @@ const play_area = point(1190, 745)
 // `size` is the screen's, in CSS pixels, and `focus` is the spot on the pond that's in its middle.
 pub data Camera { size: Point, focus: Point = origin, zoom: F64 = 1.0 }
 
-fn Camera.is_turned(self) -> Bool { @size.y > @size.x }
+pub fn Camera.is_turned(self) -> Bool { @size.y > @size.x }
 
 pub fn Camera.turn(self) -> F64 {
   if @is_turned() { pi / 2.0 } else { 0.0 }

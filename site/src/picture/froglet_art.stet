@@ -92,9 +92,12 @@ fn paint_flier(brush: Brush, skin: Str, flight: Flight, level: Int, somersault: 
 // wobble, from -1 to 1.
 pub fn rise_of(perch: Perch, caiman: Caiman, camera: Camera, wave: F64) -> Point {
   // When the caiman lies up and down the screen, its towers lean apart so as not to hide each
-  // other.
+  // other. If it only ever lies across the screen, they're side by side, and a lean would cross
+  // them.
+  lies_across = caiman.spin == 0.0 and not camera.is_turned()
   seat = caiman.seat(perch.seat)
-  lean = 5.5 * camera.on_screen(seat - caiman.nearest_on_spine(seat)).x.powi(3)
+  outward = camera.on_screen(seat - caiman.nearest_on_spine(seat))
+  lean = if lies_across { 0.0 } else { 5.5 * outward.x.powi(3) }
   level = F64(perch.level)
   point((lean + wave * 1.5) * level, -5.0 - storey_height * level)
 }

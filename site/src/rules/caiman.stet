@@ -23,8 +23,15 @@ const sinking_seconds = 0.7
 // A waking mood holds how long it has lasted.
 pub type Mood = asleep | glaring(seconds: F64) | diving(seconds: F64)
 
-// `spin` is how fast it drifts round in its sleep, in radians a second.
-pub data Caiman { center: Point, angle: F64, spin: F64 = 0.0, mood: Mood = :asleep }
+// `spin` is how fast it drifts round in its sleep, in radians a second. `stagger` slides its two
+// rows of seats opposite ways along its back, for when it lies at a slant that would line them up.
+pub data Caiman {
+  center: Point,
+  angle: F64,
+  spin: F64 = 0.0,
+  stagger: F64 = 0.0,
+  mood: Mood = :asleep,
+}
 
 // Turns a spot on the caiman into one on the pond. On the caiman, x runs from tail to snout.
 pub fn Caiman.spot(self, x: F64, y: F64) -> Point {
@@ -35,7 +42,8 @@ pub fn Caiman.snout(self) -> Point { @spot(196, 0) }
 
 // The seats zigzag along its back.
 pub fn Caiman.seat(self, seat: Seat) -> Point {
-  @spot(F64(seat) * 29.0 - 82.0, if seat % 2 == 0 { -13.0 } else { 13.0 })
+  side = if seat % 2 == 0 { -1.0 } else { 1.0 }
+  @spot(F64(seat) * 29.0 - 82.0 + @stagger * side, 13.0 * side)
 }
 
 pub fn Caiman.nearest_on_spine(self, place: Point) -> Point {

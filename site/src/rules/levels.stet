@@ -38,7 +38,7 @@ fn oval(half_width: F64, half_height: F64, lobes: [Lobes]) -> Pond {
 
 pub fn Level.caiman(self) -> Caiman {
   match self {
-    :soap_dish => Caiman { center: point(150, -95), angle: 0.55 }
+    :soap_dish => Caiman { center: point(150, -95), angle: 0.55, stagger: 8 }
     :jelly_bean => Caiman { center: point(10, -130), angle: pi }
     :peanut => Caiman { center: point(0, 0), angle: -0.2 }
     :clover => Caiman { center: point(20, -10), angle: pi - 0.3 }
