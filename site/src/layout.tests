@@ -1,6 +1,7 @@
 // Checks that the panels which float over the canvas leave the game in view.
 import math { tau }
 import test_tabs { BoundingBox, BrowserTab, css, wait }
+import ./panels { box_round }
 import ./picture/camera { Camera }
 import ./rules/game { Game }
 import ./rules/levels { Level }
@@ -13,13 +14,7 @@ with test_tabs
 // Those of `places` where an animal, of about a froglet's size, would be partly under a panel.
 fn covered(tab: BrowserTab, size: Point, places: [Point]) -> List<Point> {
   panels = tab.bounding_boxes(css(".score, .tools, .advice"))
-  camera = Camera { size }
-  side = 24.0 * camera.scale()
-  places.filter(place => {
-    corner = camera.to_screen(place) - point(side, side) / 2.0
-    animal = BoundingBox { x: corner.x, y: corner.y, width: side, height: side }
-    panels.any(panel => panel.overlaps(animal))
-  })
+  places.filter(place => panels.any(panel => panel.overlaps(box_round(Camera { size }, place, 12))))
 }
 
 test "on a small phone, the lizard starts in view" {
