@@ -166,8 +166,6 @@ kbd { border-radius: 5px; color: var(--cream) }
 .best { color: var(--mint) }
 
 @media (width < 640px) {
-  .placard:not(.victory) { right: 12px; bottom: 76px }
-  .placard { gap: 6px; padding: 10px 16px; font-size: 0.9rem }
   h2 { font-size: 1.15rem }
   main > header { grid-template-columns: 1fr auto; padding-inline: 12px }
   h1 { font-size: min(1rem, 4vw) }
@@ -178,13 +176,37 @@ kbd { border-radius: 5px; color: var(--cream) }
   .advice { font-size: 0.9rem }
 }
 
+/* The lesson doesn't use the water past the red circle, so that's where the welcome goes. */
+@media (width < 960px) or (height < 640px) or (aspect-ratio < 1) {
+  .placard { gap: 4px; padding: 7px 12px; border-radius: 16px; font-size: clamp(0.8rem, 1.7vh, 1rem); line-height: 1.2 }
+  .placard h2 { font-size: 1.25em }
+  .placard p, .placard small { font-size: 1em }
+  .placard .row { margin-top: 3px }
+  .welcome { right: max(18px, 50vw - 480px); bottom: 78px; width: min(22.5rem, 42vw - 18px) }
+  @media (height < 800px) { .welcome small { display: none } }
+  @media (480px <= height < 553px) { .welcome h2 { display: none } }
+}
+
+/* This is when the pond is turned, and the circle is near the bottom. */
+@media (aspect-ratio < 1) {
+  .welcome {
+    inset: auto 12px 78px;
+    grid-template-columns: 1fr auto;
+    gap: 2px 12px;
+    width: min(34rem, 100vw - 24px);
+    margin-inline: auto;
+  }
+
+  .welcome .row { display: contents }
+  .welcome button { grid-area: 1 / 2 / 3; align-self: center }
+}
+
 /* A phone on its side has room beside the pond, and none above it. */
 @media (height < 480px) and (orientation: landscape) {
   main > header { padding-inline: 12px; background: none }
   .score { position: absolute; top: 70px; left: 12px; grid-column: auto; flex-direction: column; gap: 4px; padding: 10px; border-radius: 16px }
   .tools { display: grid; grid-template-columns: auto auto }
-  .placard { gap: 6px; padding: 10px 14px; font-size: 0.8rem }
-  .placard:not(.victory) { right: 12px; bottom: 34px; width: 14.5rem }
+  .welcome { right: 12px; bottom: 34px; width: min(100vw / 6 + 52px, 22.5rem) }
   h2 { font-size: 1.1rem }
   .advice { bottom: 3px; padding-block: 2px; font-size: 0.8rem }
 }

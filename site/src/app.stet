@@ -45,7 +45,7 @@ view Page() {
 }
 
 view Welcome() {
-  <section class="placard" aria-label="Welcome">
+  <section class="placard welcome" aria-label="Welcome">
     <h2>"He’s fast asleep…"</h2>
     <p>"You’re a basilisk, and you can run on water. Get every froglet onto his back!"</p>
     <div class="row">

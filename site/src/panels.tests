@@ -12,7 +12,7 @@ pub fn box_round(camera: Camera, place: Point, reach: F64) -> BoundingBox {
 
 // These include both sides of each size at which a card is rearranged, and some that are square.
 const widths = [320, 375, 480, 553, 568, 639, 640, 667, 799, 959, 960, 1280, 1920]
-const heights = [280, 320, 375, 479, 480, 553, 599, 600, 640, 641, 799, 800, 961]
+const heights = [280, 320, 375, 479, 480, 553, 639, 640, 641, 720, 799, 800, 961]
 
 pub const windows = widths.flat_map(width => heights.map(height => point(F64(width), F64(height))))
 
