@@ -5,7 +5,8 @@ You're a basilisk lizard with a prank in mind. Sprint across a tiled pond, and u
 It's a web page that draws on a 2D canvas, written in Stet. Stet's pages are experimental, and this one has only been tried in Chromium.
 
     stet run --watch    # serves it, with Node 22.15 or later
-    stet test           # needs Chromium, and takes three or four minutes
+    stet test           # needs Chromium, and takes about five minutes
+    stet test --scripts # runs test/ too, which needs Python 3
     stet prove
     stet release        # writes the site to site/dist
 
@@ -41,9 +42,12 @@ A first visit opens with a lesson, which the footprints button plays again. Your
 | A dash starts with a splash | | Its first foot lands on water, from every 3° of each bank, by keys or aimed at any spot of a 60-unit grid. A press that's held to the far bank starts no second dash. |
 | Leaving the lesson starts no dash | The lizard sets off only when the controls ask, and they don't ask until some press has counted as fresh. | That a press is fresh just if it's made after the lesson, by each key, the mouse and a finger. That the one which ended the lesson stays stale through other presses. |
 | A win takes every froglet | A pond is won just when they're all aboard and he's asleep. Until then, the clock counts just the time off the bank, and afterward it stands still. Only a quicker win replaces a best time. | That the page shows the time and saves it. |
+| The cards hide nothing | | All through the lesson, the welcome leaves the caiman, the red circle, the lizard and the froglets clear. The last close-up has his whole head and every tower on the screen and under no panel, even with everyone in one tower. No panel lies over another, and the advice makes way for the victory. That's for windows from 375 by 553 upright, or 568 by 320 sideways, at the usual text size. In smaller ones, a card's buttons are still in reach. 169 sizes are tried. |
 | One hand steers at a time | While a pointer is down, the steering is toward a spot, whatever keys are pressed. Otherwise, while a key is held, it's a turn. | That the spot is the pointer's, and which way each key turns. |
 
-Froglets also move by themselves: they shoulder each other apart, and swim clear of the bank, the snout and the caiman's flanks. That's what keeps them out of corners, and it's only tested. No test listens to the sound.
+Froglets also move by themselves: they shoulder each other apart, and swim clear of the bank, the snout and the caiman's flanks. That's what keeps them out of corners, and it's only tested. No test listens to the sound. A script checks on screenshots that the breath bar's fill is as tall as its track.
+
+When he points up the screen, the towers rise past his head. His open eyes are painted over them, so nothing covers his final expression, but a tower can end behind an eye or stand before part of his snout.
 
 Where the proofs stop:
 
@@ -57,5 +61,6 @@ Where the proofs stop:
 - site/src/rules/ is the game, with its claims, and knows nothing of the page. Start at game.stet.
 - site/src/picture/ paints it.
 - site/src/session.stet has the state, and app.stet, stage.stet and pond_menu.stet have the views.
+- site/src/setup.stet lets a page test open a pond that's about to be won.
 
 It uses Stet's look, dialog, tooltips and icons. It leaves widgets/shortcuts, which handles presses, since these keys are held. It leaves widgets/toasts too, since the line of advice follows the game's state and shouldn't time out.

@@ -143,6 +143,7 @@ h1 small {
   box-shadow: 0 10px 30px rgb(0 20 20 / 0.45);
 }
 
+/* picture/camera.stet keeps the last close-up clear of this. */
 .victory { inset: auto 0 12px; margin-inline: auto; width: min(30rem, 100vw - 24px); justify-items: center; text-align: center }
 .placard > * { margin: 0 }
 h2 { color: var(--pink); font: italic 700 1.4rem/1.25 var(--font-heading) }
@@ -207,6 +208,7 @@ kbd { border-radius: 5px; color: var(--cream) }
   .score { position: absolute; top: 70px; left: 12px; grid-column: auto; flex-direction: column; gap: 4px; padding: 10px; border-radius: 16px }
   .tools { display: grid; grid-template-columns: auto auto }
   .welcome { right: 12px; bottom: 34px; width: min(100vw / 6 + 52px, 22.5rem) }
+  .victory { inset: auto 12px 8px auto; width: 14.5rem }
   h2 { font-size: 1.1rem }
   .advice { bottom: 3px; padding-block: 2px; font-size: 0.8rem }
 }

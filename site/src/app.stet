@@ -15,6 +15,8 @@ with Setup = UsualSetup {}
 const seconds_before_victory = 2.2
 
 view Page() {
+  live shows_victory = session.since_win > seconds_before_victory
+
   <main
     class="dark"
     on.pointerup={sound.allow()}
@@ -27,11 +29,11 @@ view Page() {
       <Score/>
       <Tools/>
     </header>
-    <p class="advice" role="status">
+    <p class="advice" role="status" hidden={@shows_victory}>
       {session.lesson?.caption() else advice_for(session.game, session.holds_stale_press)}
     </p>
     if session.lesson is not none { <Welcome/> }
-    if session.since_win > seconds_before_victory { <Victory/> }
+    if @shows_victory { <Victory/> }
     if session.is_choosing_pond {
       <PondMenu
         records={session.records}

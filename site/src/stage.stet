@@ -1,5 +1,7 @@
 // The canvas, and the loop that runs the game on it.
 import browser
+import ./picture/camera { Camera }
+import ./picture/finale { settled_camera }
 import ./picture/scene { Backdrop, paint_scene }
 import ./rules/plane { Point, point }
 import ./session
@@ -20,7 +22,7 @@ pub view Stage() {
 }
 
 fn animate(canvas: HTMLCanvasElement) {
-  var backdrop = Backdrop(session.game.level, size_of(canvas), density())
+  var backdrop = Backdrop(session.game.level, overview_of(canvas), density())
   var last_frame = await Window.next_frame()
   loop {
     now = await Window.next_frame()
@@ -28,12 +30,18 @@ fn animate(canvas: HTMLCanvasElement) {
     // A hidden tab gets no frames, so a long gap counts as a short one.
     session.advance(min(now - last_frame, 100.0) / 1000.0)
     last_frame = now
-    if not backdrop.suits(session.game.level, size_of(canvas), density()) {
-      backdrop = Backdrop(session.game.level, size_of(canvas), density())
+    overview = overview_of(canvas)
+    if not backdrop.suits(session.game.level, overview, density()) {
+      backdrop = Backdrop(session.game.level, overview, density())
     }
 
     paint_scene(canvas, backdrop, session.scene(now / 1000.0))
   }
+}
+
+// The backdrop has to reach as far as the camera is going to see.
+fn overview_of(canvas: HTMLCanvasElement) -> Camera {
+  settled_camera(size_of(canvas), session.game).overview()
 }
 
 fn size_of(canvas: HTMLCanvasElement) -> Point {

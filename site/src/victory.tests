@@ -8,7 +8,7 @@ import ./picture/finale { finale_camera }
 import ./picture/froglet_art { rise_of }
 import ./rules/game { Game, about_to_win, seats_for, won_with }
 import ./rules/levels { Level, Opening }
-import ./rules/plane { Point, direction, point }
+import ./rules/plane { Point, direction, distance, point }
 import ./setup { InstantWin, Setup }
 import ./tabs { canvas, open_page, pick_pond }
 
@@ -20,7 +20,7 @@ test "on a sideways phone, the victory leaves his snout clear"
   tab = open_page(size: size)
   pick_pond(tab, :soap_dish)
   wait(3s)
-  snout = box_round(finale_camera(size, caiman, 3), caiman.snout(), 20)
+  snout = box_round(finale_camera(size, won_with(:soap_dish, [4; 6]), 3), caiman.snout(), 20)
   expect not tab.bounding_box(css(".victory")).overlaps(snout)
 }
 
@@ -34,7 +34,7 @@ fn middle_of(game: Game, index: Int, camera: Camera, wave: F64) -> Point {
 // His open eyes and his snout, and each froglet at both ends of its wobble, once the camera
 // settles.
 fn sights_in(game: Game, size: Point) -> List<BoundingBox> {
-  camera = finale_camera(size, game.caiman, 1.4)
+  camera = finale_camera(size, game, 1.4)
   head = [point(116, -20), point(116, 20), point(150, -8), point(150, 8), point(188, 0)]
   var sights = head.map(spot => box_round(camera, game.caiman.spot(spot.x, spot.y), 27))
   for index in 0..game.crowd.froglets.size {
@@ -62,14 +62,15 @@ OneTallTower is Setup {
   }
 }
 
-// Looks across the middle of `box` for one of `colors`.
-fn shows(tab: BrowserTab, box: BoundingBox, colors: [TestColor]) -> Bool {
+// Looks across the middle of `box` for a color.
+fn shows(tab: BrowserTab, box: BoundingBox, color: TestColor) -> Bool {
   List
     .filled_by(40, at => box.x + box.width * F64(at) / 40.0)
-    .any(x => colors.has(tab.color_at(canvas, x, box.y + box.height / 2.0)))
+    .any(x => tab.color_at(canvas, x, box.y + box.height / 2.0) == color)
 }
 
-const eyelid_and_nostril = TestColor { r: 127, g: 154, b: 90, a: 255 }
+const hide = TestColor { r: 93, g: 122, b: 72, a: 255 }
+const eyelid = TestColor { r: 127, g: 154, b: 90, a: 255 }
 
 test "three seconds after any win, his face and each tower's top are painted in the clear"
     with Setup = OneTallTower {} {
@@ -85,18 +86,19 @@ test "three seconds after any win, his face and each tower's top are painted in 
 
     tab.resize(size.x.to_int_clamped(), size.y.to_int_clamped(), pixel_ratio: 2.0)
     wait(100ms)
-    camera = finale_camera(size, game.caiman, 3)
-    for spot in [point(116, -20), point(116, 20), point(191, -7), point(191, 7)] {
-      expect shows(tab, box_round(camera, game.caiman.spot(spot.x, spot.y), 22), [
-        eyelid_and_nostril,
-      ])
-    }
+    camera = finale_camera(size, game, 3)
+    eyes = [game.caiman.spot(116, -20), game.caiman.spot(116, 20)]
+    for eye in eyes { expect shows(tab, box_round(camera, eye, 22), eyelid) }
+    expect shows(tab, box_round(camera, game.caiman.spot(200, 0), 20), hide)
 
     var top = -1
     for height in towers_on(level) {
       top += height
       forehead = middle_of(game, top, camera, 0) + camera.up() * 2.0
-      expect shows(tab, box_round(camera, forehead, 10.0 + 1.5 * F64(height)), [skins[top % 5]])
+
+      // When he points up the screen, a tower can end behind an eye, which nothing may cover.
+      if eyes.any(eye => distance(eye, forehead) < 23.0) { continue }
+      expect shows(tab, box_round(camera, forehead, 10.0 + 1.5 * F64(height)), skins[top % 5])
     }
 
     // However the camera has moved, the garden fills the window.

@@ -28,10 +28,49 @@ table margin_for(is_sideways_phone: Bool, is_narrow: Bool) -> Point {
   true  | true  => point(104, 46)
 }
 
+fn Camera.is_sideways_phone(self) -> Bool { @size.y < min(@size.x, 480.0) }
+fn Camera.margin(self) -> Point { margin_for(@is_sideways_phone(), @size.x < 640.0) }
+
 // How much of the screen's middle is clear of the panels. A tiny window still shows a pond.
 fn Camera.clearing(self) -> Point {
-  room = @size - margin_for(@size.y < min(@size.x, 480.0), @size.x < 640.0) * 2.0
+  room = @size - @margin() * 2.0
   point(max(room.x, @size.x / 4.0), max(room.y, @size.y / 4.0))
+}
+
+// The top left and bottom right of the pixels that style.css leaves clear beside the victory card.
+fn Camera.room_at_victory(self) -> (Point, Point) {
+  if @is_sideways_phone() { return (point(112, 62), @size - point(250, 28)) }
+  (point(6, @margin().y), @size - point(6, if @size.y < 640.0 { 175.0 } else { 250.0 }))
+}
+
+// The camera that shows the whole of each (center, radius) beside the victory card, as large as it
+// can up to a zoom of `closest`.
+pub fn Camera.framing(size: Point, circles: [(Point, F64)], closest: F64) -> Camera {
+  usual = Camera { size }
+  var low = point(F64.infinity(), F64.infinity()), high = -low
+  for (center, radius) in circles {
+    (pixel, reach) = (usual.to_screen(center), point(radius, radius) * usual.scale())
+    low = low.min(pixel - reach)
+    high = high.max(pixel + reach)
+  }
+
+  (from, to) = usual.room_at_victory()
+  fit = (to - from).max(size / 8.0).over(high - low)  // A tiny window may have no room at all.
+  centered = Camera {
+    size,
+    focus: usual.to_pond(low.mix(high, 0.5)),
+    zoom: min(min(fit.x, fit.y), closest),
+  }
+
+  Camera { ..centered, focus: centered.to_pond(size - from.mix(to, 0.5)) }
+}
+
+// The usual camera, drawn back if need be to show all that this one does. It goes by quarters, so
+// that it seldom changes as this one drifts.
+pub fn Camera.overview(self) -> Camera {
+  usual = Camera { size: @size }
+  shift = (usual.to_screen(@focus) * 2.0 - @size).over(@size).max_abs_component()
+  Camera { ..usual, zoom: min(4.0 / ((shift + 1.0 / @zoom) * 4.0).ceil(), 1.0) }
 }
 
 // Pixels to a unit of the pond.

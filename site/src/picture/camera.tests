@@ -23,3 +23,14 @@ test "the lizard is in view all the way round every pond" {
     expect 0.0 < pixel.x < size.x and 0.0 < pixel.y < size.y
   }
 }
+
+test "an overview shows all that its camera does, and is the usual one if that's enough" {
+  size = each(screens)
+  camera = Camera { size, focus: each(point(300, 0), point(-90, -500)), zoom: each(0.3, 1.0, 1.75) }
+  for corner in [origin, size] {
+    pixel = camera.overview().to_screen(camera.to_pond(corner))
+    expect 0.0 <= pixel.x <= size.x and 0.0 <= pixel.y <= size.y
+  }
+
+  expect Camera { size, zoom: each(1.0, 1.75) }.overview() == Camera { size }
+}

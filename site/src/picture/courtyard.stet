@@ -12,7 +12,8 @@ const rim_width = 34.0
 pub fn paint_courtyard(brush: Brush, level: Level) {
   pond = level.pond()
   brush.pen.fill_style = "#0f3433"
-  brush.pen.fill_rect(-5000, -5000, 10000, 10000)
+  reach = brush.camera.size.length() / brush.camera.scale()
+  brush.pen.fill_rect(-reach, -reach, 2.0 * reach, 2.0 * reach)
   paint_garden(brush, pond)
   brush.line(outline(pond, offset: rim_width), "rgb(0 20 20 / 0.35)", 22)
   paint_tiles(brush, level, is_lit: false)

@@ -1,27 +1,52 @@
 // When the last froglet lands, the camera leans in and the caiman finds out.
 import browser
 import ../rules/caiman { Caiman }
+import ../rules/game { Game }
 import ../rules/levels { Face }
-import ../rules/plane { Point }
+import ../rules/plane { Point, direction }
 import ./brush { Brush, ink }
 import ./caiman_art { eye_yellow, light_hide }
 import ./camera { Camera }
+import ./froglet_art { rise_of }
 
 const zoom_seconds = 1.4
+const closest_zoom = 1.75
+
+// Where the camera is heading. After a win, that's a close-up of his head and every tower.
+pub fn settled_camera(size: Point, game: Game) -> Camera {
+  usual = Camera { size }
+  if not game.is_won() { return usual }
+
+  // Each eye has room for a bead of sweat.
+  var sights: List<(Point, F64)> = [(game.caiman.snout(), 30.0)]
+  for eye in eyes_of(game.caiman) { sights.push((eye, 44.0)) }
+  for froglet in game.crowd.froglets {
+    :aboard(perch) = froglet.doing else continue
+    for wave in [-1.0, 1.0] {
+      rise = rise_of(perch, game.caiman, usual, wave).rotate(direction(-usual.turn()))
+      sights.push((froglet.place + rise, 22.0))
+    }
+  }
+
+  Camera.framing(size, sights, closest_zoom)
+}
 
 // `seconds` is the time since the win, here and below.
-pub fn finale_camera(size: Point, caiman: Caiman, seconds: F64) -> Camera {
+pub fn finale_camera(size: Point, game: Game, seconds: F64) -> Camera {
   along = min(seconds / zoom_seconds, 1.0)
   eased = along * along * (3.0 - 2.0 * along)
-  Camera { size, focus: caiman.spot(30, 0) * eased, zoom: 1.0 + 0.75 * eased }
+  settled = settled_camera(size, game)
+  Camera { size, focus: settled.focus * eased, zoom: 1.0 + (settled.zoom - 1.0) * eased }
 }
+
+fn eyes_of(caiman: Caiman) -> [Point; 2] { [caiman.spot(116, -20), caiman.spot(116, 20)] }
 
 pub fn paint_face(brush: Brush, caiman: Caiman, face: Face, seconds: F64) {
   open_for = seconds - zoom_seconds
   if open_for < 0.0 { return }
   size = 1.0 + 0.5 * (-5.0 * open_for).exp() * (open_for * 18.0).sin()
   at_froglets = brush.camera.on_screen(caiman.center - caiman.snout())
-  eyes = [caiman.spot(116, -20), caiman.spot(116, 20)]
+  eyes = eyes_of(caiman)
   for index, place in eyes.sorted_by(eye => brush.camera.to_screen(eye).y.to_int_clamped()) {
     brush.upright_at(place, () => {
       brush.pen.scale(size, size)

@@ -15,26 +15,26 @@ import ./spray { Spray }
 import ./tiles { paint_tiles }
 import ./water { on_water, paint_earshot, paint_rings, pattern_of }
 
-// The parts that are slow to paint. They're kept until the pond or the screen changes.
+// The parts that are slow to paint. They're kept until the pond or their camera changes.
 pub data Backdrop {
   level: Level,
-  size: Point,
+  camera: Camera,
   density: F64,
   courtyard: HTMLCanvasElement,
   lit_tiles: CanvasPattern,
 }
 
-pub fn Backdrop.new(level: Level, size: Point, density: F64) -> Backdrop {
-  courtyard = blank_canvas(size * density)
-  paint_courtyard(Brush(courtyard, Camera { size }), level)
-  lit = blank_canvas(size * density)
-  brush = Brush(lit, Camera { size })
+pub fn Backdrop.new(level: Level, camera: Camera, density: F64) -> Backdrop {
+  courtyard = blank_canvas(camera.size * density)
+  paint_courtyard(Brush(courtyard, camera), level)
+  lit = blank_canvas(camera.size * density)
+  brush = Brush(lit, camera)
   paint_tiles(brush, level, is_lit: true)
-  Backdrop { level, size, density, courtyard, lit_tiles: pattern_of(lit, brush) }
+  Backdrop { level, camera, density, courtyard, lit_tiles: pattern_of(lit, brush) }
 }
 
-pub fn Backdrop.suits(self, level: Level, size: Point, density: F64) -> Bool {
-  @level == level and @size == size and @density == density
+pub fn Backdrop.suits(self, level: Level, camera: Camera, density: F64) -> Bool {
+  @level == level and @camera == camera and @density == density
 }
 
 fn blank_canvas(pixels: Point) -> HTMLCanvasElement {
@@ -62,8 +62,8 @@ pub fn paint_scene(canvas: HTMLCanvasElement, backdrop: Backdrop, scene: Scene) 
     canvas.height = backdrop.courtyard.height
   }
 
-  brush = Brush(canvas, finale_camera(backdrop.size, game.caiman, scene.since_win))
-  lay_down(brush, backdrop.courtyard)
+  brush = Brush(canvas, finale_camera(backdrop.camera.size, game, scene.since_win))
+  lay_down(brush, backdrop.courtyard, backdrop.camera)
   on_water(brush, game.crowd.pond, () => {
     if not game.is_won() { paint_earshot(brush, game.caiman, game.lizard.place) }
     paint_route(brush, scene.route, scene.time)
@@ -92,9 +92,8 @@ fn paint_animals(brush: Brush, game: Game, tail: Tail, time: F64) {
   paint_froglets(brush, game, time, froglet => froglet.is_flying())
 }
 
-// Draws a picture that was painted for the same screen.
-fn lay_down(brush: Brush, picture: HTMLCanvasElement) {
-  camera = Camera { size: brush.camera.size }
+// Draws a picture that was painted through `camera`.
+fn lay_down(brush: Brush, picture: HTMLCanvasElement, camera: Camera) {
   size = camera.size / camera.scale()
   brush.upright_at(camera.focus, () => {
     brush.pen.draw_image(picture, -size.x / 2.0, -size.y / 2.0, size.x, size.y)
