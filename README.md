@@ -42,7 +42,7 @@ A first visit opens with a lesson, which the footprints button plays again. Your
 | A dash starts with a splash | | Its first foot lands on water, from every 3° of each bank, by keys or aimed at any spot of a 60-unit grid. A press that's held to the far bank starts no second dash. |
 | Leaving the lesson starts no dash | The lizard sets off only when the controls ask, and they don't ask until some press has counted as fresh. | That a press is fresh just if it's made after the lesson, by each key, the mouse and a finger. That the one which ended the lesson stays stale through other presses. |
 | A win takes every froglet | A pond is won just when they're all aboard and he's asleep. Until then, the clock counts just the time off the bank, and afterward it stands still. Only a quicker win replaces a best time. | That the page shows the time and saves it. |
-| The cards hide nothing | | All through the lesson, the welcome leaves the caiman, the red circle, the lizard and the froglets clear. The last close-up has his whole head and every tower on the screen and under no panel, even with everyone in one tower. No panel lies over another, and the advice makes way for the victory. That's for windows from 375 by 553 upright, or 568 by 320 sideways, at the usual text size. In smaller ones, a card's buttons are still in reach. 169 sizes are tried. |
+| The cards hide nothing | | All through the lesson, the welcome leaves the caiman, the red circle, the lizard and the froglets clear. The last close-up has his whole head and every tower on the screen and under no panel, even with everyone in one tower. No panel lies over another, and the advice makes way for the victory. Only the pond menu and tooltips open on top. That's for windows from 375 by 553 upright, or 568 by 320 sideways, at the usual text size. In smaller ones, a card's buttons are still in reach. 169 sizes are tried. |
 | One hand steers at a time | While a pointer is down, the steering is toward a spot, whatever keys are pressed. Otherwise, while a key is held, it's a turn. | That the spot is the pointer's, and which way each key turns. |
 
 Froglets also move by themselves: they shoulder each other apart, and swim clear of the bank, the snout and the caiman's flanks. That's what keeps them out of corners, and it's only tested. No test listens to the sound. A script checks on screenshots that the breath bar's fill is as tall as its track.
