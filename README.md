@@ -20,12 +20,24 @@ It's a web page that draws on a 2D canvas, written in Stet. Stet's pages are exp
 
 - **Loop** wide round the froglets to gather them.
 - **Hairpin** to toss them: charge at the caiman past one side of the crowd, and turn hard back round the other. Those inside the bend fly the way you were going, and swerve to grab a seat. A froglet may take any in reach that isn't behind it, even almost at right angles to the toss.
+- **Stamp** on a lily pad, by sprinting over it, to fling everyone who sits there aboard.
 - **Reach the bank** within your 14 seconds of breath. If you run out, or let go, you sink and paddle ashore. A press that's made while paddling, and held, starts a dash on landing.
 - **Don't splash in the red circle,** or he dives and everyone floats off.
 
 A pointer that's held down has the steering, and otherwise any keys that are held have it. The clock only runs while you're off the bank. A reload drops an unfinished game, and keeps your best time on each pond.
 
 A first visit opens with a lesson, which the footprints button plays again. Your own game waits meanwhile: "My turn" brings it back, and "Start this pond again" starts it afresh. A press on the pond or a game key also ends the lesson. That press starts no dash however long it's held, even through a paddle, and the advice says to let go. It does keep up a dash that the lesson interrupted.
+
+## Lily pads
+
+Each pond has two to four, which start empty. They're 45 units in radius, and each rim is at least 60 from the bank, the other pads, the caiman and the red circle.
+
+- **They catch the misses.** A tossed froglet that can't take a seat makes for a pad with room, if its middle is in reach as a seat would be. Of several, it takes the one nearest its line. A pad holds six, counting those on their way.
+- **Sitters are safe** from rings, dives and dunkings, but they aren't aboard.
+- **A sprinting foot on a pad is a stamp,** and makes no ring. If he's asleep, the pad's sitters all fly aboard, from any distance. Each in turn takes the lowest tower, counting those on their way, and a tie goes to the one nearest his tail. While he's glaring or under, the pad only bounces.
+- **Rings pass under a pad, and swimmers go round it.** A swimmer's middle stays 18 units outside the rim, so that all of it is in the water. A toss that would end any nearer is moved straight out from the pad's middle.
+- **A pad isn't a bank.** It gives no breath, and the lizard sinks on one as it does anywhere, and paddles under it.
+- **The advice says to stamp** when six are sitting on one pad, or when everyone who isn't aboard is sitting on one. Those still in the air don't count yet. Warnings, and the advice to let go, come first.
 
 ## The rules that it keeps
 
