@@ -108,6 +108,7 @@ h1 small {
 .tools button {
   width: 40px;
   height: 40px;
+  min-height: 0; /* On a touch screen, Stet's look would stretch it into an oval. */
   border: 1px solid rgb(155 232 207 / 0.35);
   border-radius: 50%;
   background: var(--night);

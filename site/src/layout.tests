@@ -53,3 +53,11 @@ test "in any window, no panel covers the water or the lizard's path round it" {
 
   expect cramped == []
 }
+
+test "the four buttons are round, with or without a touch screen" {
+  size = each(point(1280, 800), point(568, 320), point(375, 553), point(844, 390))
+  tab = open_page(size: size, has_touch_screen: each(true, false))
+  buttons = tab.bounding_boxes(css(".tools button"))
+  expect buttons.map(button => button.width) == buttons.map(button => button.height)
+  expect buttons.size == 4 and buttons.all(button => button.width >= 36.0)
+}
