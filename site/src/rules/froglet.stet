@@ -106,28 +106,26 @@ pub fn Froglet.step(
     towers == old towers
   }
 
-  var goal = @place
   match @doing {
     :floating => {
       if toss_at(rings, @place) is some(toss) {
         @doing = :flying(plan_flight(@place, toss, pond, caiman, towers))
       } else {
-        goal = @drift(push_at(rings, @place) + jostle + swimming_at(@place, pond, caiman), seconds)
+        @drift(pond, push_at(rings, @place) + jostle + swimming_at(@place, pond, caiman), seconds)
       }
     }
     :flying(flight) if flight.seconds < flight_seconds => {
       @doing = :flying(Flight { ..flight, seconds: flight.seconds + seconds })
-      goal = flight.from.mix(flight.to, min((flight.seconds + seconds) / flight_seconds, 1.0))
+      along = min((flight.seconds + seconds) / flight_seconds, 1.0)
+      @place = pond.keep_in(@place, flight.from.mix(flight.to, along))
     }
     :flying(flight) => @land(flight, caiman, edit towers)
     :aboard(perch) if caiman.is_afloat() => {
       @doing = :aboard(Perch { ..perch, seconds: perch.seconds + seconds })
-      goal = caiman.seat(perch.seat)
+      @place = pond.keep_in(@place, caiman.seat(perch.seat))
     }
     :aboard(perch) => @float_off(perch)
   }
-
-  @place = pond.keep_in(@place, goal)
 }
 
 // Whether it moved just as a push from the rings, a jostle and its own swimming would move it.
@@ -142,14 +140,14 @@ pub spec fn has_drifted(
   seconds: F64,
 ) -> Bool {
   current = push + jostle + swimming_at(before.place, pond, caiman)
+  with_no_pads = pond.keep_in(before.place, before.place + after.velocity * seconds)
   identical(after.velocity, before.velocity.mix(current, min(grip * seconds, 1.0)))
-    and identical(after.place, pond.keep_in(before.place, before.place + after.velocity * seconds))
+    and identical(after.place, pond.keep_off_pads(before.place, with_no_pads))
 }
 
-// Returns where the current would take it.
-fn Froglet.drift(edit self, current: Point, seconds: F64) -> Point {
+fn Froglet.drift(edit self, pond: Pond, current: Point, seconds: F64) {
   @velocity = @velocity.mix(current, min(grip * seconds, 1.0))
-  @place + @velocity * seconds
+  @place = pond.keep_off_pads(@place, pond.keep_in(@place, @place + @velocity * seconds))
 }
 
 fn swimming_at(place: Point, pond: Pond, caiman: Caiman) -> Point {
@@ -169,7 +167,8 @@ fn shy_away(away: Point, gap: F64, berth: F64, top_speed: F64) -> Point {
 // It makes for the lowest tower in reach, and otherwise comes down in the water.
 fn plan_flight(from: Point, toss: Point, pond: Pond, caiman: Caiman, towers: Towers) -> Flight {
   target = caiman.after(flight_seconds)
-  var best = Flight { from, to: pond.furthest_toward(from, from + toss), seat: none }
+  splash = pond.keep_off_pads(from, pond.furthest_toward(from, from + toss))
+  var best = Flight { from, to: splash, seat: none }
 
   // A flight runs over by a step or two, so a close call is left for the landing to settle.
   if not caiman.is_asleep_after(flight_seconds + 0.05) { return best }

@@ -1,14 +1,20 @@
 // A pond is an oval whose bank swells in and out in smooth lobes. So it has no corners, and there's
 // open water in a straight line from anywhere in it to the middle.
-import ./plane { Point, angle_of, point }
+import ./plane { Point, angle_of, distance, point }
 
 // How close to the bank the middle of a froglet can be.
 pub const bank_margin = 14.0
 
+pub const pad_radius = 45.0
+
+// How close to a lily pad's middle a swimmer's can be. At this, not even a toe is over the rim.
+pub const pad_berth = pad_radius + 18.0
+
 // The bank swells `count` times on the way round, by `depth` of the oval's size.
 pub data Lobes { count: F64, depth: F64, phase: F64 = 0.0 }
 
-pub data Pond { half_width: F64, half_height: F64, lobes: List<Lobes> = [] }
+// `pads` has the middle of each lily pad. Elsewhere, a pad is known by its position in this list.
+pub data Pond { half_width: F64, half_height: F64, lobes: List<Lobes> = [], pads: List<Point> = [] }
 
 // The spot on the bank at a bearing, which runs once round the pond as an angle does.
 pub fn Pond.bank_at(self, bearing: F64) -> Point {
@@ -53,4 +59,20 @@ pub fn Pond.furthest_toward(self, from: Point, to: Point) -> Point {
   }
 
   from
+}
+
+pub fn Pond.is_clear_of_pads(self, place: Point) -> Bool {
+  @pads.all(middle => distance(middle, place) >= pad_berth)
+}
+
+// Where a swimmer ends up if it's sent from one place to another. It slides round a pad's rim.
+pub fn Pond.keep_off_pads(self, from: Point, to: Point) -> Point {
+  claim if @is_clear_of_pads(from) { @is_clear_of_pads(result) }
+  claim if @is_clear_of_pads(to) { identical(result, to) }
+  claim if @holds(from) and @holds(to) { @holds(result) }
+
+  middle = @pads.first_where(pad => not (distance(pad, to) >= pad_berth)) else return to
+  outward = (to - middle).normalize() else (from - middle).normalize_or_zero()
+  beside_pad = middle + outward * (pad_berth + 0.01)
+  if @holds(beside_pad) and @is_clear_of_pads(beside_pad) { beside_pad } else { from }
 }

@@ -20,3 +20,15 @@ test "a froglet that's sent onto land stops beside the bank" (x: i16, y: i16) {
 test "a move to nowhere leaves a froglet where it was" {
   expect peanut.keep_in(point(5, 5), point(F64.nan(), 0)) == point(5, 5)
 }
+
+test "a swimmer that's sent onto a pad stops just beside it" (x: i8, y: i8) {
+  (pond, target) = (Pond { ..peanut, pads: [point(-300, 0), origin] }, point(F64(x), F64(y)))
+  stop = pond.keep_off_pads(point(0, 150), target)
+  expect distance(stop, target).is_near(max(63.0 - target.length(), 0.0), 0.02)
+  expect stop.length() >= 63.0
+}
+
+test "one that's sent to the very middle stops on the side that it came from" {
+  stop = Pond { ..peanut, pads: [origin] }.keep_off_pads(point(0, 150), origin)
+  expect distance(stop, point(0, 63)) < 0.02
+}
