@@ -31,7 +31,7 @@ pub fn make_move(tab: BrowserTab, edit game: Game, target: Point) {
 fn promise_of(game: Game) -> Int {
   if not game.caiman.is_asleep() { return -1_000_000 }
   loose = game.crowd.froglets.filter(
-    froglet => froglet.doing is :floating | :flying(Flight { seat: none, .. })
+    froglet => froglet.doing is :floating | :flying(Flight { goal: :water, .. })
   )
   gaps = loose.map(froglet => distance(froglet.place, game.lizard.place).to_int_clamped(0, 999))
   -1000 * loose.size - (gaps.min() else 0)

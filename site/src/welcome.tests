@@ -45,7 +45,7 @@ fn sights_in(game: Game, tail: Tail, camera: Camera) -> List<BoundingBox> {
   for joint in tail.joints { sights.push(box_round(camera, joint, 7)) }
   for index, froglet in game.crowd.froglets {
     sights.push(match froglet.doing {
-      :floating => box_round(camera, froglet.place, 18)
+      :floating | :on_pad(_) => box_round(camera, froglet.place, 18)
       :flying(flight) => {
         along = flight.seconds / flight_seconds
         height = (520.0 * (1.0 - along) + 17.0 * F64(game.crowd.landing_level(index))) * along

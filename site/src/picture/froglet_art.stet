@@ -28,7 +28,8 @@ pub fn paint_froglets(brush: Brush, game: Game, time: F64, is_wanted: fn(Froglet
         game.crowd.landing_level(index),
         if index % 2 == 0 { tau } else { -tau },
       )
-      :aboard(perch) => paint_sitter(brush, skin, perch, game, time)
+      :on_pad(_) => paint_sitter(brush, skin, look)
+      :aboard(perch) => paint_rider(brush, skin, perch, game, time)
     })
   }
 }
@@ -88,6 +89,13 @@ fn paint_flier(brush: Brush, skin: Str, flight: Flight, level: Int, somersault: 
   paint_alarm(brush)
 }
 
+fn paint_sitter(brush: Brush, skin: Str, look: Point) {
+  paint_haunches(brush, skin)
+  paint_body(brush, skin)
+  paint_open_eyes(brush, look)
+  brush.curve("M-5 0.5Q0 5 5 0.5", ink, 1.2)
+}
+
 // From a seat to the middle of a froglet in its tower, with x and y as on the screen. `wave` is its
 // wobble, from -1 to 1.
 pub fn rise_of(perch: Perch, caiman: Caiman, camera: Camera, wave: F64) -> Point {
@@ -102,7 +110,7 @@ pub fn rise_of(perch: Perch, caiman: Caiman, camera: Camera, wave: F64) -> Point
   point((lean + wave * 1.5) * level, -5.0 - storey_height * level)
 }
 
-fn paint_sitter(brush: Brush, skin: Str, perch: Perch, game: Game, time: F64) {
+fn paint_rider(brush: Brush, skin: Str, perch: Perch, game: Game, time: F64) {
   caiman = game.caiman
   is_smug = caiman.is_asleep()
   seat = caiman.seat(perch.seat)
@@ -117,7 +125,7 @@ fn paint_sitter(brush: Brush, skin: Str, perch: Perch, game: Game, time: F64) {
   brush.pen.rotate(wave * min(level * 0.05, 0.22))
   squash = 0.45 * (-5.0 * perch.seconds).exp() * (perch.seconds * 22.0).cos()
   brush.pen.scale(1.08 + squash, 1.08 - squash)
-  for x in [-9.0, 9.0] { brush.oval(x, 4, 4.6, 4.2, skin, edge: 1.3) }
+  paint_haunches(brush, skin)
   paint_body(brush, skin)
   if is_smug { paint_smirk(brush, skin) } else { paint_alarm(brush) }
 }
@@ -130,6 +138,10 @@ fn opacity_at(place: Point, froglets: [Froglet]) -> F64 {
   }
 
   ((gap - 28.0) / 20.0).clamp(0.2, 1)
+}
+
+fn paint_haunches(brush: Brush, skin: Str) {
+  for x in [-9.0, 9.0] { brush.oval(x, 4, 4.6, 4.2, skin, edge: 1.3) }
 }
 
 fn paint_body(brush: Brush, skin: Str) {

@@ -58,12 +58,12 @@ pub fn Crowd.count_aboard(self) -> Int { @froglets.count(froglet => froglet.is_a
 // The level that a froglet is flying to, or 0 if it's bound for no tower. Flights all last as long,
 // so it lands on top of those that set out before it.
 pub fn Crowd.landing_level(self, index: Int) -> Int {
-  :flying(Flight { seat: some(seat), seconds, .. }) = @froglets[index].doing else return 0
+  :flying(Flight { goal: :seat(seat), seconds, .. }) = @froglets[index].doing else return 0
   var level = towers_of(@froglets)[seat]
   for other_index, other in @froglets {
     :flying(flight) = other.doing else continue
     is_ahead = flight.seconds > seconds or (flight.seconds == seconds and other_index < index)
-    if is_ahead and flight.seat == seat { level += 1 }
+    if is_ahead and flight.goal == :seat(seat) { level += 1 }
   }
 
   level
@@ -85,7 +85,9 @@ pub fn Crowd.step(edit self, caiman: Caiman, rings: [Ring], seconds: F64) {
     }
 
     jostle = jostle_of(@froglets, index)
-    @froglets[index].step(@pond, caiman, rings, jostle, edit towers, seconds)
+    var froglet = @froglets[index]
+    froglet.step(@pond, caiman, rings, @froglets, jostle, edit towers, seconds)
+    @froglets[index] = froglet
   }
 }
 
@@ -100,7 +102,9 @@ pub spec fn can_follow(
 ) -> Bool {
   if not has_kept_course(before, after, pond) { return false }
   match before.doing {
-    :floating => not after.is_aboard() and after.is_flying() == have_meeting_at(rings, before.place)
+    :floating if have_meeting_at(rings, before.place) => after.is_flying()
+    :floating => after.is_floating()
+    :on_pad(_) => identical(after, before)
     :flying(flight) => after.has_flown(flight, caiman, seconds)
     :aboard(perch) if caiman.is_afloat() => after.rides_at(perch, pond, caiman)
     :aboard(_) => after.is_floating()

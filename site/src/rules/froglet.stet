@@ -1,7 +1,7 @@
-// One froglet, which floats, flies or sits on the caiman.
+// One froglet, which floats, flies, or sits on a lily pad or the caiman.
 import ./caiman { Caiman, Seat, earshot, girth, seat_count }
 import ./plane { Point, direction, distance, nearest_on_line, origin }
-import ./pond { Pond }
+import ./pond { Pond, Slot, slot_count }
 import ./ripples { Ring, have_meeting_at, push_at, toss_at }
 
 pub const flight_seconds = 1.15
@@ -19,12 +19,13 @@ const flank_berth = girth + 30.0
 // How quickly a floating froglet takes on the speed of the water, in shares a second.
 const grip = 9.0
 
-pub data Flight { from: Point, to: Point, seat: Seat?, seconds: F64 = 0.0 }
+pub type Goal = water | seat(Seat) | pad(Slot)
+pub data Flight { from: Point, to: Point, goal: Goal = :water, seconds: F64 = 0.0 }
 
 // `level` counts the froglets underneath, and `seconds` is how long it has been there.
 pub data Perch { seat: Seat, level: Int, seconds: F64 = 0.0 }
 
-pub type Doing = floating | flying(Flight) | aboard(Perch)
+pub type Doing = floating | flying(Flight) | on_pad(Slot) | aboard(Perch)
 
 // A flying froglet's place is that of its shadow.
 pub data Froglet { place: Point, velocity: Point = origin, doing: Doing = :floating }
@@ -35,6 +36,15 @@ pub type Towers = [Int; seat_count]
 pub fn Froglet.is_aboard(self) -> Bool { @doing is :aboard(_) }
 pub fn Froglet.is_floating(self) -> Bool { @doing is :floating }
 pub fn Froglet.is_flying(self) -> Bool { @doing is :flying(_) }
+pub fn Froglet.is_on_pad(self) -> Bool { @doing is :on_pad(_) }
+
+// The slot that it's sitting in, or on its way to.
+pub fn Froglet.slot(self) -> Slot? {
+  match @doing {
+    :on_pad(slot) | :flying(Flight { goal: :pad(slot), .. }) => slot
+    else => none
+  }
+}
 
 pub spec fn Froglet.sits_at(self, seat: Int, level: Int) -> Bool {
   @doing is :aboard(perch) and perch.seat == seat and perch.level == level
@@ -46,12 +56,14 @@ pub spec fn Froglet.rides_at(self, perch: Perch, pond: Pond, caiman: Caiman) -> 
   @sits_at(perch.seat, perch.level) and (identical(@place, spot) or not pond.holds(spot))
 }
 
-// A flight keeps its course until its time is up. It then ends on its seat, if that's afloat.
+// A flight keeps its course until its time is up. It then ends at its goal, unless that has sunk.
 pub spec fn Froglet.has_flown(self, flight: Flight, caiman: Caiman, seconds: F64) -> Bool {
   if flight.seconds < flight_seconds {
     identical(@doing, :flying(Flight { ..flight, seconds: flight.seconds + seconds }))
-  } else if flight.seat is some(seat) and caiman.is_afloat() {
+  } else if flight.goal is :seat(seat) and caiman.is_afloat() {
     @doing is :aboard(perch) and perch.seat == seat
+  } else if flight.goal is :pad(slot) {
+    @doing == :on_pad(slot)
   } else {
     @is_floating()
   }
@@ -73,19 +85,21 @@ pub spec fn has_kept_course(before: Froglet, after: Froglet, pond: Pond) -> Bool
   }
 }
 
-// `jostle` is the velocity that its neighbors give it.
+// `crowd` is all the froglets, and `jostle` is the velocity that its neighbors give it.
 pub fn Froglet.step(
   edit self,
   pond: Pond,
   caiman: Caiman,
   rings: [Ring],
+  crowd: [Froglet],
   jostle: Point,
   edit towers: Towers,
   seconds: F64,
 ) {
   claim if pond.holds(old @place) { pond.holds(@place) }
   claim if old @is_floating() { @is_flying() == have_meeting_at(rings, old @place) }
-  claim if old @is_floating() { not @is_aboard() }
+  claim if old @is_floating() { @is_floating() or @is_flying() }
+  claim if old @is_on_pad() { identical(self, old self) }
   claim if (old @doing) is :aboard(perch) {
     if caiman.is_afloat() { @rides_at(perch, pond, caiman) } else { @is_floating() }
   }
@@ -109,7 +123,7 @@ pub fn Froglet.step(
   match @doing {
     :floating => {
       if toss_at(rings, @place) is some(toss) {
-        @doing = :flying(plan_flight(@place, toss, pond, caiman, towers))
+        @doing = :flying(plan_flight(@place, toss, pond, caiman, towers, crowd))
       } else {
         @drift(pond, push_at(rings, @place) + jostle + swimming_at(@place, pond, caiman), seconds)
       }
@@ -120,6 +134,7 @@ pub fn Froglet.step(
       @place = pond.keep_in(@place, flight.from.mix(flight.to, along))
     }
     :flying(flight) => @land(flight, caiman, edit towers)
+    :on_pad(_) => return
     :aboard(perch) if caiman.is_afloat() => {
       @doing = :aboard(Perch { ..perch, seconds: perch.seconds + seconds })
       @place = pond.keep_in(@place, caiman.seat(perch.seat))
@@ -164,23 +179,40 @@ fn shy_away(away: Point, gap: F64, berth: F64, top_speed: F64) -> Point {
   (away.normalize() else direction(1)) * (top_speed * max(1.0 - gap / berth, 0.0))
 }
 
-// It makes for the lowest tower in reach, and otherwise comes down in the water.
-fn plan_flight(from: Point, toss: Point, pond: Pond, caiman: Caiman, towers: Towers) -> Flight {
-  target = caiman.after(flight_seconds)
-  splash = pond.keep_off_pads(from, pond.furthest_toward(from, from + toss))
-  var best = Flight { from, to: splash, seat: none }
+// It takes a seat if it can, or else a pad, and otherwise comes down in the water.
+fn plan_flight(
+  from: Point,
+  toss: Point,
+  pond: Pond,
+  caiman: Caiman,
+  towers: Towers,
+  crowd: [Froglet],
+) -> Flight {
+  if flight_to_seat(from, toss, caiman, towers) is some(flight) { return flight }
+  if flight_to_pad(from, toss, pond, crowd) is some(flight) { return flight }
+  Flight { from, to: pond.keep_off_pads(from, pond.furthest_toward(from, from + toss)) }
+}
 
+// How far a tossed froglet has to stretch from its line to get to `to`, if that's in reach.
+fn stretch_to(to: Point, from: Point, toss: Point) -> F64? {
+  stretch = distance(to, nearest_on_line(to, from, from + toss))
+  is_in_reach = stretch < reach + swerve * toss.length() and (to - from).dot(toss) > 0.0
+  if is_in_reach { stretch } else { none }
+}
+
+// It makes for the lowest tower in reach.
+fn flight_to_seat(from: Point, toss: Point, caiman: Caiman, towers: Towers) -> Flight? {
   // A flight runs over by a step or two, so a close call is left for the landing to settle.
-  if not caiman.is_asleep_after(flight_seconds + 0.05) { return best }
+  if not caiman.is_asleep_after(flight_seconds + 0.05) { return none }
 
-  var least_effort = F64.infinity()
+  target = caiman.after(flight_seconds)
+  var best: Flight? = none, least_effort = F64.infinity()
   for seat in 0..seat_count {
     to = target.seat(seat)
-    stretch = distance(to, nearest_on_line(to, from, from + toss))
-    is_in_reach = stretch < reach + swerve * toss.length() and (to - from).dot(toss) > 0.0
+    stretch = stretch_to(to, from, toss) else continue
     effort = stretch + 20.0 * F64(towers[seat])
-    if is_in_reach and effort < least_effort {
-      best = Flight { from, to, seat }
+    if effort < least_effort {
+      best = Flight { from, to, goal: :seat(seat) }
       least_effort = effort
     }
   }
@@ -188,13 +220,39 @@ fn plan_flight(from: Point, toss: Point, pond: Pond, caiman: Caiman, towers: Tow
   best
 }
 
+// Of the pads in reach that have room, it makes for the one that's nearest its line.
+fn flight_to_pad(from: Point, toss: Point, pond: Pond, crowd: [Froglet]) -> Flight? {
+  var best: Flight? = none, least_stretch = F64.infinity()
+  for pad, middle in pond.pads {
+    stretch = stretch_to(middle, from, toss) else continue
+    slot = free_slot(pad, crowd) else continue
+    if stretch < least_stretch {
+      best = Flight { from, to: pond.place_of(slot), goal: :pad(slot) }
+      least_stretch = stretch
+    }
+  }
+
+  best
+}
+
+fn free_slot(pad: Int, crowd: [Froglet]) -> Slot? {
+  for number in 0..slot_count {
+    slot = Slot { pad, number }
+    if not crowd.any(froglet => froglet.slot() == slot) { return slot }
+  }
+
+  none
+}
+
 fn Froglet.land(edit self, flight: Flight, caiman: Caiman, edit towers: Towers) {
   @velocity = origin
-  if flight.seat is some(seat) and caiman.is_afloat() {
-    @doing = :aboard(Perch { seat, level: towers[seat] })
-    towers[seat] += 1
-  } else {
-    @doing = :floating
+  match flight.goal {
+    :seat(seat) if caiman.is_afloat() => {
+      @doing = :aboard(Perch { seat, level: towers[seat] })
+      towers[seat] += 1
+    }
+    :pad(slot) => @doing = :on_pad(slot)
+    :seat(_) | :water => @doing = :floating
   }
 }
 

@@ -21,8 +21,10 @@ fn after(
   towers: Towers = no_towers,
 ) -> Froglet {
   var froglet = start, stacked = copy towers
-  froglet.step(oval, sleeper, rings, origin, edit stacked, 0.02)
-  for _ in 0..500 { froglet.step(oval, caiman, [], origin, edit stacked, 0.02) }
+  froglet.step(oval, sleeper, rings, [], origin, edit stacked, 0.02)
+  for _ in 0..500 {
+    froglet.step(oval, caiman, [], [], origin, edit stacked, 0.02)
+  }
 
   froglet
 }
@@ -61,22 +63,22 @@ test "it swims out from the snout, and from over the caiman" {
 test "it makes for no seat that's behind it, or on a caiman that's about to dive" {
   (from, north) = (point(5, 75), point(0, -300))
   glaring = Caiman { ..sleeper, mood: :glaring(0) }
-  expect plan_flight(from, north, oval, sleeper, no_towers).seat is not none
-  expect plan_flight(from, -north, oval, sleeper, no_towers).seat is none
-  expect plan_flight(from, north, oval, glaring, no_towers).seat is none
+  expect plan_flight(from, north, oval, sleeper, no_towers, []).goal is :seat(_)
+  expect plan_flight(from, -north, oval, sleeper, no_towers, []).goal is :water
+  expect plan_flight(from, north, oval, glaring, no_towers, []).goal is :water
 }
 
 test "it flies to where a turning caiman's seat is going to be" {
   var caiman = Caiman { ..sleeper, spin: 0.08 }
-  flight = plan_flight(point(-80, 200), point(0, -300), oval, caiman, no_towers)
+  flight = plan_flight(point(-80, 200), point(0, -300), oval, caiman, no_towers, [])
   for _ in 0..115 { caiman.step(0.01) }
-  expect flight.seat is some(seat) and distance(flight.to, caiman.seat(seat)) < 0.01
+  expect flight.goal is :seat(seat) and distance(flight.to, caiman.seat(seat)) < 0.01
 }
 
 test "tossed at a slanting bank, it still flies the way that it was tossed" {
   var flier = Froglet { place: point(-400, -100) }, towers = copy no_towers
-  flier.step(oval, sleeper, hairpin_at(-400, -100), origin, edit towers, 0.02)
-  while flier.is_flying() { flier.step(oval, sleeper, [], origin, edit towers, 0.02) }
+  flier.step(oval, sleeper, hairpin_at(-400, -100), [], origin, edit towers, 0.02)
+  while flier.is_flying() { flier.step(oval, sleeper, [], [], origin, edit towers, 0.02) }
 
   expect flier.place.x.is_near(-400, 0.01) and flier.place.y < -190.0
 }
@@ -94,8 +96,8 @@ test "any toss goes forward to a seat, or else straight on until it's spent or m
   pond = level.pond()
   for from in water_grid(pond, 20).filter(place => pond.holds(place)) {
     for toss in all_tosses() {
-      flight = plan_flight(from, toss, pond, level.caiman(), no_towers)
-      if flight.seat is not none {
+      flight = plan_flight(from, toss, pond, level.caiman(), no_towers, [])
+      if flight.goal is not :water {
         expect (flight.to - from).dot(toss) > 0.0
       } else {
         expect distance(flight.to, nearest_on_line(flight.to, from, from + toss)) < 0.01
@@ -109,10 +111,10 @@ test "any toss goes forward to a seat, or else straight on until it's spent or m
 // Tosses a froglet northward from (x, y), and returns it as it lands. The caiman's time passes too.
 fn tossed_from(x: F64, y: F64, edit caiman: Caiman, seconds: F64) -> Froglet {
   var froglet = Froglet { place: point(x, y) }, towers = copy no_towers
-  froglet.step(oval, caiman, hairpin_at(x, y), origin, edit towers, seconds)
+  froglet.step(oval, caiman, hairpin_at(x, y), [], origin, edit towers, seconds)
   while froglet.is_flying() {
     caiman.step(seconds)
-    froglet.step(oval, caiman, [], origin, edit towers, seconds)
+    froglet.step(oval, caiman, [], [], origin, edit towers, seconds)
   }
 
   froglet
@@ -134,4 +136,48 @@ test "whenever in his waking it's tossed, it boards just if he's asleep as it co
     expect froglet.is_aboard() == later.is_asleep()
     caiman.step(seconds)
   }
+}
+
+// It's so wide that nobody near the middle minds the bank, or can reach `far_sleeper`.
+pub fn lake_with(pads: [Point]) -> Pond { Pond { half_width: 1500, half_height: 1500, pads } }
+
+pub const far_sleeper = Caiman { center: point(0, -1000), angle: 0 }
+
+// This toss is 200 long, so it reaches 122 from its line.
+fn tossed_east(pads: [Point], caiman: Caiman = far_sleeper, crowd: [Froglet] = []) -> Flight {
+  plan_flight(origin, point(200, 0), lake_with(pads), caiman, no_towers, crowd)
+}
+
+test "a toss takes a pad whose middle is in reach" {
+  middle = point(100, each(115.0, -115.0, 121.0, 0.0))
+  flight = tossed_east([middle])
+  expect flight.goal is :pad(Slot { pad: 0, .. }) and distance(flight.to, middle) < 30.0
+}
+
+test "it passes a pad whose middle is out of reach or behind it" {
+  middle = each(point(100, 130), point(100, -123), point(-10, 80), point(323, 0))
+  expect tossed_east([middle]) == Flight { from: origin, to: point(200, 0) }
+}
+
+test "it takes a seat at full stretch before a pad that's dead ahead, unless he's diving" {
+  // He points away, so only the seat by his tail is in reach.
+  south = Caiman { center: origin, angle: tau / 4.0 }
+  caiman = Caiman { ..south, center: point(100, 115) - south.seat(0) }
+  expect tossed_east([point(200, 0)], caiman: caiman).goal == :seat(0)
+  expect tossed_east([point(200, 0)], caiman: Caiman { ..caiman, mood: :diving(0) }).goal is :pad(_)
+}
+
+// Froglets in the first `count` slots of a pad.
+pub fn sitters_on(pond: Pond, pad: Int, count: Int) -> List<Froglet> {
+  List.filled_by(count, number => {
+    slot = Slot { pad, number }
+    Froglet { place: pond.place_of(slot), doing: :on_pad(slot) }
+  })
+}
+
+test "of the pads that have room, it takes the one nearest its line" {
+  pads = [point(20, 100), point(190, -60), point(190, 110)]
+  (sitting, pad) = each((0, 1), (5, 1), (6, 0))
+  flight = tossed_east(pads, crowd: sitters_on(lake_with(pads), 1, sitting))
+  expect flight.goal is :pad(slot) and slot.pad == pad
 }

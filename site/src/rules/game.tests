@@ -23,7 +23,7 @@ pub fn about_to_win(caiman: Caiman, seats: [Seat]) -> Opening {
     place = caiman.seat(seat)
     Froglet {
       place,
-      doing: :flying(Flight { from: place, to: place, seat, seconds: flight_seconds }),
+      doing: :flying(Flight { from: place, to: place, goal: :seat(seat), seconds: flight_seconds }),
     }
   })
 

@@ -2,15 +2,10 @@
 import math { tau }
 import ./caiman { Caiman }
 import ./crowd { Crowd }
-import ./froglet { Froglet }
+import ./froglet { Froglet, far_sleeper, hairpin_at, lake_with, sitters_on }
 import ./plane { Point, direction, distance, origin, point }
 import ./pond { Pond }
 import ./ripples { Ring, ring_at }
-
-// It's so wide that nobody near the middle minds the bank, or can reach the caiman.
-fn lake_with(pads: [Point]) -> Pond { Pond { half_width: 1500, half_height: 1500, pads } }
-
-const far_sleeper = Caiman { center: point(0, -1000), angle: 0 }
 
 // The rings spread for a number of steps.
 fn pass(edit crowd: Crowd, take rings: List<Ring>, steps: Int) {
@@ -40,4 +35,27 @@ test "a swimmer that's driven at a pad by ring after ring never comes inside the
 
   // Unless it's driven dead at the middle, it slides round and carries on.
   expect aside == 0.0 or crowd.froglets[0].place.dot(way) > 100.0
+}
+
+test "of three that are tossed together at four sitters, two get on, and one lands by the rim" {
+  pond = lake_with([origin])
+  var crowd = Crowd(pond, sitters_on(pond, 0, 4) + List.filled(3, Froglet { place: point(0, 300) }))
+  pass(edit crowd, hairpin_at(0, 300), 1)
+  expect crowd.froglets[4..].all(froglet => froglet.is_flying())
+  pass(edit crowd, [], 59)
+  expect crowd.froglets[..6].all(froglet => froglet.is_on_pad() and froglet.place.length() < 30.0)
+  expect Set.of(crowd.froglets[..6].map(froglet => froglet.slot())).size == 6
+  expect crowd.froglets[6].is_floating() and crowd.froglets[6].place.length().is_near(63, 0.1)
+  expect crowd.count_aboard() == 0
+}
+
+test "rings neither push nor pop a sitter, even where they meet head-on under it" {
+  pond = lake_with([origin])
+  var crowd = Crowd(pond, sitters_on(pond, 0, 6))
+  pass(edit crowd, [ring_at(-60, 0, 6), ring_at(60, 0, 6, heading: point(-1, 0))], 100)
+  for sitter in sitters_on(pond, 0, 6) {
+    pass(edit crowd, hairpin_at(sitter.place.x, sitter.place.y), 5)
+  }
+
+  expect crowd.froglets == sitters_on(pond, 0, 6)
 }

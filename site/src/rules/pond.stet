@@ -1,6 +1,7 @@
 // A pond is an oval whose bank swells in and out in smooth lobes. So it has no corners, and there's
 // open water in a straight line from anywhere in it to the middle.
-import ./plane { Point, angle_of, distance, point }
+import math { tau }
+import ./plane { Point, angle_of, direction, distance, point }
 
 // How close to the bank the middle of a froglet can be.
 pub const bank_margin = 14.0
@@ -9,6 +10,11 @@ pub const pad_radius = 45.0
 
 // How close to a lily pad's middle a swimmer's can be. At this, not even a toe is over the rim.
 pub const pad_berth = pad_radius + 18.0
+
+// A pad has this many slots, each of which is a place for one froglet to sit.
+pub const slot_count = 6
+pub type SlotNumber = Int where 0 <= it < slot_count
+pub data Slot { pad: Int, number: SlotNumber }
 
 // The bank swells `count` times on the way round, by `depth` of the oval's size.
 pub data Lobes { count: F64, depth: F64, phase: F64 = 0.0 }
@@ -59,6 +65,10 @@ pub fn Pond.furthest_toward(self, from: Point, to: Point) -> Point {
   }
 
   from
+}
+
+pub fn Pond.place_of(self, slot: Slot) -> Point {
+  @pads[slot.pad] + direction(tau * F64(slot.number) / F64(slot_count)) * 28.0
 }
 
 pub fn Pond.is_clear_of_pads(self, place: Point) -> Bool {
