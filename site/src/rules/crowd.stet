@@ -1,6 +1,6 @@
 // All the froglets in one pond.
 import ./caiman { Caiman, Seat, seat_count }
-import ./froglet { Flight, Froglet, Towers, has_drifted, has_kept_course }
+import ./froglet { Flight, Froglet, Towers, has_drifted, has_kept_course, has_waited_for_stamp }
 import ./plane { Point, direction, limited, origin }
 import ./pond { Pond }
 import ./ripples { Ring, have_meeting_at, push_at }
@@ -69,10 +69,10 @@ pub fn Crowd.landing_level(self, index: Int) -> Int {
   level
 }
 
-pub fn Crowd.step(edit self, caiman: Caiman, rings: [Ring], seconds: F64) {
+pub fn Crowd.step(edit self, caiman: Caiman, rings: [Ring], stamped_pad: Int?, seconds: F64) {
   claim @froglets.size == old @froglets.size and identical(@pond, old @pond)
   claim every index in 0..@froglets.size {
-    can_follow((old @froglets)[index], @froglets[index], @pond, caiman, rings, seconds)
+    can_follow((old @froglets)[index], @froglets[index], @pond, caiman, rings, stamped_pad, seconds)
   }
 
   claim @has_drifted_since(old self, caiman, rings, seconds)
@@ -86,7 +86,7 @@ pub fn Crowd.step(edit self, caiman: Caiman, rings: [Ring], seconds: F64) {
 
     jostle = jostle_of(@froglets, index)
     var froglet = @froglets[index]
-    froglet.step(@pond, caiman, rings, @froglets, jostle, edit towers, seconds)
+    froglet.step(@pond, caiman, rings, stamped_pad, @froglets, jostle, edit towers, seconds)
     @froglets[index] = froglet
   }
 }
@@ -98,13 +98,14 @@ pub spec fn can_follow(
   pond: Pond,
   caiman: Caiman,
   rings: [Ring],
+  stamped_pad: Int?,
   seconds: F64,
 ) -> Bool {
   if not has_kept_course(before, after, pond) { return false }
   match before.doing {
     :floating if have_meeting_at(rings, before.place) => after.is_flying()
     :floating => after.is_floating()
-    :on_pad(_) => identical(after, before)
+    :on_pad(_) => has_waited_for_stamp(before, after, caiman, stamped_pad)
     :flying(flight) => after.has_flown(flight, caiman, seconds)
     :aboard(perch) if caiman.is_afloat() => after.rides_at(perch, pond, caiman)
     :aboard(_) => after.is_floating()

@@ -40,7 +40,7 @@ fn expect_smooth_volleys(pops: [Pop], can_wake: Bool) {
     for _ in 0..(if at == pops.size - 1 { 60 } else { pop.pause }) {
       before = crowd
       caiman.step(0.02)
-      crowd.step(caiman, rings, 0.02)
+      crowd.step(caiman, rings, none, 0.02)
       rings.clear()
       expect_smooth_landings(before, crowd)
     }

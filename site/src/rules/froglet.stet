@@ -46,6 +46,14 @@ pub fn Froglet.slot(self) -> Slot? {
   }
 }
 
+// The seat that it's on, or on its way to.
+pub fn Froglet.seat(self) -> Seat? {
+  match @doing {
+    :aboard(Perch { seat, .. }) | :flying(Flight { goal: :seat(seat), .. }) => seat
+    else => none
+  }
+}
+
 pub spec fn Froglet.sits_at(self, seat: Int, level: Int) -> Bool {
   @doing is :aboard(perch) and perch.seat == seat and perch.level == level
 }
@@ -66,6 +74,24 @@ pub spec fn Froglet.has_flown(self, flight: Flight, caiman: Caiman, seconds: F64
     @doing == :on_pad(slot)
   } else {
     @is_floating()
+  }
+}
+
+// A sitter stays just as it is, until its pad is stamped while he's asleep. It then flies for a
+// seat, to where that's going to be.
+pub spec fn has_waited_for_stamp(
+  before: Froglet,
+  after: Froglet,
+  caiman: Caiman,
+  stamped_pad: Int?,
+) -> Bool {
+  :on_pad(slot) = before.doing else return true
+  if stamped_pad == slot.pad and caiman.mood is :asleep {
+    after.doing is :flying(flight)
+      and flight.goal is :seat(seat)
+      and identical(flight.to, caiman.after(flight_seconds).seat(seat))
+  } else {
+    identical(after, before)
   }
 }
 
@@ -91,6 +117,7 @@ pub fn Froglet.step(
   pond: Pond,
   caiman: Caiman,
   rings: [Ring],
+  stamped_pad: Int?,
   crowd: [Froglet],
   jostle: Point,
   edit towers: Towers,
@@ -99,7 +126,7 @@ pub fn Froglet.step(
   claim if pond.holds(old @place) { pond.holds(@place) }
   claim if old @is_floating() { @is_flying() == have_meeting_at(rings, old @place) }
   claim if old @is_floating() { @is_floating() or @is_flying() }
-  claim if old @is_on_pad() { identical(self, old self) }
+  claim has_waited_for_stamp(old self, self, caiman, stamped_pad)
   claim if (old @doing) is :aboard(perch) {
     if caiman.is_afloat() { @rides_at(perch, pond, caiman) } else { @is_floating() }
   }
@@ -134,7 +161,11 @@ pub fn Froglet.step(
       @place = pond.keep_in(@place, flight.from.mix(flight.to, along))
     }
     :flying(flight) => @land(flight, caiman, edit towers)
-    :on_pad(_) => return
+    :on_pad(slot) => if stamped_pad == slot.pad and caiman.is_asleep() {
+      seat = lowest_tower(crowd)
+      to = caiman.after(flight_seconds).seat(seat)
+      @doing = :flying(Flight { from: @place, to, goal: :seat(seat) })
+    }
     :aboard(perch) if caiman.is_afloat() => {
       @doing = :aboard(Perch { ..perch, seconds: perch.seconds + seconds })
       @place = pond.keep_in(@place, caiman.seat(perch.seat))
@@ -242,6 +273,20 @@ fn free_slot(pad: Int, crowd: [Froglet]) -> Slot? {
   }
 
   none
+}
+
+// This counts those on their way, and a tie goes to the seat nearest his tail.
+fn lowest_tower(crowd: [Froglet]) -> Seat {
+  var lowest: Seat = 0, least_height = Int.max_value()
+  for seat in 0..seat_count {
+    height = crowd.count(froglet => froglet.seat() == seat)
+    if height < least_height {
+      lowest = seat
+      least_height = height
+    }
+  }
+
+  lowest
 }
 
 fn Froglet.land(edit self, flight: Flight, caiman: Caiman, edit towers: Towers) {

@@ -21,9 +21,9 @@ fn after(
   towers: Towers = no_towers,
 ) -> Froglet {
   var froglet = start, stacked = copy towers
-  froglet.step(oval, sleeper, rings, [], origin, edit stacked, 0.02)
+  froglet.step(oval, sleeper, rings, none, [], origin, edit stacked, 0.02)
   for _ in 0..500 {
-    froglet.step(oval, caiman, [], [], origin, edit stacked, 0.02)
+    froglet.step(oval, caiman, [], none, [], origin, edit stacked, 0.02)
   }
 
   froglet
@@ -77,8 +77,10 @@ test "it flies to where a turning caiman's seat is going to be" {
 
 test "tossed at a slanting bank, it still flies the way that it was tossed" {
   var flier = Froglet { place: point(-400, -100) }, towers = copy no_towers
-  flier.step(oval, sleeper, hairpin_at(-400, -100), [], origin, edit towers, 0.02)
-  while flier.is_flying() { flier.step(oval, sleeper, [], [], origin, edit towers, 0.02) }
+  flier.step(oval, sleeper, hairpin_at(-400, -100), none, [], origin, edit towers, 0.02)
+  while flier.is_flying() {
+    flier.step(oval, sleeper, [], none, [], origin, edit towers, 0.02)
+  }
 
   expect flier.place.x.is_near(-400, 0.01) and flier.place.y < -190.0
 }
@@ -111,10 +113,10 @@ test "any toss goes forward to a seat, or else straight on until it's spent or m
 // Tosses a froglet northward from (x, y), and returns it as it lands. The caiman's time passes too.
 fn tossed_from(x: F64, y: F64, edit caiman: Caiman, seconds: F64) -> Froglet {
   var froglet = Froglet { place: point(x, y) }, towers = copy no_towers
-  froglet.step(oval, caiman, hairpin_at(x, y), [], origin, edit towers, seconds)
+  froglet.step(oval, caiman, hairpin_at(x, y), none, [], origin, edit towers, seconds)
   while froglet.is_flying() {
     caiman.step(seconds)
-    froglet.step(oval, caiman, [], [], origin, edit towers, seconds)
+    froglet.step(oval, caiman, [], none, [], origin, edit towers, seconds)
   }
 
   froglet
@@ -180,4 +182,18 @@ test "of the pads that have room, it takes the one nearest its line" {
   (sitting, pad) = each((0, 1), (5, 1), (6, 0))
   flight = tossed_east(pads, crowd: sitters_on(lake_with(pads), 1, sitting))
   expect flight.goal is :pad(slot) and slot.pad == pad
+}
+
+test "a flung sitter takes the lowest tower, counting those on their way, and then the hindmost" {
+  riders = [0, 0, 1, 3, 4, 5].map(seat => Froglet {
+    place: origin,
+    doing: :aboard(Perch { seat: Seat(seat), level: 0 }),
+  })
+
+  flier = Froglet {
+    place: origin,
+    doing: :flying(Flight { from: origin, to: origin, goal: :seat(2) }),
+  }
+
+  expect lowest_tower([]) == 0 and lowest_tower(riders) == 2 and lowest_tower(riders + [flier]) == 1
 }

@@ -1,4 +1,4 @@
-// One game on one pond. This joins the lizard's feet to the rings, the froglets and the caiman.
+// One game on one pond. This joins the lizard's feet to the rings, pads, froglets and caiman.
 import ./caiman { Caiman, earshot, is_next_mood }
 import ./crowd { Crowd, can_follow }
 import ./levels { Level, Opening }
@@ -10,6 +10,9 @@ import ./ripples { Footfall, Ring }
 // The rules are never stepped by more than this, or a ring could skip over a froglet.
 pub const longest_step = 0.02
 
+// A foot that came down on a pad. It's remembered for a second, which is as long as it shows.
+pub data Stamp { pad: Int, footfall: Footfall, age: F64 = 0.0 }
+
 // `seconds` is the time that the lizard has spent off the bank, which is the score.
 pub type Game {
   pub readonly level: Level,
@@ -17,6 +20,7 @@ pub type Game {
   pub readonly caiman: Caiman,
   pub readonly lizard: Lizard,
   pub readonly rings: List<Ring> = [],
+  pub readonly stamps: List<Stamp> = [],
   pub readonly seconds: F64 = 0.0,
 }
 
@@ -42,13 +46,16 @@ pub fn Game.is_won(self) -> Bool {
 
 pub fn Game.tenths(self) -> Size { (@seconds * 10.0).to_int_clamped(0, 1 << 40) }
 
-// A foot that comes down on the bank or on the caiman's back makes no splash.
+// A foot that comes down on the bank, a pad or the caiman's back makes no splash.
 fn Game.is_open_water(self, place: Point) -> Bool {
-  @crowd.pond.is_water(place) and not @caiman.has_body_at(place)
+  @crowd.pond.is_water(place)
+    and @crowd.pond.pad_at(place) is none
+    and not @caiman.has_body_at(place)
 }
 
 pub fn Game.step(edit self, controls: Controls, seconds: F64) {
-  // No froglet is lost, and each one keeps to the rules for flying, boarding and floating off.
+  // No froglet is lost, and each one keeps to the rules for flying, sitting, boarding and
+  // floating off.
   claim @crowd.froglets.size == old @crowd.froglets.size
   claim every index in 0..@crowd.froglets.size {
     can_follow(
@@ -57,6 +64,7 @@ pub fn Game.step(edit self, controls: Controls, seconds: F64) {
       @crowd.pond,
       @caiman,
       @rings,
+      @pad_stamped_since(old @lizard),
       seconds,
     )
   }
@@ -130,21 +138,34 @@ pub fn Game.step(edit self, controls: Controls, seconds: F64) {
   if not is_over and @lizard.gait is not :ashore { @seconds += seconds }
   @caiman.step(seconds)
   @rings = spread(@rings, seconds)
-  if @lizard.step(@crowd.pond, controls, seconds) is some(footfall)
-      and @is_open_water(footfall.place) {
-    @rings.push(Ring { footfall })
-    if not is_over { _ = @caiman.hear(footfall.place) }
+  @stamps = aged(@stamps, seconds)
+  var stamped_pad: Int? = none
+  if @lizard.step(@crowd.pond, controls, seconds) is some(footfall) {
+    stamped_pad = @crowd.pond.pad_at(footfall.place)
+    if stamped_pad is some(pad) {
+      @stamps.push(Stamp { pad, footfall })
+    } else if @is_open_water(footfall.place) {
+      @rings.push(Ring { footfall })
+      if not is_over { _ = @caiman.hear(footfall.place) }
+    }
   }
 
-  @crowd.step(@caiman, @rings, seconds)
+  @crowd.step(@caiman, @rings, stamped_pad, seconds)
 }
 
-// Whether the lizard, which was sprinting and still is, has changed feet on open water.
-spec fn Game.has_splashed_since(self, before: Lizard) -> Bool {
+// Whether the lizard, which was sprinting and still is, has changed feet.
+spec fn Game.has_strode_since(self, before: Lizard) -> Bool {
   before.gait is :sprinting
     and @lizard.gait is :sprinting
     and @lizard.is_on_left_foot != before.is_on_left_foot
-    and @is_open_water(@lizard.foot())
+}
+
+spec fn Game.has_splashed_since(self, before: Lizard) -> Bool {
+  @has_strode_since(before) and @is_open_water(@lizard.foot())
+}
+
+spec fn Game.pad_stamped_since(self, before: Lizard) -> Int? {
+  if @has_strode_since(before) { @crowd.pond.pad_at(@lizard.foot()) } else { none }
 }
 
 fn stepped(take lizard: Lizard, pond: Pond, controls: Controls, seconds: F64) -> Lizard {
@@ -178,4 +199,8 @@ fn spread(rings: [Ring], seconds: F64) -> List<Ring> {
   claim have_young_ones_spread(rings, result, seconds)
 
   rings.map(ring => Ring { ..ring, age: ring.age + seconds }).filter(ring => not ring.is_spent())
+}
+
+fn aged(stamps: [Stamp], seconds: F64) -> List<Stamp> {
+  stamps.map(stamp => Stamp { ..stamp, age: stamp.age + seconds }).filter(stamp => stamp.age < 1.0)
 }

@@ -125,11 +125,15 @@ test "running over the caiman's back makes no rings there, and doesn't wake it" 
 
 // The game once a sprinting foot has come down at a spot on the caiman.
 pub fn after_footfall(game: Game, x: F64, y: F64) -> Game {
-  place = game.caiman.spot(x, y) + point(0, straddle)
+  after_footfall_at(game, game.caiman.spot(x, y))
+}
+
+pub fn after_footfall_at(game: Game, foot: Point) -> Game {
+  place = foot + point(0, straddle)
   lizard = Lizard { place, heading: 0, gait: :sprinting, speed: sprint_speed, stride: 1 }
   var next = Game { ..game, lizard }
   next.step(Controls { is_sprinting: true }, 0)
-  expect distance(next.lizard.foot(), game.caiman.spot(x, y)) < 0.001
+  expect distance(next.lizard.foot(), foot) < 0.001
   next
 }
 
@@ -210,4 +214,16 @@ test "in any play, at any frame rate, dashes make rings, only on water, and padd
       expect room > -30.0 and (room <= 0.0 or game.lizard.gait is not :ashore)
     }
   }
+}
+
+test "a foot inside a pad's rim is a stamp and makes no ring, and one outside it splashes" {
+  middle = point(-300, 0)
+  game = Game {
+    ..Game(:soap_dish),
+    crowd: Crowd(Pond { ..Level.soap_dish.pond(), pads: [middle] }, []),
+  }
+
+  (gap, stamps, rings) = each((0.0, 1, 0), (44.5, 1, 0), (45.5, 0, 1))
+  stamped = after_footfall_at(game, middle + direction(each(0.0, 2.0, 4.0)) * gap)
+  expect stamped.stamps.size == stamps and stamped.rings.size == rings
 }

@@ -1,16 +1,15 @@
 // Checks the lily pads' rules, on a pond of its own.
 import math { tau }
-import ./caiman { Caiman }
 import ./crowd { Crowd }
-import ./froglet { Froglet, far_sleeper, hairpin_at, lake_with, sitters_on }
+import ./froglet { Flight, Froglet, far_sleeper, hairpin_at, lake_with, sitters_on }
 import ./plane { Point, direction, distance, origin, point }
-import ./pond { Pond }
+import ./pond { Slot }
 import ./ripples { Ring, ring_at }
 
 // The rings spread for a number of steps.
 fn pass(edit crowd: Crowd, take rings: List<Ring>, steps: Int) {
   for _ in 0..steps {
-    crowd.step(far_sleeper, rings, 0.02)
+    crowd.step(far_sleeper, rings, none, 0.02)
     for edit ring in rings { ring.age += 0.02 }
     rings.retain(ring => not ring.is_spent())
   }
@@ -58,4 +57,33 @@ test "rings neither push nor pop a sitter, even where they meet head-on under it
   }
 
   expect crowd.froglets == sitters_on(pond, 0, 6)
+}
+
+test "a stamp flings those who sit on that pad, and one who's on its way lands and waits" {
+  pond = lake_with([origin, point(300, 0)])
+  var crowd = Crowd(
+    pond,
+    sitters_on(pond, 0, 2) + sitters_on(pond, 1, 1) + [Froglet { place: point(0, 300) }],
+  )
+  pass(edit crowd, hairpin_at(0, 300), 1)
+  pass(edit crowd, [], each(0, 30, 58))  // The last has it land in the very step of the stamp.
+  crowd.step(far_sleeper, [], 0, 0.02)
+  expect crowd.froglets[..2].map(froglet => froglet.seat()) == [some(0), some(1)]
+  pass(edit crowd, [], 200)
+  expect crowd.count_aboard() == 2 and crowd.froglets[2..].all(froglet => froglet.is_on_pad())
+  crowd.step(far_sleeper, [], 0, 0.02)
+  pass(edit crowd, [], 59)
+  expect crowd.count_aboard() == 3 and crowd.froglets[2..3] == sitters_on(pond, 1, 1)
+}
+
+test "a stamp frees its sitters' slots, and not those of froglets on their way" {
+  pond = lake_with([origin])
+  swimmers = [Froglet { place: point(0, 300) }] + List.filled(6, Froglet { place: point(-90, 300) })
+  var crowd = Crowd(pond, sitters_on(pond, 0, 3) + swimmers)
+  pass(edit crowd, hairpin_at(0, 300), 1)
+  crowd.step(far_sleeper, [], 0, 0.02)
+  pass(edit crowd, hairpin_at(-90, 300), 1)
+  pass(edit crowd, [], 60)
+  slots = crowd.froglets.filter_map(froglet => froglet.slot())
+  expect crowd.count_aboard() == 3 and slots.size == 6 and Set.of(slots).size == 6
 }

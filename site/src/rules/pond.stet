@@ -67,6 +67,17 @@ pub fn Pond.furthest_toward(self, from: Point, to: Point) -> Point {
   from
 }
 
+// The pad that's under `place`.
+pub fn Pond.pad_at(self, place: Point) -> Int? {
+  claim if result is some(pad) {
+    0 <= pad < @pads.size and distance(@pads[pad], place) <= 45.0
+  } else {
+    every middle in @pads { not (distance(middle, place) <= 45.0) }
+  }
+
+  @pads.find_where(middle => distance(middle, place) <= pad_radius)
+}
+
 pub fn Pond.place_of(self, slot: Slot) -> Point {
   @pads[slot.pad] + direction(tau * F64(slot.number) / F64(slot_count)) * 28.0
 }
