@@ -2,7 +2,14 @@
 import ./rules/game { Game }
 import ./rules/plane { Point }
 
-pub type Happening = slap(Point) | pop(Point) | plop(Point) | board(level: Int) | dunk(Point) | wake
+pub type Happening =
+  | slap(Point)
+  | pop(Point)
+  | plop(Point)
+  | settle
+  | board(level: Int)
+  | dunk(Point)
+  | wake
 
 pub fn happenings_between(before: Game, after: Game) -> List<Happening> {
   var happenings = List<Happening>()
@@ -14,6 +21,7 @@ pub fn happenings_between(before: Game, after: Game) -> List<Happening> {
   for index, froglet in after.crowd.froglets {
     match (before.crowd.froglets[index].doing, froglet.doing) {
       (:floating, :flying(_)) => happenings.push(:pop(froglet.place))
+      (:flying(_), :on_pad(_)) => happenings.push(:settle)
       (:flying(_), :aboard(perch)) => happenings.push(:board(perch.level))
       (:flying(_) | :aboard(_), :floating) => happenings.push(:plop(froglet.place))
       else => continue

@@ -12,6 +12,6 @@ test "in the lesson, each froglet that pops is heard to come down once" {
   boardings = heard.count(happening => happening is :board(_))
   expect boardings == game.crowd.count_aboard()
   expect heard.count(happening => happening is :pop(_))
-    == boardings + heard.count(happening => happening is :plop(_))
+    == boardings + heard.count(happening => happening is :plop(_) | :settle)
   expect not heard.any(happening => happening is :dunk(_) | :wake)
 }

@@ -1,21 +1,15 @@
 // Checks that the towers don't hide a froglet that's still to be got aboard.
 import test_tabs { TestColor, wait }
-import ./mouse_player { make_move, pass_frames }
-import ./rules/game { Game }
+import ./mouse_player { pass_frames }
+import ./rules/froglet { Froglet }
+import ./rules/game { Game, about_to_win }
+import ./rules/levels { Level, Opening }
 import ./rules/lizard { Controls }
 import ./rules/plane { Point, distance, point }
-import ./tabs { color_on_pond, open_game, screen }
+import ./setup { FixedSetup, Setup }
+import ./tabs { color_on_pond, open_page, pick_pond, screen }
 
 with test_tabs
-
-// These build a tall tower on the first pond, and leave a straggler just beyond it. If the rules
-// are retuned, find others with a search like the one in mouse_player.tests.
-const moves = [
-  point(-24, -112), point(-230, 114), point(-44, -62), point(-50, 252), point(-98, 156),
-  point(-300, 88), point(-120, 240), point(110, 64), point(18, 92), point(106, -76),
-  point(-28, -120), point(-98, 316), point(-38, -240), point(-30, -110), point(-130, -52),
-  point(-32, -212), point(2, -228),
-]
 
 pub const skins = [
   TestColor { r: 255, g: 210, b: 63, a: 255 },
@@ -32,20 +26,23 @@ fn is_behind_a_tower(game: Game, place: Point) -> Bool {
   )
 }
 
-test "a straggler behind a tower stays in view as the tower wobbles" {
-  set_time_limit(8m)
-  tab = open_game()
-  var game = Game(:soap_dish)
-  for target in moves { make_move(tab, edit game, target) }
-  tab.pointer_up()
-  resting = Controls { steering: :toward(moves[moves.size - 1]) }
-  wait(4s)
-  pass_frames(edit game, resting, 80)
-  tab.resize(screen.x.to_int_clamped(), screen.y.to_int_clamped())
+// One tall tower, with a straggler in the water behind it.
+fn tower_and_straggler() -> Opening {
+  caiman = Level.soap_dish.caiman()
+  straggler = Froglet { place: caiman.seat(2) - point(0, 107) }
+  Opening { caiman, froglets: about_to_win(caiman, List.filled(10, 2)).froglets + [straggler] }
+}
+
+test "a straggler behind a tower stays in view as the tower wobbles"
+    with Setup = FixedSetup { opening: tower_and_straggler() } {
+  set_time_limit(2m)
+  tab = open_page(size: screen)
+  pick_pond(tab, :soap_dish)
+  var game = Game.from_opening(:soap_dish, tower_and_straggler())
 
   for _ in 0..9 {
     wait(300ms)
-    pass_frames(edit game, resting, 6)
+    pass_frames(edit game, Controls {}, 6)
     froglets = game.crowd.froglets
     expect froglets.any(froglet => froglet.is_floating() and is_behind_a_tower(game, froglet.place))
     for index, froglet in froglets {

@@ -1,7 +1,9 @@
 // The dialog in which a pond is chosen.
 import widgets/dialog
+import ./picture/pad_art { leaf }
 import ./picture/tiles { outline }
 import ./rules/levels { Level }
+import ./rules/pond { pad_radius }
 import ./rules/records { Records }
 import ./words { clock_text }
 
@@ -43,6 +45,9 @@ view Thumbnail(level: Level) {
       stroke-width="80"
       stroke-linecap="round"
     />
+    for pad, middle in level.pond().pads key pad {
+      <circle class="pad" cx={middle.x} cy={middle.y} r={pad_radius} fill={leaf}/>
+    }
     for index, place in level.froglet_places() key index {
       <circle cx={place.x} cy={place.y} r="15" fill="#ff8a3d"/>
     }

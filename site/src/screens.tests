@@ -41,7 +41,7 @@ fn open_jelly_bean(screen: Screen) -> BrowserTab {
 fn run_bend(tab: BrowserTab, screen: Screen) -> Game {
   var game = Game(:jelly_bean)
   pass_frames(edit game, Controls {}, 4)
-  for leg, target in [point(-100, -80), point(150, 130)] {
+  for leg, target in [point(-100, 230), point(150, 130)] {
     pixel = screen.pixel_of(target)
     if leg == 0 {
       tab.finger_down(canvas, pixel.x, pixel.y)
@@ -61,6 +61,7 @@ fn run_bend(tab: BrowserTab, screen: Screen) -> Game {
 // Whether nothing but a ring can be drawn there, and no animal, spray or snore.
 fn is_bare_water(game: Game, place: Point) -> Bool {
   game.crowd.pond.room_at(place) > 4.0
+    and game.crowd.pond.pads.all(middle => distance(place, middle) > 48.0)
     and distance(place, game.lizard.place) > 95.0
     and distance(place, game.caiman.nearest_on_spine(place)) > 130.0
     and distance(place, game.caiman.snout()) > 130.0

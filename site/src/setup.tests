@@ -10,6 +10,13 @@ pub InstantWin is Setup {
   fn opening_of(self, level: Level) -> Opening { about_to_win(level.caiman(), @seats) }
 }
 
+// Whichever pond is picked opens like this.
+pub data FixedSetup { opening: Opening }
+
+pub FixedSetup is Setup {
+  fn opening_of(self, level: Level) -> Opening { @opening }
+}
+
 test "winning the last pond completes the prank"
     with test_tabs, Setup = InstantWin { seats: seats_for([10; 6]) } {
   tab = open_page()

@@ -28,6 +28,7 @@ pub fn play(happening: Happening) {
     :slap(_) => glide(210.0 * wobble, 520.0 * wobble, 0.07, 0.1)
     :pop(_) => glide(380.0 * wobble, 1300.0 * wobble, 0.22, 0.05)
     :plop(_) => glide(620.0 * wobble, 240, 0.09, 0.03)
+    :settle => glide(300.0 * wobble, 400.0 * wobble, 0.12, 0.08, wave: :triangle)
     :board(level) => glide(note(level) * 0.94, note(level), 0.3, 0.09, wave: :triangle)
     :dunk(_) => for bubble in 0..4 {
       glide(130, 330.0 - 40.0 * F64(bubble), 0.13, 0.16, delay: 0.09 * F64(bubble))

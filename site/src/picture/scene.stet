@@ -11,6 +11,7 @@ import ./finale { finale_camera, paint_face }
 import ./froglet_art { paint_froglets }
 import ./guide { paint_breath, paint_pointer, paint_route }
 import ./lizard_art { Tail, paint_lizard }
+import ./pad_art { paint_pads }
 import ./spray { Spray }
 import ./tiles { paint_tiles }
 import ./water { on_water, paint_earshot, paint_rings, pattern_of }
@@ -78,9 +79,10 @@ pub fn paint_scene(canvas: HTMLCanvasElement, backdrop: Backdrop, scene: Scene) 
 }
 
 fn paint_animals(brush: Brush, game: Game, tail: Tail, time: F64) {
-  // A lizard that has sunk swims under the caiman, and one that's running goes over it.
+  // A lizard that has sunk swims under the pads and the caiman, and one that's running goes over.
   is_sunk = game.lizard.gait is :paddling(_)
   if is_sunk { paint_lizard(brush, game.lizard, tail, time) }
+  paint_pads(brush, game)
   paint_caiman(brush, game.caiman, time)
   if game.caiman.is_asleep() { paint_eyes(brush, game.caiman, game.lizard.place) }
   paint_froglets(brush, game, time, froglet => not froglet.is_flying())

@@ -92,15 +92,22 @@ fn all_tosses() -> List<Point> {
   )
 }
 
-test "any toss goes forward to a seat, or else straight on until it's spent or meets the bank" {
+test "any toss goes forward to a seat or a pad, or else straight on until it's spent or ashore" {
   set_time_limit(2m)
   level = each(Level.all)
   pond = level.pond()
   for from in water_grid(pond, 20).filter(place => pond.holds(place)) {
+    if not pond.is_clear_of_pads(from) { continue }
     for toss in all_tosses() {
       flight = plan_flight(from, toss, pond, level.caiman(), no_towers, [])
-      if flight.goal is not :water {
+      if flight.goal is :seat(_) {
         expect (flight.to - from).dot(toss) > 0.0
+      } else if flight.goal is :pad(slot) {
+        middle = pond.pads[slot.pad]
+        expect (middle - from).dot(toss) > 0.0 and distance(flight.to, middle) < 30.0
+      } else if not pond.is_clear_of_pads(from + toss) {
+        // The shortest toss reaches 60.8, so it can graze a pad that's out of its reach.
+        expect pond.is_clear_of_pads(flight.to) and distance(flight.to, from + toss) < 2.3
       } else {
         expect distance(flight.to, nearest_on_line(flight.to, from, from + toss)) < 0.01
         expect pond.holds(flight.to)
@@ -196,4 +203,28 @@ test "a flung sitter takes the lowest tower, counting those on their way, and th
   }
 
   expect lowest_tower([]) == 0 and lowest_tower(riders) == 2 and lowest_tower(riders + [flier]) == 1
+}
+
+test "with every pad full, a toss that would end on one ends just beside it" {
+  set_time_limit(2m)
+  pond = each(Level.all).pond()
+  sunk = Caiman { ..sleeper, mood: :diving(0) }
+  var crowd = List<Froglet>(), diverted = 0
+  for pad in 0..pond.pads.size { crowd.append(sitters_on(pond, pad, 6)) }
+  for from in water_grid(pond, 40) {
+    if not pond.holds(from) or not pond.is_clear_of_pads(from) { continue }
+    for toss in all_tosses() {
+      flight = plan_flight(from, toss, pond, sunk, no_towers, crowd)
+      with_no_pads = pond.furthest_toward(from, from + toss)
+      expect flight.goal is :water and pond.holds(flight.to)
+      if pond.pads.first_where(middle => distance(middle, with_no_pads) < 63.0) is some(middle) {
+        expect 63.0 <= distance(flight.to, middle) < 63.1
+        diverted += 1
+      } else {
+        expect flight.to == with_no_pads
+      }
+    }
+  }
+
+  expect diverted > 100
 }

@@ -18,7 +18,20 @@ pub table Level | title: Str       | dozens: Int | face: Face {
 
 pub fn Level.next(self) -> Level? { Level.all.get(Int(self) + 1) }
 
-pub fn Level.pond(self) -> Pond {
+pub fn Level.pond(self) -> Pond { Pond { ..@basin(), pads: @pads() } }
+
+// The lily pads lie where tosses tend to fall short or wide. The lesson uses the very first.
+fn Level.pads(self) -> List<Point> {
+  match self {
+    :soap_dish => [point(30, 210), point(-230, -200)]
+    :jelly_bean => [point(-385, -20), point(-135, 90), point(370, -30)]
+    :peanut => [point(-230, -190), point(200, 175), point(410, -55)]
+    :clover => [point(-190, -170), point(365, 45), point(-260, 215), point(190, 170)]
+    :lazy_susan => [point(-368, -120), point(368, -120), point(-368, 120), point(368, 120)]
+  }
+}
+
+fn Level.basin(self) -> Pond {
   match self {
     :soap_dish => oval(580, 350, [Lobes { count: 4, depth: -0.06 }])
     :jelly_bean => oval(505, 350, [
@@ -55,7 +68,7 @@ fn Level.patches(self) -> List<Point> {
     :soap_dish => [point(-150, 65)]
     :jelly_bean => [point(-290, 90), point(290, 90)]
     :peanut => [point(-320, -70), point(330, 90)]
-    :clover => [point(-310, -150), point(310, -150), point(-350, 160), point(310, 150)]
+    :clover => [point(-310, -150), point(310, -150), point(-370, 160), point(310, 150)]
     :lazy_susan => [
       point(-330, 0), point(-130, -170), point(-130, 170), point(190, -170), point(190, 170),
     ]

@@ -7,9 +7,9 @@ const lead = 62.0
 
 // One good dash on the first pond: a loop round the crowd, a hairpin, and back to the bank.
 pub const lesson_route = rounded([
-  point(-550, 75), point(-400, -60), point(-230, -135), point(-60, -125), point(50, 0),
-  point(45, 160), point(-70, 265), point(-250, 265), point(-375, 175), point(-320, 45),
-  point(-130, -35), point(-60, -20), point(-30, 60), point(-65, 120), point(-345, 240),
+  point(-550, 75), point(-400, -60), point(-230, -135), point(-85, -130), point(55, 5),
+  point(40, 155), point(-85, 270), point(-235, 270), point(-375, 175), point(-355, 75),
+  point(-135, -35), point(-70, -5), point(-40, 50), point(-50, 120), point(-315, 230),
   point(-620, 380),
 ])
 

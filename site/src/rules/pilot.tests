@@ -53,15 +53,19 @@ test "a dunking costs only the paddle" {
   expect game.crowd.count_aboard() == aboard and 1.2 < game.seconds - seconds < 2.0
 }
 
-test "a splash by the snout floats everyone off, and the caiman dozes off again" {
+test "a splash by the snout floats everyone off him, and he dozes off again" {
   var game = after_lesson()
+  sitters = game.crowd.froglets.filter(froglet => froglet.is_on_pad())
   while game.caiman.is_asleep() { play(edit game, sprint_toward(game.caiman.snout()), 1) }
   play(edit game, Controls {}, 12)
   expect game.crowd.count_aboard() == 0
   play(edit game, Controls {}, 50)
   expect game.caiman.is_asleep()
+  expect sitters.size > 0 and sitters.all(sitter => game.crowd.froglets.has(sitter))
   expect game.crowd.froglets.all(
-    froglet => froglet.is_floating() and not game.caiman.has_body_at(froglet.place)
+    froglet => not (froglet.is_flying()
+      or froglet.is_aboard()
+      or game.caiman.has_body_at(froglet.place))
   )
 }
 
@@ -79,21 +83,35 @@ fn hairpin(game: Game, place: Point, side: F64, slant: F64) -> List<Point> {
   rounded([game.lizard.place] + in_pond)
 }
 
-// Walks round behind a loose froglet, and takes the best of a few hairpins round it. If they
-// would all wake the caiman, it takes none.
+// Runs over a pad, and curls back to one side.
+fn stamping_run(game: Game, middle: Point, side: F64) -> List<Point> {
+  forward = (middle - game.lizard.place).normalize_or_zero()
+  [middle + forward * 30.0, middle + point(0, 150.0 * side).rotate(forward), game.lizard.place]
+}
+
+// Walks round behind a loose froglet, and takes the best of a few hairpins round it, or of runs
+// over its pad. If they would all wake the caiman, it takes none.
 fn take_turn(edit game: Game, turn: Int) {
   loose = game.crowd.froglets.filter(froglet => not froglet.is_aboard())
-  place = loose[turn * 7 % loose.size].place
+  quarry = loose[turn * 7 % loose.size]
+  place = quarry.place
   behind = place + (place - game.caiman.center).normalize_or_zero() * 1200.0
   play(edit game, Controls { steering: :toward(behind) }, 22)
   ways = [(1.0, 0.0), (-1.0, 0.0), (1.0, 0.4), (-1.0, -0.4), (1.0, -0.8), (-1.0, 0.8)]
-  tries = ways.map(((side, slant)) => {
+  routes: List<List<Point>> = if quarry.slot() is some(slot) {
+    [1.0, -1.0].map(side => stamping_run(game, game.crowd.pond.pads[slot.pad], side))
+  } else {
+    ways.map(((side, slant)) => hairpin(game, place, side, slant))
+  }
+
+  // The order changes with each turn, so that a tie doesn't repeat a dash that did no good.
+  tries = List.filled_by(routes.size, at => {
     var attempt = game
-    dash(edit attempt, hairpin(game, place, side, slant))
+    dash(edit attempt, routes[(at + turn) % routes.size])
     attempt
   })
 
-  best = tries.max_by(attempt => attempt.crowd.count_aboard()) else panic("there are six tries")
+  best = tries.max_by(attempt => attempt.crowd.count_aboard()) else panic("there are routes")
   if best.crowd.count_aboard() >= game.crowd.count_aboard() { game = best }
 }
 
@@ -128,6 +146,14 @@ test "and from all along either flank, where his back takes some of a hairpin's 
   set_time_limit(2m)
   level = each(Level.all)
   place = level.caiman().spot(20.0 * F64(each(-6..=6)), each(-70.0, 70.0))
+  expect can_be_won(game_with(level, [place]))
+}
+
+test "and from any side of any pad" {
+  set_time_limit(2m)
+  level = each(Level.all)
+  pads = level.pond().pads
+  place = pads[each(0..pads.size)] + direction(tau * F64(each(0..12)) / 12.0) * 63.01
   expect can_be_won(game_with(level, [place]))
 }
 
