@@ -17,6 +17,8 @@ pub fn game_with(level: Level, places: [Point]) -> Game {
   Game.from_opening(level, Opening { caiman: level.caiman(), froglets })
 }
 
+pub fn with_lizard(game: Game, lizard: Lizard) -> Game { Game { ..game, lizard } }
+
 // A froglet is about to land on each of `seats`, so the first step wins.
 pub fn about_to_win(caiman: Caiman, seats: [Seat]) -> Opening {
   froglets = seats.map(seat => {
@@ -131,7 +133,7 @@ pub fn after_footfall(game: Game, x: F64, y: F64) -> Game {
 pub fn after_footfall_at(game: Game, foot: Point) -> Game {
   place = foot + point(0, straddle)
   lizard = Lizard { place, heading: 0, gait: :sprinting, speed: sprint_speed, stride: 1 }
-  var next = Game { ..game, lizard }
+  var next = with_lizard(game, lizard)
   next.step(Controls { is_sprinting: true }, 0)
   expect distance(next.lizard.foot(), foot) < 0.001
   next

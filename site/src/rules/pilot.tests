@@ -1,6 +1,7 @@
 // These play whole dashes, to check that the game can be played as the brief says.
 import math { pi, tau }
 import ./crowd { expect_smooth_landings }
+import ./froglet { sitters_on }
 import ./game { Game, game_with, longest_step, play, sprint_toward }
 import ./levels { Level }
 import ./plane { direction, origin }
@@ -202,4 +203,33 @@ test "each froglet of the lesson's volley comes down at the height where it then
   }
 
   expect game.crowd.count_aboard() >= 12
+}
+
+// Charges blindly about a pond whose pads are nearly full. Returns the most that sat on one.
+fn check_pads_in_blind_play(level: Level) -> Int {
+  pond = level.pond()
+  var opening = level.opening()
+  for pad in 0..pond.pads.size { opening.froglets.append(sitters_on(pond, pad, 5)) }
+  var game = Game.from_opening(level, opening), most_sitting = 0
+  for turn in 0..12 {
+    place = game.crowd.froglets[turn * 7 % game.crowd.froglets.size].place
+    var pilot = Pilot { route: hairpin(game, place, 1, F64(turn)) }
+    for step in 0..500 {
+      game.step(if step < 250 { pilot.steer(game.lizard) } else { Controls {} }, longest_step)
+      for middle in pond.pads {
+        near = game.crowd.froglets.filter(
+          froglet => not froglet.is_flying() and distance(froglet.place, middle) < 62.99
+        )
+        expect near.size <= 6 and near.all(froglet => froglet.is_on_pad())
+        most_sitting = max(most_sitting, near.size)
+      }
+    }
+  }
+
+  most_sitting
+}
+
+test "in blind play, no swimmer is ever on a pad, and pads fill up to six and no further" {
+  set_time_limit(2m)
+  expect Level.all.map(check_pads_in_blind_play).max() == 6
 }
