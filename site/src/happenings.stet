@@ -7,6 +7,8 @@ pub type Happening =
   | pop(Point)
   | plop(Point)
   | settle
+  | stamp
+  | fling
   | board(level: Int)
   | dunk(Point)
   | wake
@@ -18,10 +20,16 @@ pub fn happenings_between(before: Game, after: Game) -> List<Happening> {
     if is_new { happenings.push(:slap(ring.footfall.place)) }
   }
 
+  for stamp in after.stamps {
+    is_new = not before.stamps.any(earlier => earlier.footfall == stamp.footfall)
+    if is_new { happenings.push(:stamp) }
+  }
+
   for index, froglet in after.crowd.froglets {
     match (before.crowd.froglets[index].doing, froglet.doing) {
       (:floating, :flying(_)) => happenings.push(:pop(froglet.place))
       (:flying(_), :on_pad(_)) => happenings.push(:settle)
+      (:on_pad(_), :flying(_)) => happenings.push(:fling)
       (:flying(_), :aboard(perch)) => happenings.push(:board(perch.level))
       (:flying(_) | :aboard(_), :floating) => happenings.push(:plop(froglet.place))
       else => continue

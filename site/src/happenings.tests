@@ -1,5 +1,6 @@
 import ./lesson { Lesson }
-import ./rules/game { longest_step }
+import ./rules/game { after_footfall_at, longest_step }
+import ./rules/stamps { loaded_game }
 
 test "in the lesson, each froglet that pops is heard to come down once" {
   var game = Game(:soap_dish), lesson = Lesson {}, heard = List<Happening>()
@@ -14,4 +15,13 @@ test "in the lesson, each froglet that pops is heard to come down once" {
   expect heard.count(happening => happening is :pop(_))
     == boardings + heard.count(happening => happening is :plop(_) | :settle)
   expect not heard.any(happening => happening is :dunk(_) | :wake)
+}
+
+test "a stamp is heard once, loaded or not, and makes no splash" {
+  sitting = each(0, 2)
+  before = loaded_game(:soap_dish, [0; 6], [sitting])
+  after = after_footfall_at(before, before.crowd.pond.pads[0])
+  expect happenings_between(before, after)
+    == [Happening.stamp] + List.filled(sitting, Happening.fling)
+  expect happenings_between(after, after) == []
 }

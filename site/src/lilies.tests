@@ -1,9 +1,16 @@
 // Checks the lily pads on the page.
 import math { tau }
 import test_tabs { BrowserTab, TestColor, css, wait }
-import ./rules/levels { Level }
-import ./rules/plane { Point, direction, point }
-import ./tabs { color_on_pond, open_page, pick_pond, screen }
+import ./hiding { skins }
+import ./mouse_player { pass_frames }
+import ./picture/camera { Camera }
+import ./rules/caiman { Caiman }
+import ./rules/game { Game, sprint_toward }
+import ./rules/levels { Level, Opening }
+import ./rules/plane { Point, direction, distance, point }
+import ./rules/stamps { loaded_opening }
+import ./setup { FixedSetup, Setup }
+import ./tabs { canvas, color_on_pond, open_game, open_page, pick_pond, screen }
 
 with test_tabs
 
@@ -34,4 +41,71 @@ test "the menu's pictures show each pond's pads" {
   counts =
     [1, 2, 3, 4, 5].map(at => tab.bounding_boxes(css(".choices > :nth-child({at}) .pad")).size)
   expect counts == [2, 3, 3, 4, 4]
+}
+
+const pads = Level.soap_dish.pond().pads
+const white = TestColor { r: 255, g: 255, b: 255, a: 255 }
+
+test "on any screen, each of six sitters shows its own face"
+    with Setup = FixedSetup { opening: loaded_opening(:soap_dish, [0; 6], [6]) } {
+  set_time_limit(2m)
+  camera = Camera { size: each(point(1280, 800), point(568, 320), point(375, 553)) }
+  tab = open_page()
+  tab.resize(camera.size.x.to_int_clamped(), camera.size.y.to_int_clamped(), pixel_ratio: 2.0)
+  pick_pond(tab, :soap_dish)
+  wait(100ms)
+  for index, sitter in loaded_opening(:soap_dish, [0; 6], [6]).froglets {
+    pixel = camera.to_screen(sitter.place + camera.up() * 2.0)
+    expect tab.color_at(canvas, pixel.x, pixel.y) == skins[index % 5]
+  }
+}
+
+fn loaded_as_he_dives() -> Opening {
+  caiman = Caiman { ..Level.soap_dish.caiman(), mood: :diving(2.5) }
+  Opening { ..loaded_opening(:soap_dish, [0; 6], [1]), caiman }
+}
+
+test "only a loaded pad shows a footprint, and only while he's asleep"
+    with Setup = FixedSetup { opening: loaded_as_he_dives() } {
+  tab = open_page(size: screen)
+  pick_pond(tab, :soap_dish)
+  wait(200ms)
+  expect is_leaf(color_on_pond(tab, pads[0]))
+  wait(700ms)
+  expect color_on_pond(tab, pads[0]) == white and is_leaf(color_on_pond(tab, pads[1]))
+}
+
+fn colors_round(tab: BrowserTab, middle: Point, radius: F64) -> List<TestColor> {
+  spots_round(middle, radius).map(spot => color_on_pond(tab, spot))
+}
+
+// Sprints at `target` for some frames, and returns a copy of the page's game.
+fn run_at(tab: BrowserTab, target: Point, frames: Int) -> Game {
+  var game = Game(:soap_dish)
+  tab.point_at(canvas, target.x + screen.x / 2.0, target.y + screen.y / 2.0)
+  tab.pointer_down()
+  wait(50ms * frames)
+  pass_frames(edit game, sprint_toward(target), frames)
+  game
+}
+
+test "rings aren't painted on a pad" {
+  tab = open_game(size: screen)
+  calm = [10.0, 25.0, 40.0].map(radius => colors_round(tab, pads[1], radius))
+  game = run_at(tab, point(0, -200), 52)
+  expect game.stamps.is_empty()
+  expect spots_round(pads[1], 25).count(spot => game.rings.any(ring => ring.covers(spot))) > 6
+  expect [10.0, 25.0, 40.0].map(radius => colors_round(tab, pads[1], radius)) == calm
+}
+
+test "a stamp makes a pad bounce, and it then settles" {
+  set_time_limit(2m)
+  tab = open_game(size: screen)
+  calm = colors_round(tab, pads[1], 25)
+  game = run_at(tab, point(-130, -280), 44)
+  expect game.stamps.size > 0 and distance(game.lizard.place, pads[1]) > 125.0
+  expect colors_round(tab, pads[1], 25) != calm
+  expect_rim_within_three(tab, pads[1])
+  wait(1s)
+  expect colors_round(tab, pads[1], 25) == calm
 }

@@ -29,6 +29,10 @@ pub fn play(happening: Happening) {
     :pop(_) => glide(380.0 * wobble, 1300.0 * wobble, 0.22, 0.05)
     :plop(_) => glide(620.0 * wobble, 240, 0.09, 0.03)
     :settle => glide(300.0 * wobble, 400.0 * wobble, 0.12, 0.08, wave: :triangle)
+    :stamp => for bounce in 0..3 {
+      glide(110, 260, 0.16, 0.26 / F64(bounce + 1), wave: :triangle, delay: 0.1 * F64(bounce))
+    }
+    :fling => glide(260.0 * wobble, 1700.0 * wobble, 0.5, 0.04)
     :board(level) => glide(note(level) * 0.94, note(level), 0.3, 0.09, wave: :triangle)
     :dunk(_) => for bubble in 0..4 {
       glide(130, 330.0 - 40.0 * F64(bubble), 0.13, 0.16, delay: 0.09 * F64(bubble))

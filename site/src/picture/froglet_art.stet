@@ -130,11 +130,13 @@ fn paint_rider(brush: Brush, skin: Str, perch: Perch, game: Game, time: F64) {
   if is_smug { paint_smirk(brush, skin) } else { paint_alarm(brush) }
 }
 
-// A tower fades where it stands before a swimmer, who'd otherwise look like part of it.
+// A tower fades where it stands before a loose froglet, who'd otherwise look like part of it.
 fn opacity_at(place: Point, froglets: [Froglet]) -> F64 {
   var gap = F64.infinity()
   for froglet in froglets {
-    if froglet.is_floating() { gap = min(gap, distance(froglet.place, place)) }
+    if froglet.is_floating() or froglet.is_on_pad() {
+      gap = min(gap, distance(froglet.place, place))
+    }
   }
 
   ((gap - 28.0) / 20.0).clamp(0.2, 1)

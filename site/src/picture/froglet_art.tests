@@ -1,12 +1,18 @@
 import ../rules/caiman { seat_count }
+import ../rules/froglet { Doing }
 import ../rules/game { won_with }
 import ../rules/levels { Level }
+import ../rules/pond { Slot }
 
-test "a tower fades only before a swimmer" {
-  swimmer = Froglet { place: origin }
-  sitter = Froglet { place: origin, doing: :aboard(Perch { seat: 0, level: 0 }) }
-  expect opacity_at(point(0, each(0.0, 30.0)), [sitter, swimmer]) == 0.2
-  expect opacity_at(point(0, 50), [swimmer]) == 1.0 and opacity_at(origin, [sitter]) == 1.0
+test "a tower fades only before a swimmer, or a sitter on a pad" {
+  loose = Froglet {
+    place: origin,
+    doing: each(Doing.floating, Doing.on_pad(Slot { pad: 0, number: 0 })),
+  }
+
+  rider = Froglet { place: origin, doing: :aboard(Perch { seat: 0, level: 0 }) }
+  expect opacity_at(point(0, each(0.0, 30.0)), [rider, loose]) == 0.2
+  expect opacity_at(point(0, 50), [loose]) == 1.0 and opacity_at(origin, [rider]) == 1.0
 }
 
 // A sitting froglet's body and haunches, about its middle.

@@ -82,7 +82,7 @@ fn paint_animals(brush: Brush, game: Game, tail: Tail, time: F64) {
   // A lizard that has sunk swims under the pads and the caiman, and one that's running goes over.
   is_sunk = game.lizard.gait is :paddling(_)
   if is_sunk { paint_lizard(brush, game.lizard, tail, time) }
-  paint_pads(brush, game)
+  paint_pads(brush, game, time)
   paint_caiman(brush, game.caiman, time)
   if game.caiman.is_asleep() { paint_eyes(brush, game.caiman, game.lizard.place) }
   paint_froglets(brush, game, time, froglet => not froglet.is_flying())

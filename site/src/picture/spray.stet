@@ -21,7 +21,7 @@ pub fn Spray.add(edit self, happening: Happening) {
     :pop(place) => @splash(place, 7, 380)
     :plop(place) => @splash(place, 6, 190)
     :dunk(place) => @splash(place, 44, 380)
-    :settle | :board(_) | :wake => return
+    :settle | :stamp | :fling | :board(_) | :wake => return
   }
 }
 

@@ -55,6 +55,10 @@ pub fn Crowd.new(pond: Pond, froglets: [Froglet]) -> Crowd {
 
 pub fn Crowd.count_aboard(self) -> Int { @froglets.count(froglet => froglet.is_aboard()) }
 
+pub fn Crowd.count_sitting(self, pad: Int) -> Int {
+  @froglets.count(froglet => froglet.doing is :on_pad(slot) and slot.pad == pad)
+}
+
 // The level that a froglet is flying to, or 0 if it's bound for no tower. Flights all last as long,
 // so it lands on top of those that set out before it.
 pub fn Crowd.landing_level(self, index: Int) -> Int {
