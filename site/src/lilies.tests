@@ -2,7 +2,7 @@
 import math { tau }
 import test_tabs { BrowserTab, TestColor, css, wait }
 import ./hiding { skins }
-import ./mouse_player { pass_frames }
+import ./mouse_player { make_move, moves_to_load_a_pad, pass_frames }
 import ./picture/camera { Camera }
 import ./rules/caiman { Caiman }
 import ./rules/game { Game, sprint_toward }
@@ -10,7 +10,10 @@ import ./rules/levels { Level, Opening }
 import ./rules/plane { Point, direction, distance, point }
 import ./rules/stamps { loaded_opening }
 import ./setup { FixedSetup, Setup }
-import ./tabs { canvas, color_on_pond, open_game, open_page, pick_pond, screen }
+import ./tabs {
+  advice, canvas, color_on_pond, open_game, open_page, pick_pond, point_at, score, screen,
+  small_screen,
+}
 
 with test_tabs
 
@@ -108,4 +111,45 @@ test "a stamp makes a pad bounce, and it then settles" {
   expect_rim_within_three(tab, pads[1])
   wait(1s)
   expect colors_round(tab, pads[1], 25) == calm
+}
+
+fn shows_footprint(tab: BrowserTab, middle: Point) -> Bool {
+  pixel = Camera { size: small_screen }.to_screen(middle + point(0, 3))
+  tab.color_at(canvas, pixel.x, pixel.y) == white
+}
+
+test "a last sitter waits through the lesson, and a stamp wins the pond"
+    with Setup = FixedSetup { opening: loaded_opening(:soap_dish, [4, 4, 4, 4, 4, 3], [1]) } {
+  set_time_limit(2m)
+  tab = open_page()
+  pick_pond(tab, :soap_dish)
+  for _ in 0..2 {
+    wait(3s)
+    expect score(tab) == ["23 / 24", "0:00.0"] and not tab.is_visible("Next pond")
+    expect advice(tab).ends_with("to stamp it!") and shows_footprint(tab, pads[0])
+    tab.click("Show me how")
+    wait(500ms)
+    expect not shows_footprint(tab, pads[0])
+    tab.click("My turn")
+  }
+
+  // The pad's rim is 560 away, which takes 2.2 seconds, and a flight takes 1.15.
+  point_at(tab, pads[0])
+  tab.pointer_down()
+  wait(3200ms)
+  expect score(tab)[0] == "23 / 24"
+  wait(400ms)
+  expect score(tab)[0] == "24 / 24" and advice(tab) == "Everyone’s aboard!"
+}
+
+test "the mouse loads a pad, and starting again empties it" {
+  set_time_limit(2m)
+  tab = open_game()
+  var game = Game(:soap_dish)
+  for target in moves_to_load_a_pad() { make_move(tab, edit game, target) }
+  tab.pointer_up()
+  expect shows_footprint(tab, pads[0])
+  tab.click("Start this pond again")
+  wait(100ms)
+  expect score(tab) == ["0 / 24", "0:00.0"] and not shows_footprint(tab, pads[0])
 }

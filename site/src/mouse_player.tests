@@ -63,6 +63,18 @@ fn moves_to_board(count: Int) -> List<Point> {
   plans[0].moves
 }
 
+// Three moves that leave a froglet on the first pad.
+pub fn moves_to_load_a_pad() -> List<Point> {
+  for first in targets_in(Game(:soap_dish)) {
+    game = after_move(Game(:soap_dish), first)
+    for second in targets_in(game) {
+      if after_move(after_move(game, second), second).crowd.count_sitting(0) > 0 { return [first, second, second] }
+    }
+  }
+
+  panic("no such moves were found")
+}
+
 // Plays by mouse, and returns a copy of the page's game.
 pub fn play_until_aboard(tab: BrowserTab, count: Int) -> Game {
   var game = Game(:soap_dish)

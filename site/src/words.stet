@@ -2,10 +2,12 @@
 import ./rules/game { Game }
 import ./rules/levels { Face }
 import ./rules/lizard { low_breath }
+import ./rules/pond { slot_count }
 
 pub fn advice_for(game: Game, holds_stale_press: Bool) -> Text {
   aboard = game.crowd.count_aboard()
   loose = game.crowd.froglets.size - aboard
+  sitting = List.filled_by(game.crowd.pond.pads.size, pad => game.crowd.count_sitting(pad))
   if game.is_won() { return "Everyone’s aboard!" }
   if holds_stale_press { return "Let go, then press again to dash." }
   if not game.caiman.is_asleep() { return "Too near the snout! Everyone floats off." }
@@ -15,6 +17,9 @@ pub fn advice_for(game: Game, holds_stale_press: Bool) -> Text {
     :paddling(_) => "Slow down and you sink! No harm done: paddle to shore."
     :sprinting if game.lizard.breath < low_breath => "Nearly out of breath. Make for the bank!"
     :ashore if not game.lizard.can_set_off => "Back on the bank. Let go, then press again to dash."
+    _ if sitting.has(slot_count) => "A lily pad is full! Sprint over it to stamp them aboard."
+    _ if sitting.sum() == loose =>
+      "Nobody’s left in the water. Sprint over a loaded pad to stamp it!"
     :ashore if aboard == 0 =>
       "Press and hold on the water to sprint, or hold Space and steer with ← →."
     _ if aboard == 0 =>
