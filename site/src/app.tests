@@ -126,14 +126,19 @@ test "on a phone, a touch that's interrupted is a dunking and no worse" {
 }
 
 test "the lesson does what its captions say, and then starts over" {
-  tab = open_page()
+  set_time_limit(2m)
+  tab = open_page(size: each(point(1280, 800), point(568, 320), point(375, 553)))
   tab.set_frame_rate(10)
   wait(5s)
   expect advice(tab).starts_with("Run a wide loop") and score(tab)[0] == "0 / 24"
   wait(5s)
   expect advice(tab).starts_with("Charge at the caiman")
   wait(3s)
-  expect score(tab)[0].cut(' ').0.to_int() is some(12..=24)
+  expect score(tab)[0] == "14 / 24"
+  wait(2s)
+  expect advice(tab).starts_with("Lily pads catch") and score(tab)[0] == "14 / 24"
+  wait(4s)
+  expect advice(tab).starts_with("Sprint over a pad") and score(tab)[0] == "17 / 24"
   wait(1.5s)
   expect advice(tab).starts_with("Press and hold") and score(tab) == ["0 / 24", "0:00.0"]
 }

@@ -2,7 +2,7 @@ import ./lesson { Lesson }
 import ./rules/game { after_footfall_at, longest_step }
 import ./rules/stamps { loaded_game }
 
-test "in the lesson, each froglet that pops is heard to come down once" {
+test "in the lesson, each froglet that takes off is heard to come down once" {
   var game = Game(:soap_dish), lesson = Lesson {}, heard = List<Happening>()
   while not lesson.is_over() {
     before = game
@@ -12,7 +12,7 @@ test "in the lesson, each froglet that pops is heard to come down once" {
 
   boardings = heard.count(happening => happening is :board(_))
   expect boardings == game.crowd.count_aboard()
-  expect heard.count(happening => happening is :pop(_))
+  expect heard.count(happening => happening is :pop(_) | :fling)
     == boardings + heard.count(happening => happening is :plop(_) | :settle)
   expect not heard.any(happening => happening is :dunk(_) | :wake)
 }

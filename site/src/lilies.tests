@@ -133,7 +133,7 @@ test "a last sitter waits through the lesson, and a stamp wins the pond"
     tab.click("My turn")
   }
 
-  // The pad's rim is 560 away, which takes 2.2 seconds, and a flight takes 1.15.
+  // The pad's rim is 530 away, which takes 2.1 seconds, and a flight takes 1.15.
   point_at(tab, pads[0])
   tab.pointer_down()
   wait(3200ms)

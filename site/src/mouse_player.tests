@@ -68,7 +68,9 @@ pub fn moves_to_load_a_pad() -> List<Point> {
   for first in targets_in(Game(:soap_dish)) {
     game = after_move(Game(:soap_dish), first)
     for second in targets_in(game) {
-      if after_move(after_move(game, second), second).crowd.count_sitting(0) > 0 { return [first, second, second] }
+      if after_move(after_move(game, second), second).crowd.count_sitting(0) > 0 {
+        return [first, second, second]
+      }
     }
   }
 

@@ -37,11 +37,12 @@ fn moments_of_lesson() -> List<(Game, Tail)> {
   moments
 }
 
-// The red circle, and all of the caiman, the lizard and each froglet.
+// The red circle, and all of the caiman, the lizard, each pad and each froglet.
 fn sights_in(game: Game, tail: Tail, camera: Camera) -> List<BoundingBox> {
   caiman = [(196.0, 78.0), (40.0, 80.0), (-90.0, 80.0), (-210.0, 45.0)]
   var sights = caiman.map(((x, reach)) => box_round(camera, game.caiman.spot(x, 0), reach))
   sights.push(box_round(camera, game.lizard.place, 54))
+  for middle in game.crowd.pond.pads { sights.push(box_round(camera, middle, 48)) }
   for joint in tail.joints { sights.push(box_round(camera, joint, 7)) }
   for index, froglet in game.crowd.froglets {
     sights.push(match froglet.doing {
@@ -65,7 +66,7 @@ test "in any window, the welcome is clear of the whole lesson and of every other
   set_time_limit(4m)
   tab = open_page(has_touch_screen: each(true, false))
   tab.set_frame_rate(10)
-  wait(11s)  // The last caption is the longest.
+  wait(11s)  // This caption is the longest.
   moments = moments_of_lesson()
   var faults = List<Text>()
   for size in windows {

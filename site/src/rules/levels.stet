@@ -23,7 +23,7 @@ pub fn Level.pond(self) -> Pond { Pond { ..@basin(), pads: @pads() } }
 // The lily pads lie where tosses tend to fall short or wide. The lesson uses the very first.
 fn Level.pads(self) -> List<Point> {
   match self {
-    :soap_dish => [point(30, 210), point(-230, -200)]
+    :soap_dish => [point(0, 215), point(-230, -200)]
     :jelly_bean => [point(-385, -20), point(-135, 90), point(370, -30)]
     :peanut => [point(-230, -190), point(200, 175), point(410, -55)]
     :clover => [point(-190, -170), point(365, 45), point(-260, 215), point(190, 170)]

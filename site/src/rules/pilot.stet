@@ -7,10 +7,16 @@ const lead = 62.0
 
 // One good dash on the first pond: a loop round the crowd, a hairpin, and back to the bank.
 pub const lesson_route = rounded([
-  point(-550, 75), point(-400, -60), point(-230, -135), point(-85, -130), point(55, 5),
-  point(40, 155), point(-85, 270), point(-235, 270), point(-375, 175), point(-355, 75),
-  point(-135, -35), point(-70, -5), point(-40, 50), point(-50, 120), point(-315, 230),
+  point(-550, 75), point(-400, -60), point(-230, -135), point(-60, -105), point(55, 5),
+  point(50, 135), point(-75, 240), point(-225, 270), point(-385, 200), point(-355, 75),
+  point(-130, -45), point(-80, -15), point(-25, 25), point(-50, 120), point(-345, 240),
   point(-620, 380),
+])
+
+// From where that dash ends, over the pad that has caught its misses, and out at the nearest bank.
+pub const stamping_route = rounded([
+  point(-360, 250), point(-160, 205), point(-50, 170), point(25, 200), point(15, 290),
+  point(0, 420),
 ])
 
 pub data Pilot { route: List<Point>, reached: Int = 0 }
