@@ -1,6 +1,9 @@
 // All the froglets in one pond.
 import ./caiman { Caiman, Seat, seat_count }
-import ./froglet { Flight, Froglet, Towers, has_drifted, has_kept_course, has_waited_for_stamp }
+import ./froglet {
+  Flight, Froglet, Towers, has_drifted, has_kept_course, has_kept_off_pads, has_waited_for_stamp,
+  is_lowest_tower,
+}
 import ./plane { Point, direction, limited, origin }
 import ./pond { Pond }
 import ./ripples { Ring, have_meeting_at, push_at }
@@ -13,6 +16,16 @@ pub type Crowd { pub readonly pond: Pond, pub readonly froglets: List<Froglet> }
   // No froglet is ever outside the pond.
   claim every froglet in @froglets { @pond.holds(froglet.place) }
   claim are_stacked(@froglets)
+  // A pad has six slots, so it never holds more than six, counting those on their way.
+  claim have_own_slots(@froglets)
+
+pub fn have_own_slots(froglets: [Froglet]) -> Bool {
+  every first, froglet in froglets {
+    every second, other in froglets {
+      first == second or froglet.slot() is none or froglet.slot() != other.slot()
+    }
+  }
+}
 
 // Whether each tower has just one froglet at each level below its height, and none at any other.
 pub spec fn are_stacked(froglets: [Froglet]) -> Bool {
@@ -48,6 +61,7 @@ pub proof fn towers_are_sound(crowd: Crowd, index: Int, seat: Seat, level: Int) 
 
 pub fn Crowd.new(pond: Pond, froglets: [Froglet]) -> Crowd {
   require froglets.all(froglet => pond.holds(froglet.place) and not froglet.is_aboard())
+  require have_own_slots(froglets)
   claim result.froglets.size == froglets.size
 
   Crowd { pond, froglets }
@@ -80,6 +94,7 @@ pub fn Crowd.step(edit self, caiman: Caiman, rings: [Ring], stamped_pad: Int?, s
   }
 
   claim @has_drifted_since(old self, caiman, rings, seconds)
+  claim @has_flung_evenly_since(old self)
 
   var towers = towers_of(@froglets)
   for index in 0..@froglets.size {
@@ -106,6 +121,10 @@ pub spec fn can_follow(
   seconds: F64,
 ) -> Bool {
   if not has_kept_course(before, after, pond) { return false }
+  if pond.is_clear_of_pads(before.place) and not has_kept_off_pads(before, after, pond) {
+    return false
+  }
+
   match before.doing {
     :floating if have_meeting_at(rings, before.place) => after.is_flying()
     :floating => after.is_floating()
@@ -130,6 +149,15 @@ pub spec fn Crowd.has_drifted_since(
       push = push_at(rings, froglet.place)
       jostle = jostle_of(@froglets[..index] + before.froglets[index..], index)
       has_drifted(froglet, @froglets[index], @pond, caiman, push, jostle, seconds)
+    }
+  }
+}
+
+// Whether each sitter that was flung took the lowest tower, counting those flung before it.
+pub spec fn Crowd.has_flung_evenly_since(self, before: Crowd) -> Bool {
+  every index, froglet in before.froglets {
+    if froglet.is_on_pad() and @froglets[index].seat() is some(seat) {
+      is_lowest_tower(seat, @froglets[..index] + before.froglets[index..])
     }
   }
 }

@@ -138,6 +138,13 @@ pub fn Froglet.step(
     has_drifted(old self, self, pond, caiman, push_at(rings, old @place), jostle, seconds)
   }
 
+  // No swimmer drifts onto a pad, and no toss at the water is aimed at one.
+  claim if pond.is_clear_of_pads(old @place) { has_kept_off_pads(old self, self, pond) }
+
+  // It takes only a slot that nobody has, and only the lowest tower if it's flung.
+  claim if @slot() is some(slot) and @slot() != old @slot() { is_free(slot, crowd) }
+  claim if old @is_on_pad() and @seat() is some(seat) { is_lowest_tower(seat, crowd) }
+
   // It boards at the top of a tower, and that's all that makes one taller.
   claim if @doing is :aboard(perch) and not old @is_aboard() {
     perch.level == (old towers)[perch.seat] and every seat in 0..seat_count {
@@ -172,6 +179,29 @@ pub fn Froglet.step(
     }
     :aboard(perch) => @float_off(perch)
   }
+}
+
+pub spec fn has_kept_off_pads(before: Froglet, after: Froglet, pond: Pond) -> Bool {
+  match (before.doing, after.doing) {
+    (:floating, :floating) => pond.is_clear_of_pads(after.place)
+    (:floating, :flying(Flight { goal: :water, to, .. })) => pond.is_clear_of_pads(to)
+    else => true
+  }
+}
+
+pub spec fn is_free(slot: Slot, crowd: [Froglet]) -> Bool {
+  every froglet in crowd { froglet.slot() != slot }
+}
+
+// Whether no tower is lower, counting those on their way, and none nearer his tail is as low.
+pub spec fn is_lowest_tower(seat: Int, crowd: [Froglet]) -> Bool {
+  every other in 0..seat_count {
+    count_bound_for(seat, crowd) + Int(other < seat) <= count_bound_for(other, crowd)
+  }
+}
+
+spec fn count_bound_for(seat: Int, crowd: [Froglet]) -> Int {
+  crowd.count(froglet => froglet.seat() is some(own) and own == seat)
 }
 
 // Whether it moved just as a push from the rings, a jostle and its own swimming would move it.
@@ -253,8 +283,12 @@ fn flight_to_seat(from: Point, toss: Point, caiman: Caiman, towers: Towers) -> F
 
 // Of the pads in reach that have room, it makes for the one that's nearest its line.
 fn flight_to_pad(from: Point, toss: Point, pond: Pond, crowd: [Froglet]) -> Flight? {
+  claim if result is some(flight) { is_flight_to_free_slot(flight, from, pond, crowd) }
+
   var best: Flight? = none, least_stretch = F64.infinity()
   for pad, middle in pond.pads {
+    invariant if best is some(flight) { is_flight_to_free_slot(flight, from, pond, crowd) }
+
     stretch = stretch_to(middle, from, toss) else continue
     slot = free_slot(pad, crowd) else continue
     if stretch < least_stretch {
@@ -266,7 +300,20 @@ fn flight_to_pad(from: Point, toss: Point, pond: Pond, crowd: [Froglet]) -> Flig
   best
 }
 
+spec fn is_flight_to_free_slot(flight: Flight, from: Point, pond: Pond, crowd: [Froglet]) -> Bool {
+  flight.goal is :pad(slot)
+    and 0 <= slot.pad < pond.pads.size
+    and is_free(slot, crowd)
+    and identical(flight, Flight { from, to: pond.place_of(slot), goal: :pad(slot) })
+}
+
 fn free_slot(pad: Int, crowd: [Froglet]) -> Slot? {
+  claim if result is some(slot) {
+    slot.pad == pad and is_free(slot, crowd)
+  } else {
+    every number in 0..slot_count { not is_free(Slot { pad, number }, crowd) }
+  }
+
   for number in 0..slot_count {
     slot = Slot { pad, number }
     if not crowd.any(froglet => froglet.slot() == slot) { return slot }
@@ -277,6 +324,8 @@ fn free_slot(pad: Int, crowd: [Froglet]) -> Slot? {
 
 // This counts those on their way, and a tie goes to the seat nearest his tail.
 fn lowest_tower(crowd: [Froglet]) -> Seat {
+  claim is_lowest_tower(result, crowd)
+
   var lowest: Seat = 0, least_height = Int.max_value()
   for seat in 0..seat_count {
     height = crowd.count(froglet => froglet.seat() == seat)

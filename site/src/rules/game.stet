@@ -72,6 +72,23 @@ pub fn Game.step(edit self, controls: Controls, seconds: F64) {
   // A floating froglet gets the push of the rings that will be drawn, and no other from them.
   claim @crowd.has_drifted_since(old @crowd, @caiman, @rings, seconds)
 
+  // Each flung sitter in turn takes the lowest tower.
+  claim @crowd.has_flung_evenly_since(old @crowd)
+
+  // Nothing disturbs a sitter but a sprinting foot on its own pad, while he's asleep.
+  claim every index, froglet in old @crowd.froglets {
+    if froglet.doing is :on_pad(slot) and not identical(@crowd.froglets[index], froglet) {
+      @has_strode_since(old @lizard)
+        and distance(@crowd.pond.pads[slot.pad], @lizard.foot()) <= 45.0
+        and @caiman.is_asleep()
+    }
+  }
+
+  // A foot on a pad makes no splash.
+  claim if @has_splashed_since(old @lizard) {
+    every middle in @crowd.pond.pads { not (distance(middle, @lizard.foot()) <= 45.0) }
+  }
+
   // Each ring was there already, or starts from the foot that a sprinting lizard just put down.
   claim every ring in @rings {
     is_among(ring.footfall, old @rings)
