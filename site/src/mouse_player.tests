@@ -27,7 +27,7 @@ pub fn make_move(tab: BrowserTab, edit game: Game, target: Point) {
   game = after_move(game, target)
 }
 
-// Froglets that are aboard or on their way count most, and then being near a loose one.
+// Froglets on their way to a seat or a pad, or there, count most, and then being near a loose one.
 fn promise_of(game: Game) -> Int {
   if not game.caiman.is_asleep() { return -1_000_000 }
   loose = game.crowd.froglets.filter(

@@ -190,6 +190,14 @@ fn stepped(take lizard: Lizard, pond: Pond, controls: Controls, seconds: F64) ->
   lizard
 }
 
+// A pad isn't a bank, and isn't in the way: the lizard moves just as it would with none.
+pub proof fn lizard_ignores_pads(lizard: Lizard, pond: Pond, controls: Controls, seconds: F64) {
+  claim identical(
+    stepped(lizard, pond, controls, seconds),
+    stepped(lizard, Pond { ..pond, pads: [] }, controls, seconds),
+  )
+}
+
 spec fn is_among(footfall: Footfall, rings: [Ring]) -> Bool {
   any ring in rings { identical(ring.footfall, footfall) }
 }
