@@ -26,7 +26,7 @@ It's a web page that draws on a 2D canvas, written in Stet. Stet's pages are exp
 
 A pointer that's held down has the steering, and otherwise any keys that are held have it. The clock only runs while you're off the bank. A reload drops an unfinished game, and keeps your best time on each pond.
 
-A first visit opens with a lesson, which the footprints button plays again. Your own game waits meanwhile: "My turn" brings it back, and "Start this pond again" starts it afresh. A press on the pond or a game key also ends the lesson. That press starts no dash however long it's held, even through a paddle, and the advice says to let go. It does keep up a dash that the lesson interrupted.
+A first visit opens with a lesson, which the footprints button plays again. It shows a loop and a hairpin, and then stamps the pad that caught the misses. Your own game waits meanwhile: "My turn" brings it back, and "Start this pond again" starts it afresh. A press on the pond or a game key also ends the lesson. That press starts no dash however long it's held, even through a paddle, and the advice says to let go. It does keep up a dash that the lesson interrupted.
 
 ## Lily pads
 
@@ -43,21 +43,24 @@ Each pond has two to four, which start empty. They're 45 units in radius, and ea
 
 | Rule | Proved | Only tested |
 |-|-|-|
-| Ripples come from footfalls | Each new ring starts at the foot that a sprinting lizard has just put down on open water, and every such footfall starts just one. An old ring spreads at a steady pace for 1¾ seconds and then goes. It never vanishes early or is doubled. | How often feet fall, and that the foot is drawn there. That open water is all of the pond but his painted back, from hips to eyes, to within 3 units. His snout, tail and legs count as water, and so does his back during a dive. |
+| Ripples come from footfalls | Each new ring starts at the foot that a sprinting lizard has just put down on open water, and every such footfall starts just one. An old ring spreads at a steady pace for 1¾ seconds and then goes. It never vanishes early or is doubled. | How often feet fall, and that the foot is drawn there. That open water is all of the pond but the painted pads and his painted back, from hips to eyes, to within 3 units. His snout, tail and legs count as water, and so does his back during a dive. |
 | They push where they're drawn | A ring pushes straight out from its footfall, and only under its band. A floating froglet gets the sum of those pushes, up to a top speed, and no other push from the rings. They can't turn a froglet in flight. | That pixels change just where there's a push, and that froglets are drawn where it leaves them. That's sampled round the rings of one dash, to within 2½ units of their edges, on a laptop and on a phone held both ways. |
-| Rings that meet head-on pop a froglet | A floating froglet takes off just when two rings meet head-on under it, and it can't get aboard without flying. It flies in a straight line, unless that crosses the bank. When its time is up it lands on the seat that it made for, or in the water if there's none or he's under. | What counts as head-on (over 135° apart), which way and how far it flies, and which seat it picks. A toss at the land falls short along its own line. One at a diving caiman boards if he's asleep again by the landing. |
-| No froglet is lost | Their number never changes, and each is always in the pond or above it. The order of painting has every froglet, with the towers before those that are loose. | Where the bank is. That the page paints in that order, and fades a tower that stands before a swimmer. That the score, the buttons and the advice leave every pond clear during play, in 117 sizes of window from 320 by 280 up, at the browser's usual text size. |
+| Rings that meet head-on pop a froglet | A floating froglet takes off just when two rings meet head-on under it, and it can't get aboard without flying. It flies in a straight line, unless that crosses the bank. When its time is up it lands on the seat or the pad that it made for, or in the water if there's neither, or the seat is under. | What counts as head-on (over 135° apart), which way and how far it flies, and which seat or pad it picks. A toss at the land falls short along its own line. One at a diving caiman boards if he's asleep again by the landing. |
+| A sitter waits for a stamp | A sitter stays just as it is until a sprinting foot lands on its own pad while he's asleep, and then it always flies for a seat. Each in turn makes for the lowest tower, counting those on their way, and the first seat wins a tie. A foot on a pad makes no ring. | That the first seat is the one by his tail. That each sitter's face shows, that a loaded pad shows a footprint while he's asleep, and that a stamp bounces it. When the advice says to stamp. |
+| A pad holds six | Only a flight puts a froglet on a pad. A pad has six places, and no two froglets have the same one, counting those on their way. | That a pad with room does catch a toss in reach, and that the six places are on the leaf. |
+| Pads are only in a swimmer's way | A swimmer that's clear of the pads never drifts onto one, and its toss at the water is never aimed at one. The lizard moves and breathes just as it would with no pads. | That froglets start clear of the pads, and that each pad is 60 units from all else, so that nobody floats off him onto one. That a swimmer slides round, and a toss ends just beside the rim. That no ring is painted on a pad. |
+| No froglet is lost | Their number never changes, and each is always in the pond or above it. The order of painting has every froglet, with the towers before those that are loose. | Where the bank is. That the page paints in that order, and fades a tower that stands before a swimmer or a sitter. That the score, the buttons and the advice leave every pond clear during play, in 117 sizes of window from 320 by 280 up, at the browser's usual text size. |
 | They stack in towers | No two share a place in a tower, and none sits on thin air, however often he has dived. Until he dives, each keeps its seat and level, and rides along with the seat wherever that's in the pond. | That the seats are always in the pond, that a tower is drawn at its true height, and that at a steady frame rate each froglet flies to the level that it takes. In a wide window, on the four ponds where he lies still, at least half of each froglet aboard shows past the others, wobble aside. That's worked out from a plain outline for any stacking, and read from the canvas for one. |
-| None is stuck | | A scripted player, which tries its moves in advance, wins every pond, and gets a last froglet aboard from 24 spots round each bank and 34 round the caiman. |
+| None is stuck | | A scripted player, which tries its moves in advance, wins every pond, and gets a last froglet aboard from 24 spots round each bank, 34 round the caiman and 12 round each pad. |
 | The snout wakes him | Until the pond is won, a splash in the circle wakes a sleeping caiman, and nothing else does. He then glares, dives and dozes off, each for its full time. Nobody is aboard while he's under. | That the circle is drawn at its true size. |
 | A dunking only costs a paddle | The lizard can't run slowly or end a dash standing on the water, and sinks only by slowing down. From the step that sinks it to the one that lands it, it makes no ring and never wakes him, so no froglet loses its place by it. It makes for the nearest of 72 landings. Whatever is pressed, each step brings it nearer at a paddling pace or better, until it climbs out with all its breath. | That letting go or running out of breath slows it, that the landings are on the bank, and that it paddles no faster. From every spot of a 10-unit grid on each pond, it's ashore in under 3 seconds. |
 | A dash starts with a splash | | Its first foot lands on water, from every 3° of each bank, by keys or aimed at any spot of a 60-unit grid. A press that's held to the far bank starts no second dash. |
 | Leaving the lesson starts no dash | The lizard sets off only when the controls ask, and they don't ask until some press has counted as fresh. | That a press is fresh just if it's made after the lesson, by each key, the mouse and a finger. That the one which ended the lesson stays stale through other presses. |
 | A win takes every froglet | A pond is won just when they're all aboard and he's asleep. Until then, the clock counts just the time off the bank, and afterward it stands still. Only a quicker win replaces a best time. | That the page shows the time and saves it. |
-| The cards hide nothing | | All through the lesson, the welcome leaves the caiman, the red circle, the lizard and the froglets clear. The last close-up has his whole head and every tower on the screen and under no panel, even with everyone in one tower. No panel lies over another, and the advice makes way for the victory. Only the pond menu and tooltips open on top. That's for windows from 375 by 553 upright, or 568 by 320 sideways, at the usual text size. In smaller ones, a card's buttons are still in reach. 169 sizes are tried. |
+| The cards hide nothing | | All through the lesson, the welcome leaves the caiman, the red circle, the pads, the lizard and the froglets clear. The last close-up has his whole head and every tower on the screen and under no panel, even with everyone in one tower. No panel lies over another, and the advice makes way for the victory. Only the pond menu and tooltips open on top. That's for windows from 375 by 553 upright, or 568 by 320 sideways, at the usual text size. In smaller ones, a card's buttons are still in reach. 169 sizes are tried. |
 | One hand steers at a time | While a pointer is down, the steering is toward a spot, whatever keys are pressed. Otherwise, while a key is held, it's a turn. | That the spot is the pointer's, and which way each key turns. |
 
-Froglets also move by themselves: they shoulder each other apart, and swim clear of the bank, the snout and the caiman's flanks. That's what keeps them out of corners, and it's only tested. No test listens to the sound. A script checks on screenshots that the breath bar's fill is as tall as its track.
+Froglets also move by themselves: they shoulder each other apart, and swim clear of the bank, the snout and the caiman's flanks. That's what keeps them out of corners, and it's only tested. The lesson is tested at 11 steady frame rates and 40 uneven ones. No test listens to the sound. A script checks on screenshots that the breath bar's fill is as tall as its track.
 
 When he points up the screen, the towers rise past his head. His open eyes are painted over them, so nothing covers his final expression, but a tower can end behind an eye or stand before part of his snout.
 
@@ -66,13 +69,13 @@ Where the proofs stop:
 - They're about any one step of the game. That the page feeds it the right controls and times, and paints what comes of it, is only tested.
 - The claims use the code's own geometry and tuning, such as distances, the bank's shape and how a ring fades. Only tests check those.
 - The paddle's progress is proved, to a hundredth of a unit, for steps of a millisecond to a second, and within 10,000 units of the middle. A tile is 20 units wide.
-- That froglets start in the pond is checked at run time, as each game is set up.
+- That froglets start in the pond, with no two in one place on a pad, is checked at run time, as each game is set up.
 
 ## The code
 
 - site/src/rules/ is the game, with its claims, and knows nothing of the page. Start at game.stet.
 - site/src/picture/ paints it.
 - site/src/session.stet has the state, and app.stet, stage.stet and pond_menu.stet have the views.
-- site/src/setup.stet lets a page test open a pond that's about to be won.
+- site/src/setup.stet lets a page test open a pond that's about to be won, or has loaded pads.
 
 It uses Stet's look, dialog, tooltips and icons. It leaves widgets/shortcuts, which handles presses, since these keys are held. It leaves widgets/toasts too, since the line of advice follows the game's state and shouldn't time out.

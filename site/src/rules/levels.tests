@@ -1,4 +1,5 @@
 import math { tau }
+import ./caiman { seat_count }
 import ./plane { distance, nearest_on_line }
 
 // The gap from a pad's rim to the caiman and his red circle. Each part is a stretch of his spine
@@ -35,4 +36,10 @@ test "every froglet starts afloat, and clear of the pads" {
   for froglet in level.opening().froglets {
     expect froglet.is_floating() and level.pond().is_clear_of_pads(froglet.place)
   }
+}
+
+test "the seats are numbered from his tail" {
+  caiman = each(Level.all).caiman()
+  gaps = List.filled_by(seat_count, seat => distance(caiman.seat(seat), caiman.spot(-250, 0)))
+  for seat in 1..seat_count { expect gaps[seat - 1] < gaps[seat] }
 }
