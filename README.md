@@ -10,6 +10,10 @@ It's a web page that draws on a 2D canvas, written in Stet. Stet's pages are exp
     stet prove
     stet release        # writes the site to site/dist
 
+## A question for the owner
+
+Should a sinking lizard's slap be able to wake him? The ticket for the slaps says that one counts in all the same ways as any footfall. In the red circle that would float everyone off, and the brief says that a dunking only costs a paddle. A ring there that didn't wake him would break the brief's rule about the snout instead. So for now both rules are kept, and a slap that would wake him is left out, as one on the bank is.
+
 ## How to play
 
 | | Mouse or finger | Keys |
@@ -21,12 +25,20 @@ It's a web page that draws on a 2D canvas, written in Stet. Stet's pages are exp
 - **Loop** wide round the froglets to gather them.
 - **Hairpin** to toss them: charge at the caiman past one side of the crowd, and turn hard back round the other. Those inside the bend fly the way you were going, and swerve to grab a seat. A froglet may take any in reach that isn't behind it, even almost at right angles to the toss.
 - **Stamp** on a lily pad, by sprinting over it, to fling everyone who sits there aboard.
-- **Reach the bank** within your 14 seconds of breath. If you run out, or let go, you sink and paddle ashore. A press that's made while paddling, and held, starts a dash on landing.
+- **Reach the bank** within your 14 seconds of breath. If you run out, or let go, you sink, kicking, and paddle ashore. A press that's made while paddling, and held, starts a dash on landing.
 - **Don't splash in the red circle,** or he dives and everyone floats off.
 
 A pointer that's held down has the steering, and otherwise any keys that are held have it. The clock only runs while you're off the bank. A reload drops an unfinished game, and keeps your best time on each pond.
 
 A first visit opens with a lesson, which the footprints button plays again. It shows a loop and a hairpin, and then stamps the pad that caught the misses. Your own game waits meanwhile: "My turn" brings it back, and "Start this pond again" starts it afresh. A press on the pond or a game key also ends the lesson. That press starts no dash however long it's held, even through a paddle, and the advice says to let go. It does keep up a dash that the lesson interrupted.
+
+## Going down kicking
+
+- **A sinking gives three slaps,** 0.15, 0.30 and 0.45 seconds later, each to within a step of the game. They alternate feet, starting with the one that was due next. Each lands 7 units to one side of wherever the lizard has paddled to, and that foot is seen above the water.
+- **A slap is a footfall,** with the same ring, spray and sound. For a toss, its direction is the way that the lizard is facing.
+- **One that would land on the bank, a pad or his back does nothing,** and isn't made up later. Any that are still to come when the lizard climbs out are dropped.
+- **Nor does one that would wake him.** That's one in the red circle, while he's asleep and the pond isn't won. At any other time, it splashes there as it does anywhere.
+- **Nothing that's pressed adds, moves or cancels a slap,** and slaps don't change the paddle, or which foot starts the next dash.
 
 ## Lily pads
 
