@@ -86,13 +86,17 @@ pub fn Caiman.is_asleep_after(self, seconds: F64) -> Bool {
   }
 }
 
+pub fn Caiman.would_wake_at(self, splash: Point) -> Bool {
+  @is_asleep() and distance(splash, @snout()) < earshot
+}
+
 // Returns whether the splash woke it.
 pub fn Caiman.hear(edit self, splash: Point) -> Bool {
   claim result == (old @is_asleep() and distance(splash, old @snout()) < earshot)
   claim if result { @mood is :glaring(_) } else { identical(self, old self) }
   claim @has_body_at(splash) == old @has_body_at(splash)  // Waking doesn't move its back.
 
-  wakes = @is_asleep() and distance(splash, @snout()) < earshot
+  wakes = @would_wake_at(splash)
   if wakes { @mood = :glaring(0) }
   wakes
 }

@@ -53,6 +53,11 @@ fn Game.is_open_water(self, place: Point) -> Bool {
     and not @caiman.has_body_at(place)
 }
 
+// A dunking only costs a paddle, so the lizard holds back a slap that would wake the caiman.
+pub fn Game.can_slap_at(self, place: Point) -> Bool {
+  @is_open_water(place) and (@is_won() or not @caiman.would_wake_at(place))
+}
+
 pub fn Game.step(edit self, controls: Controls, seconds: F64) {
   // No froglet is lost, and each one keeps to the rules for flying, sitting, boarding and
   // floating off.
@@ -78,25 +83,25 @@ pub fn Game.step(edit self, controls: Controls, seconds: F64) {
   // Nothing disturbs a sitter but a sprinting foot on its own pad, while he's asleep.
   claim every index, froglet in old @crowd.froglets {
     if froglet.doing is :on_pad(slot) and not identical(@crowd.froglets[index], froglet) {
-      @has_strode_since(old @lizard)
+      @lizard.has_strode_since(old @lizard)
         and distance(@crowd.pond.pads[slot.pad], @lizard.foot()) <= 45.0
         and @caiman.is_asleep()
     }
   }
 
   // A foot on a pad makes no splash.
-  claim if @has_splashed_since(old @lizard) {
+  claim if @has_splashed_since(old self) {
     every middle in @crowd.pond.pads { not (distance(middle, @lizard.foot()) <= 45.0) }
   }
 
-  // Each ring was there already, or starts from the foot that a sprinting lizard just put down.
+  // Each ring was there already, or starts from the foot that the lizard just put down.
   claim every ring in @rings {
     is_among(ring.footfall, old @rings)
-      or (@has_splashed_since(old @lizard) and identical(ring.footfall.place, @lizard.foot()))
+      or (@has_splashed_since(old self) and identical(ring.footfall.place, @lizard.foot()))
   }
 
-  // Every foot that comes down on open water does start a ring.
-  claim if @has_splashed_since(old @lizard) {
+  // Every foot that comes down on open water does start a ring, but for a slap that would wake him.
+  claim if @has_splashed_since(old self) {
     @rings.last() is some(ring)
       and ring.age == 0.0
       and identical(ring.footfall.place, @lizard.foot())
@@ -105,7 +110,7 @@ pub fn Game.step(edit self, controls: Controls, seconds: F64) {
 
   // Each older ring ages with the clock and keeps its turn, just once, until it's spent.
   claim identical(
-    @rings[..@rings.size - Int(@has_splashed_since(old @lizard))],
+    @rings[..@rings.size - Int(@has_splashed_since(old self))],
     still_spreading(old @rings, seconds),
   )
 
@@ -115,14 +120,14 @@ pub fn Game.step(edit self, controls: Controls, seconds: F64) {
   // A splash near the snout wakes the caiman, and nothing else does.
   claim if old @caiman.is_asleep() and not old @is_won() {
     @caiman.is_asleep()
-      != (@has_splashed_since(old @lizard) and distance(@lizard.foot(), @caiman.snout()) < earshot)
+      != (@has_splashed_since(old self) and distance(@lizard.foot(), @caiman.snout()) < earshot)
   }
 
   // Once it's awake, it dives and comes up in its own time. Only then can a splash wake it again.
   claim if not is_next_mood(old @caiman.mood, @caiman.mood, seconds) {
     is_next_mood(old @caiman.mood, :asleep, seconds)
       and @caiman.mood is :glaring(_)
-      and @has_splashed_since(old @lizard)
+      and @has_splashed_since(old self)
       and distance(@lizard.foot(), @caiman.snout()) < earshot
   }
 
@@ -158,8 +163,10 @@ pub fn Game.step(edit self, controls: Controls, seconds: F64) {
   @stamps = aged(@stamps, seconds)
   var stamped_pad: Int? = none
   if @lizard.step(@crowd.pond, controls, seconds) is some(footfall) {
-    stamped_pad = @crowd.pond.pad_at(footfall.place)
-    if stamped_pad is some(pad) {
+    if @lizard.is_dunked() {
+      if @can_slap_at(footfall.place) { @rings.push(Ring { footfall }) }
+    } else if @crowd.pond.pad_at(footfall.place) is some(pad) {
+      stamped_pad = pad
       @stamps.push(Stamp { pad, footfall })
     } else if @is_open_water(footfall.place) {
       @rings.push(Ring { footfall })
@@ -170,19 +177,14 @@ pub fn Game.step(edit self, controls: Controls, seconds: F64) {
   @crowd.step(@caiman, @rings, stamped_pad, seconds)
 }
 
-// Whether the lizard, which was sprinting and still is, has changed feet.
-spec fn Game.has_strode_since(self, before: Lizard) -> Bool {
-  before.gait is :sprinting
-    and @lizard.gait is :sprinting
-    and @lizard.is_on_left_foot != before.is_on_left_foot
-}
-
-spec fn Game.has_splashed_since(self, before: Lizard) -> Bool {
-  @has_strode_since(before) and @is_open_water(@lizard.foot())
+spec fn Game.has_splashed_since(self, before: Game) -> Bool {
+  is_by_sleeper = @caiman.is_asleep() and distance(@lizard.foot(), @caiman.snout()) < earshot
+  has_slapped = @lizard.has_slapped_since(before.lizard) and (before.is_won() or not is_by_sleeper)
+  (@lizard.has_strode_since(before.lizard) or has_slapped) and @is_open_water(@lizard.foot())
 }
 
 spec fn Game.pad_stamped_since(self, before: Lizard) -> Int? {
-  if @has_strode_since(before) { @crowd.pond.pad_at(@lizard.foot()) } else { none }
+  if @lizard.has_strode_since(before) { @crowd.pond.pad_at(@lizard.foot()) } else { none }
 }
 
 fn stepped(take lizard: Lizard, pond: Pond, controls: Controls, seconds: F64) -> Lizard {

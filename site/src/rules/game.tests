@@ -69,7 +69,7 @@ test "every seat is in the pond, however the caiman has turned" {
   }
 }
 
-test "every stride on the water makes a ring, and sinking makes none" {
+test "every stride on the water makes a ring, and sinking makes just three more" {
   var game = Game(:soap_dish)
   play(edit game, sprint_toward(point(0, 250)), 10)
   expect game.rings.size == 6  // A second's sprint is 255 long, and a stride is 40.
@@ -77,6 +77,8 @@ test "every stride on the water makes a ring, and sinking makes none" {
   play(edit game, Controls {}, 5)
   expect game.lizard.gait is :paddling(_)
   play(edit game, Controls {}, 18)
+  expect game.rings.size == 3
+  play(edit game, Controls {}, 4)
   expect game.rings.is_empty()
 }
 

@@ -2,7 +2,7 @@
 import math { pi, tau }
 import ./plane { Point, angle_of, direction, distance, is_in_garden, moved_toward, turn_between }
 import ./pond { Pond }
-import ./ripples { Footfall }
+import ./ripples { Footfall, Side }
 
 pub const sprint_speed = 255.0
 pub const sinking_speed = 120.0
@@ -17,6 +17,10 @@ const stroll_rate = 1.5
 // The distance between one footfall and the next, and from each to the line that it's running on.
 pub const stride_length = 40.0
 pub const straddle = 7.0
+
+// It goes down with this many last slaps of its feet, this far apart.
+const slap_count = 3
+const slap_seconds = 0.15
 
 // How long one dash can last, and the share that's left when it's time to make for the bank.
 const breath_seconds = 14.0
@@ -36,6 +40,7 @@ pub type Steering = turn(amount: F64) | toward(Point)
 pub data Controls { is_sprinting: Bool = false, steering: Steering = :turn(0) }
 
 pub type Gait = ashore | sprinting | paddling(landing: Point)
+pub type SlapCount = Int where 0 <= it <= slap_count
 
 pub data Lizard {
   place: Point,
@@ -43,10 +48,12 @@ pub data Lizard {
   gait: Gait = :ashore,
   speed: F64 = 0.0,
   breath: F64 = 1.0,
-  stride: F64 = 0.0,  // This runs from 0 at one footfall to 1 at the next.
-  is_on_left_foot: Bool = false,
+  stride: F64 = 0.0,              // This runs from 0 at one footfall to 1 at the next.
+  is_on_left_foot: Bool = false,  // Only a sprint changes this.
   is_on_first_stride: Bool = false,
   can_set_off: Bool = true,  // Each dash takes a press of its own.
+  seconds_sunk: F64 = 0.0,
+  slaps: SlapCount = 0,  // How many it has made since it sank, wherever they landed.
 }
 
 pub fn Lizard.new(pond: Pond, bearing: F64) -> Lizard {
@@ -61,21 +68,28 @@ fn perch_at(pond: Pond, bearing: F64) -> Point {
 
 pub fn Lizard.is_dunked(self) -> Bool { @gait is :paddling(_) }
 
-// The foot that it's standing on.
+// The side whose foot came down last. Slaps go on alternating from the sprint's last foot.
+pub fn Lizard.side(self) -> Side {
+  has_swapped = @is_dunked() and @slaps % 2 == 1
+  if @is_on_left_foot != has_swapped { :left } else { :right }
+}
+
+// The foot that it's standing on, or has last slapped with.
 pub fn Lizard.foot(self) -> Point {
-  @place + direction(@heading + pi / 2.0) * (if @is_on_left_foot { -straddle } else { straddle })
+  @place + direction(@heading + pi / 2.0) * (straddle * @side().sign)
 }
 
 // Returns the footfall, if a foot came down.
 pub fn Lizard.step(edit self, pond: Pond, controls: Controls, seconds: F64) -> Footfall? {
   claim if result is some(footfall) {
-    (old @gait) is :sprinting
-      and @gait is :sprinting
-      and identical(footfall.place, @foot())
+    identical(footfall.place, @foot())
       and identical(footfall.heading, direction(@heading))
+      and @side() != old @side()
+      and footfall.slapping_side == (if @is_dunked() { some(@side()) } else { none })
   }
 
-  claim (result is not none) == (@is_on_left_foot != old @is_on_left_foot)
+  claim (result is not none) == (@has_strode_since(old self) or @has_slapped_since(old self))
+  claim @has_strode_since(old self) == (@is_on_left_foot != old @is_on_left_foot)
 
   // It never starts a dash unasked.
   claim if @gait is :sprinting and (old @gait) is not :sprinting { controls.is_sprinting }
@@ -110,7 +124,10 @@ pub fn Lizard.step(edit self, pond: Pond, controls: Controls, seconds: F64) -> F
   match @gait {
     :ashore if @can_set_off and asks_for_dash(controls, pond) => @set_off(pond, controls.steering)
     :ashore => @stroll(pond, controls.steering, seconds)
-    :paddling(landing) => @paddle(landing, seconds)
+    :paddling(landing) => {
+      @paddle(landing, seconds)
+      if @seconds_to_slap() is some(wait) and wait < 1e-9 { return @slap() }  // But for rounding.
+    }
     :sprinting => {
       @sprint(pond, controls, seconds)
       if @gait is :sprinting and @stride >= 1.0 { return @put_foot_down() }
@@ -118,6 +135,16 @@ pub fn Lizard.step(edit self, pond: Pond, controls: Controls, seconds: F64) -> F
   }
 
   none
+}
+
+// Whether it was sprinting and still is, and has changed feet.
+pub spec fn Lizard.has_strode_since(self, before: Lizard) -> Bool {
+  before.gait is :sprinting and @gait is :sprinting and @is_on_left_foot != before.is_on_left_foot
+}
+
+// Whether it was paddling and still is, and has made one more slap.
+pub spec fn Lizard.has_slapped_since(self, before: Lizard) -> Bool {
+  before.is_dunked() and @is_dunked() and @slaps == before.slaps + 1
 }
 
 // Whether a step of a millisecond or more closed the gap at a paddling pace, but for rounding.
@@ -147,6 +174,17 @@ fn Lizard.put_foot_down(edit self) -> Footfall {
   @is_on_first_stride = false
   @is_on_left_foot = not @is_on_left_foot
   Footfall { place: @foot(), heading: direction(@heading) }
+}
+
+// How long it is until the next slap, if there's one to come.
+pub fn Lizard.seconds_to_slap(self) -> F64? {
+  if not @is_dunked() or @slaps == slap_count { return none }
+  slap_seconds * F64(@slaps + 1) - @seconds_sunk
+}
+
+fn Lizard.slap(edit self) -> Footfall {
+  @slaps += 1
+  Footfall { place: @foot(), heading: direction(@heading), slapping_side: @side() }
 }
 
 // A dash's first foot always comes down on the water, wherever it's aimed.
@@ -210,6 +248,8 @@ fn Lizard.sprint(edit self, pond: Pond, controls: Controls, seconds: F64) {
     @climb_out()
   } else if is_too_slow {
     @gait = :paddling(nearest_landing(pond, @place))
+    @seconds_sunk = 0
+    @slaps = 0
   }
 }
 
@@ -244,6 +284,7 @@ fn nearest_landing(pond: Pond, place: Point) -> Point {
 }
 
 fn Lizard.paddle(edit self, landing: Point, seconds: F64) {
+  @seconds_sunk += seconds
   @speed = paddle_speed
   @face(angle_of(landing - @place), turn_rate * seconds)
   if distance(@place, landing) > paddle_speed * seconds {

@@ -26,12 +26,12 @@ test "a dash goes from bank to bank, on one foot and then the other" {
   }
 }
 
-test "a lizard that slows down sinks, and paddles to the nearest bank without a footfall" {
+test "a lizard that slows down sinks, and paddles to the nearest bank with just three footfalls" {
   var lizard = Lizard(oval, pi)
   _ = run(edit lizard, straight_on, 4)
   _ = run(edit lizard, Controls {}, 5)
   expect lizard.gait is :paddling(_)
-  expect run(edit lizard, straight_on, 20).is_empty()
+  expect run(edit lizard, straight_on, 20).size == 3
   expect lizard.gait is :ashore and distance(lizard.place, point(-516, 0)) < 1.0
 }
 
@@ -138,8 +138,10 @@ test "from anywhere on any pond, a dunked lizard takes the short way ashore, in 
     struggling = Controls { is_sprinting: true, steering: :toward(origin) }
     while lizard.is_dunked() {
       from = lizard.place
-      expect lizard.step(pond, struggling, seconds) is none
+      footfall = lizard.step(pond, struggling, seconds)
       paddled += seconds
+      is_slap_due = [0.15, 0.3, 0.45].any(due => paddled - seconds < due - 1e-6 <= paddled)
+      expect (footfall is not none) == (is_slap_due and lizard.is_dunked())
       expect paddled < 3.0 and distance(from, lizard.place) < 136.0 * seconds
     }
 

@@ -18,8 +18,14 @@ const head_on_cosine = -0.707
 const shortest_toss = 30.0
 const longest_toss = 300.0
 
-// `heading` is a unit arrow, the way that the lizard was running.
-pub data Footfall { place: Point, heading: Point }
+pub table Side | sign: F64 {
+  left         | -1.0
+  right        | 1.0
+}
+
+// `heading` is a unit arrow, the way that the lizard was facing. `slapping_side` says which foot it
+// was, if the lizard had sunk.
+pub data Footfall { place: Point, heading: Point, slapping_side: Side? = none }
 
 pub data Ring { footfall: Footfall, age: F64 = 0.0 }
 
