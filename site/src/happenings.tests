@@ -1,5 +1,7 @@
 import ./lesson { Lesson }
 import ./rules/game { after_footfall_at, longest_step }
+import ./rules/lizard { Controls }
+import ./rules/slaps { after_letting_go }
 import ./rules/stamps { loaded_game }
 
 test "in the lesson, each froglet that takes off is heard to come down once" {
@@ -24,4 +26,17 @@ test "a stamp is heard once, loaded or not, and makes no splash" {
   expect happenings_between(before, after)
     == [Happening.stamp] + List.filled(sitting, Happening.fling)
   expect happenings_between(after, after) == []
+}
+
+test "each of a sinking's slaps has a footslap's spray and sound, once, where its ring starts" {
+  steps_a_frame = each(1, 3, 5)
+  var game = after_letting_go(), heard = List<Happening>()
+  while game.lizard.is_dunked() {
+    before = game
+    for _ in 0..steps_a_frame { game.step(Controls {}, longest_step) }
+    heard.append(happenings_between(before, game))
+  }
+
+  slaps = game.rings.filter(ring => ring.footfall.slapping_side is not none)
+  expect slaps.size == 3 and heard == slaps.map(ring => Happening.slap(ring.footfall.place))
 }

@@ -1,14 +1,19 @@
 // The basilisk from above. In these shapes, x runs forward from where its feet come down.
 import browser
 import math { pi }
-import ../rules/lizard { Lizard, straddle, stride_length }
+import ../rules/game { Game }
+import ../rules/lizard { Controls, Lizard, straddle, stride_length }
 import ../rules/plane { Point, direction, point }
+import ../rules/ripples { Side }
 import ./brush { Brush, ink, shade }
 
 const scales = "#1fbf5c"
 const crest = "#1479c9"
 const tail_joints = 13
 const joint_length = 6.0
+
+// How long a slapping foot is in the air, and then on the water. Each outlasts the longest frame.
+const kick_seconds = 0.12
 
 // A chain of joints from the hips, each of which is dragged along by the one before.
 pub data Tail { joints: List<Point> }
@@ -32,7 +37,43 @@ pub fn Tail.follow(edit self, lizard: Lizard) {
 
 fn hips_of(lizard: Lizard) -> Point { lizard.place - direction(lizard.heading) * 14.0 }
 
-pub fn paint_lizard(brush: Brush, lizard: Lizard, tail: Tail, time: F64) {
+// A sunk lizard's leg that's above the water. Its foot comes down at `place`, as `lift` falls from
+// 1 to 0.
+pub data Kick { side: Side, place: Point, lift: F64 }
+
+// A foot stays where its ring began. The next is only raised if it's going to splash.
+pub fn kicks_in(game: Game) -> List<Kick> {
+  var kicks = List<Kick>()
+  for ring in game.rings {
+    side = ring.footfall.slapping_side else continue
+    if ring.age < kick_seconds {
+      kicks.push(Kick { side, place: ring.footfall.place, lift: 0 })
+    }
+  }
+
+  wait = game.lizard.seconds_to_slap() else return kicks
+  var later = copy game.lizard
+  slap = later.step(game.crowd.pond, Controls {}, wait) else return kicks
+  if wait < kick_seconds and game.can_slap_at(slap.place) {
+    kicks.push(Kick { side: later.side(), place: slap.place, lift: wait / kick_seconds })
+  }
+
+  kicks
+}
+
+// A raised foot is flung out to the side, and is larger for being nearer.
+pub fn paint_kick(brush: Brush, lizard: Lizard, kick: Kick) {
+  (side, height) = (kick.side.sign, (kick.lift * pi * 0.8).sin())
+  landing = (kick.place - lizard.place).rotate(direction(-lizard.heading))
+  foot = landing.mix(point(-10, 34.0 * side), height)
+  brush.at(lizard.place, lizard.heading, () => {
+    for (color, extra) in outlined {
+      paint_leg(brush, side, foot, color, extra, size: 1.5 + 0.4 * height)
+    }
+  })
+}
+
+pub fn paint_lizard(brush: Brush, lizard: Lizard, tail: Tail, kicks: [Kick], time: F64) {
   shadow = lizard.place - brush.camera.up() * 9.0
   brush.at(shadow, lizard.heading, () => brush.oval(4, 0, 34, 10, shade))
 
@@ -40,7 +81,11 @@ pub fn paint_lizard(brush: Brush, lizard: Lizard, tail: Tail, time: F64) {
   brush.pen.global_alpha = if lizard.gait is :paddling(_) { 0.3 } else { 1.0 }
   paint_tail(brush, tail)
   brush.at(lizard.place, lizard.heading, () => {
-    for side in [-1.0, 1.0] { paint_limbs(brush, side, foot_of(lizard, side, time)) }
+    for side in [-1.0, 1.0] {
+      is_kicking = kicks.any(kick => kick.side.sign == side)
+      paint_limbs(brush, side, foot_of(lizard, side, time), has_leg: not is_kicking)
+    }
+
     brush.pen.scale(1.15, 1.2)
     paint_trunk(brush)
     brush.pen.global_alpha = 1
@@ -78,16 +123,23 @@ fn foot_of(lizard: Lizard, side: F64, time: F64) -> Point {
   )
 }
 
-fn paint_limbs(brush: Brush, side: F64, foot: Point) {
+// A limb is painted twice, and the first coat is wider, for its outline.
+const outlined = [(ink, 3.4), (scales, 0.0)]
+
+fn paint_limbs(brush: Brush, side: F64, foot: Point, has_leg: Bool) {
+  hand = point(12.0 - foot.x * 0.3, 17.0 * side)
+  for (color, extra) in outlined {
+    if has_leg { paint_leg(brush, side, foot, color, extra) }
+    brush.line([point(11, 5.0 * side), point(7, 13.0 * side), hand], color, 3.0 + extra)
+  }
+}
+
+fn paint_leg(brush: Brush, side: F64, foot: Point, color: Str, extra: F64, size: F64 = 1.0) {
   hip = point(-11, 5.0 * side)
   knee = hip.mix(foot, 0.5) + point(8, 7.0 * side)
-  hand = point(12.0 - foot.x * 0.3, 17.0 * side)
-  for (color, extra) in [(ink, 3.4), (scales, 0.0)] {
-    brush.line([hip, knee, foot], color, 5.0 + extra)
-    brush.line([point(11, 5.0 * side), point(7, 13.0 * side), hand], color, 3.0 + extra)
-    for toe in [0.2, 1.0, 1.8] {
-      brush.line([foot, foot + direction(toe * side) * 9.0], color, 2.0 + extra)
-    }
+  brush.line([hip, knee, foot], color, 5.0 + extra)
+  for toe in [0.2, 1.0, 1.8] {
+    brush.line([foot, foot + direction(toe * side) * (9.0 * size)], color, 2.0 * size + extra)
   }
 }
 

@@ -10,7 +10,7 @@ import ./courtyard { paint_courtyard }
 import ./finale { finale_camera, paint_face }
 import ./froglet_art { paint_froglets }
 import ./guide { paint_breath, paint_pointer, paint_route }
-import ./lizard_art { Tail, paint_lizard }
+import ./lizard_art { Kick, Tail, kicks_in, paint_kick, paint_lizard }
 import ./pad_art { paint_pads }
 import ./spray { Spray }
 import ./tiles { paint_tiles }
@@ -71,17 +71,21 @@ pub fn paint_scene(canvas: HTMLCanvasElement, backdrop: Backdrop, scene: Scene) 
     paint_rings(brush, game.rings, backdrop.lit_tiles)
   })
 
-  paint_animals(brush, game, scene.tail, scene.time)
+  kicks = kicks_in(game)
+  paint_animals(brush, game, scene.tail, kicks, scene.time)
   paint_face(brush, game.caiman, game.level.face, scene.since_win)
   scene.spray.paint(brush)
+
+  // Nothing may hide a slapping foot, as the sinking's own spray or the next kick would.
+  for kick in reverse kicks { paint_kick(brush, game.lizard, kick) }
   paint_breath(brush, game.lizard)
   if scene.pointer is some(place) { paint_pointer(brush, place) }
 }
 
-fn paint_animals(brush: Brush, game: Game, tail: Tail, time: F64) {
+fn paint_animals(brush: Brush, game: Game, tail: Tail, kicks: [Kick], time: F64) {
   // A lizard that has sunk swims under the pads and the caiman, and one that's running goes over.
   is_sunk = game.lizard.gait is :paddling(_)
-  if is_sunk { paint_lizard(brush, game.lizard, tail, time) }
+  if is_sunk { paint_lizard(brush, game.lizard, tail, kicks, time) }
   paint_pads(brush, game, time)
   paint_caiman(brush, game.caiman, time)
   if game.caiman.is_asleep() { paint_eyes(brush, game.caiman, game.lizard.place) }
@@ -89,7 +93,7 @@ fn paint_animals(brush: Brush, game: Game, tail: Tail, time: F64) {
 
   // An open eye mustn't be hidden behind a tower.
   if not game.caiman.is_asleep() { paint_eyes(brush, game.caiman, game.lizard.place) }
-  if not is_sunk { paint_lizard(brush, game.lizard, tail, time) }
+  if not is_sunk { paint_lizard(brush, game.lizard, tail, kicks, time) }
   if game.caiman.is_asleep() and not game.is_won() { paint_snores(brush, game.caiman, time) }
   paint_froglets(brush, game, time, froglet => froglet.is_flying())
 }
