@@ -54,8 +54,8 @@ fn Game.is_open_water(self, place: Point) -> Bool {
 }
 
 // A dunking only costs a paddle, so the lizard holds back a slap that would wake the caiman.
-pub fn Game.can_slap_at(self, place: Point) -> Bool {
-  @is_open_water(place) and (@is_won() or not @caiman.would_wake_at(place))
+pub fn Game.can_slap_at(self, place: Point, is_over: Bool) -> Bool {
+  @is_open_water(place) and (is_over or not @caiman.would_wake_at(place))
 }
 
 pub fn Game.step(edit self, controls: Controls, seconds: F64) {
@@ -139,6 +139,12 @@ pub fn Game.step(edit self, controls: Controls, seconds: F64) {
     }
   }
 
+  // Nor does it wake him just as he dozes off, or bounce a pad.
+  claim if old @lizard.is_dunked() or @lizard.is_dunked() {
+    is_next_mood(old @caiman.mood, @caiman.mood, seconds)
+      and identical(@stamps, aged(old @stamps, seconds))
+  }
+
   // Neither the rings, the froglets nor the caiman can hold the lizard up.
   claim identical(@lizard, stepped(old @lizard, @crowd.pond, controls, seconds))
 
@@ -164,7 +170,7 @@ pub fn Game.step(edit self, controls: Controls, seconds: F64) {
   var stamped_pad: Int? = none
   if @lizard.step(@crowd.pond, controls, seconds) is some(footfall) {
     if @lizard.is_dunked() {
-      if @can_slap_at(footfall.place) { @rings.push(Ring { footfall }) }
+      if @can_slap_at(footfall.place, is_over) { @rings.push(Ring { footfall }) }
     } else if @crowd.pond.pad_at(footfall.place) is some(pad) {
       stamped_pad = pad
       @stamps.push(Stamp { pad, footfall })

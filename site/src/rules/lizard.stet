@@ -18,9 +18,8 @@ const stroll_rate = 1.5
 pub const stride_length = 40.0
 pub const straddle = 7.0
 
-// It goes down with this many last slaps of its feet, this far apart.
-const slap_count = 3
-const slap_seconds = 0.15
+// It goes down with three last slaps of its feet, this many seconds after it sinks.
+const slap_times = [0.15, 0.3, 0.45]
 
 // How long one dash can last, and the share that's left when it's time to make for the bank.
 const breath_seconds = 14.0
@@ -40,7 +39,7 @@ pub type Steering = turn(amount: F64) | toward(Point)
 pub data Controls { is_sprinting: Bool = false, steering: Steering = :turn(0) }
 
 pub type Gait = ashore | sprinting | paddling(landing: Point)
-pub type SlapCount = Int where 0 <= it <= slap_count
+pub type SlapCount = Int where 0 <= it <= slap_times.size
 
 pub data Lizard {
   place: Point,
@@ -90,6 +89,14 @@ pub fn Lizard.step(edit self, pond: Pond, controls: Controls, seconds: F64) -> F
 
   claim (result is not none) == (@has_strode_since(old self) or @has_slapped_since(old self))
   claim @has_strode_since(old self) == (@is_on_left_foot != old @is_on_left_foot)
+
+  // Each sinking starts its own count. A slap comes in the first step that reaches its time.
+  claim if @is_dunked() and not old @is_dunked() { @slaps == 0 and @seconds_sunk == 0.0 }
+  claim if @is_dunked() and old @is_dunked() {
+    identical(@seconds_sunk, old @seconds_sunk + seconds)
+      and @slaps == old @slaps + Int(result is not none)
+      and keeps_slap_time(old @slaps, @seconds_sunk, result is not none)
+  }
 
   // It never starts a dash unasked.
   claim if @gait is :sprinting and (old @gait) is not :sprinting { controls.is_sprinting }
@@ -147,6 +154,47 @@ pub spec fn Lizard.has_slapped_since(self, before: Lizard) -> Bool {
   before.is_dunked() and @is_dunked() and @slaps == before.slaps + 1
 }
 
+// Whether it slapped just if the next slap's time had come, to within a millionth of a second.
+pub spec fn keeps_slap_time(earlier_slaps: Int, seconds_sunk: F64, has_slapped: Bool) -> Bool {
+  due = [0.15, 0.3, 0.45].get(earlier_slaps) else return not has_slapped
+  if has_slapped { seconds_sunk >= due - 1e-6 } else { not (seconds_sunk >= due) }
+}
+
+// How many feet come down before it's ashore, over any steps, whatever is pressed in each.
+fn footfalls_in_paddle(sunk: Lizard, pond: Pond, steps: [(Controls, F64)]) -> Int {
+  claim result <= 3
+
+  var lizard = copy sunk, footfalls = 0
+  for (controls, seconds) in steps {
+    invariant footfalls <= (if lizard.is_dunked() { lizard.slaps } else { 3 })
+
+    if not lizard.is_dunked() { break }
+    if lizard.step(pond, controls, seconds) is not none { footfalls += 1 }
+  }
+
+  footfalls
+}
+
+pub proof fn slaps_three_times_at_most(lizard: Lizard, pond: Pond, steps: [(Controls, F64)]) {
+  claim footfalls_in_paddle(lizard, pond, steps) <= 3
+}
+
+// A step's footfall and the lizard after it, but for whether it has been let go.
+fn paddled(sunk: Lizard, pond: Pond, controls: Controls, seconds: F64) -> (Footfall?, Lizard) {
+  var lizard = copy sunk
+  footfall = lizard.step(pond, controls, seconds)
+  (footfall, Lizard { ..lizard, can_set_off: true })
+}
+
+// Nothing that's pressed, now or earlier in the paddle, adds, moves or cancels a slap.
+pub proof fn slaps_ignore_controls(lizard: Lizard, pond: Pond, controls: Controls, seconds: F64) {
+  require lizard.is_dunked()
+  claim identical(
+    paddled(lizard, pond, controls, seconds),
+    paddled(Lizard { ..lizard, can_set_off: true }, pond, Controls {}, seconds),
+  )
+}
+
 // Whether a step of a millisecond or more closed the gap at a paddling pace, but for rounding.
 pub spec fn has_gained_on(landing: Point, from: Point, to: Point, seconds: F64) -> Bool {
   if is_in_garden(from) and is_in_garden(landing) and 0.001 <= seconds <= 1.0 {
@@ -178,8 +226,8 @@ fn Lizard.put_foot_down(edit self) -> Footfall {
 
 // How long it is until the next slap, if there's one to come.
 pub fn Lizard.seconds_to_slap(self) -> F64? {
-  if not @is_dunked() or @slaps == slap_count { return none }
-  slap_seconds * F64(@slaps + 1) - @seconds_sunk
+  if not @is_dunked() { return none }
+  (try slap_times.get(@slaps)) - @seconds_sunk
 }
 
 fn Lizard.slap(edit self) -> Footfall {
