@@ -2,17 +2,13 @@
 
 You're a basilisk lizard with a prank in mind. Sprint across a tiled pond, and use the ripples from your feet to get every froglet onto the back of a sleeping caiman. There are five ponds, and he takes it differently in each.
 
-It's a web page that draws on a 2D canvas, written in Stet. Stet's pages are experimental, and this one has only been tried in Chromium.
+It's a web page that draws on a 2D canvas, written in Stet. Stet's pages are experimental, and this one has only been tried in Chromium. The layout is only promised at the browser's usual text size.
 
     stet run --watch    # serves it, with Node 22.15 or later
     stet test           # needs Chromium, and takes about five minutes
     stet test --scripts # runs test/ too, which needs Python 3
     stet prove
     stet release        # writes the site to site/dist
-
-## A question for the owner
-
-Should a sinking lizard's slap be able to wake him? The ticket for the slaps says that one counts in all the same ways as any footfall. In the red circle that would float everyone off, and the brief says that a dunking only costs a paddle. A ring there that didn't wake him would break the brief's rule about the snout instead. So for now both rules are kept, and a slap that would wake him is left out, as one on the bank is.
 
 ## How to play
 
@@ -28,7 +24,9 @@ Should a sinking lizard's slap be able to wake him? The ticket for the slaps say
 - **Reach the bank** within your 14 seconds of breath. If you run out, or let go, you sink, kicking, and paddle ashore. A press that's made while paddling, and held, starts a dash on landing.
 - **Don't splash in the red circle,** or he dives and everyone floats off.
 
-A pointer that's held down has the steering, and otherwise any keys that are held have it. The clock only runs while you're off the bank. A reload drops an unfinished game, and keeps your best time on each pond.
+A pointer that's held down has the steering, and otherwise any keys that are held have it. A second finger doesn't take over a dash. The second half of a double click is a press like any other, so if it lands on the water, it starts a dash.
+
+The clock only runs while you're off the bank. Your game waits behind the pond menu, and "Back to the game" is the way to carry on. Picking any pond there starts it afresh, even the one being played. A reload drops an unfinished game, and keeps your best time on each pond.
 
 A first visit opens with a lesson, which the footprints button plays again. It shows a loop and a hairpin, and then stamps the pad that caught the misses. Your own game waits meanwhile: "My turn" brings it back, and "Start this pond again" starts it afresh. A press on the pond or a game key also ends the lesson. That press starts no dash however long it's held, even through a paddle, and the advice says to let go. It does keep up a dash that the lesson interrupted.
 
@@ -37,7 +35,7 @@ A first visit opens with a lesson, which the footprints button plays again. It s
 - **A sinking gives three slaps,** 0.15, 0.30 and 0.45 seconds later, each to within a step of the game. They alternate feet, starting with the one that was due next. Each lands 7 units to one side of wherever the lizard has paddled to, and that foot is seen above the water.
 - **A slap is a footfall,** with the same ring, spray and sound. For a toss, its direction is the way that the lizard is facing.
 - **One that would land on the bank, a pad or his back does nothing,** and isn't made up later. Any that are still to come when the lizard climbs out are dropped.
-- **One that would wake him does nothing too.** That's one in the red circle, while he's asleep and the pond isn't won. At any other time, it splashes there as it does anywhere.
+- **A slap never wakes him,** though the strides between letting go and sinking still can. So one in the red circle does nothing while he's asleep and the pond isn't won. At any other time, it splashes there as it does anywhere.
 - **Nothing that's pressed adds, moves or cancels a slap,** and slaps don't change the paddle, or which foot starts the next dash.
 
 ## Lily pads
