@@ -19,11 +19,11 @@ FRAMES_ON_REQUEST = """{
   window.cancelAnimationFrame = id => waiting.delete(id)
   window.pass_frames = async (count, milliseconds) => {
     for (; count > 0; count--) {
+      await new Promise(next_frame)  // The browser may hold a finger's move back until then.
       now += milliseconds
       const due = waiting
       waiting = new Map()
       due.forEach(callback => callback(now))
-      await new Promise(next_frame)
     }
   }
 }"""
