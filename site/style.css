@@ -11,6 +11,8 @@
   --font-heading: "Iowan Old Style", Georgia, "DejaVu Serif", serif;
 }
 
+/* Every touch on the pond is a press, so a zoom couldn't be undone there. No touch starts one. */
+html { touch-action: none }
 body { background: var(--night) }
 
 main {
@@ -27,7 +29,6 @@ canvas {
   width: 100%;
   height: 100%;
   cursor: crosshair;
-  touch-action: none;
   outline: none;
 }
 
@@ -151,7 +152,7 @@ h2 { color: var(--pink); font: italic 700 1.4rem/1.25 var(--font-heading) }
 kbd { border-radius: 5px; color: var(--cream) }
 .placard p { font-size: 1.08em }
 
-.ponds { width: min(52rem, 100vw - 24px); max-width: none; border: 2px solid var(--pink); background: var(--night) }
+.ponds { width: min(52rem, 100vw - 24px); max-width: none; border: 2px solid var(--pink); background: var(--night); touch-action: pan-y }
 .choices { display: grid; grid-template-columns: repeat(auto-fit, minmax(8rem, 1fr)); gap: 8px }
 
 .choices button {
