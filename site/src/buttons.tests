@@ -1,6 +1,9 @@
 // Checks that a key is either for the game or for a button, and never for both.
-import test_tabs { BrowserTab, css, wait }
-import ./tabs { advice, open_game, pick_pond, score }
+import test_tabs { BrowserTab, css, role, wait }
+import ./rules/game { seats_for }
+import ./rules/stamps { loaded_opening }
+import ./setup { FixedSetup, InstantWin, Setup }
+import ./tabs { advice, canvas, open_game, pick_pond, score }
 
 with test_tabs
 
@@ -12,7 +15,29 @@ fn hold(tab: BrowserTab, key: Str, tenths: Int) {
   }
 }
 
+// Sprints for a third of a second, and leaves the key down.
+fn dash(tab: BrowserTab, key: Str) {
+  tab.key_down(key)
+  hold(tab, key, 3)
+  wait(50ms)
+}
+
+fn tab_to(tab: BrowserTab, button: Str) {
+  for _ in 0..6 {
+    if not tab.is_focused(button) { tab.press("tab") }
+  }
+
+  expect tab.is_focused(button)
+}
+
 const menu = css("dialog")
+
+// Their tooltips have the same words.
+const lesson_button = role(:button, "Show me how")
+const menu_button = role(:button, "Pick a pond")
+const restart_button = role(:button, "Start this pond again")
+const sound_button = role(:button, "Turn the sound off")
+const round_buttons = [lesson_button, menu_button, restart_button, sound_button]
 
 test "pausing while Space is held leaves the Clover waiting behind the menu" {
   tab = open_game()
@@ -20,10 +45,131 @@ test "pausing while Space is held leaves the Clover waiting behind the menu" {
   tab.key_down("space")
   hold(tab, "space", 7)
   wait(50ms)
-  tab.click("Pick a pond")
+  tab.click(menu_button)
   hold(tab, "space", 3)
   tab.key_up("space")
   expect tab.is_visible(menu)
   tab.click("Back to the game")
   expect score(tab) == ["0 / 48", "0:00.7"] and tab.is_visible("The Clover")
+}
+
+test "twelve who are aboard are still aboard after such a pause"
+    with Setup = FixedSetup { opening: loaded_opening(:soap_dish, [2; 6], [6, 6]) } {
+  tab = open_game()
+  pick_pond(tab, :soap_dish)
+  tab.key_down("space")
+  hold(tab, "space", 3)
+  wait(50ms)
+  tab.click(menu_button)
+  hold(tab, "space", 3)
+  tab.key_up("space")
+  tab.click("Back to the game")
+  expect score(tab) == ["12 / 24", "0:00.3"]
+}
+
+test "a new press of Space in the menu picks a pond, and the lizard waits on the bank" {
+  tab = open_game()
+  dash(tab, "space")
+  tab.click(menu_button)
+  tab.key_up("space")
+  tab.press("tab")
+  tab.key_down("space")
+  hold(tab, "space", 3)
+  tab.key_up("space")
+  wait(500ms)
+  expect score(tab) == ["0 / 36", "0:00.0"] and not tab.is_visible(menu)
+}
+
+test "a dash goes on while Tab moves the focus, and letting go only sinks the lizard" {
+  tab = open_game()
+  dash(tab, "space")
+  tab_to(tab, restart_button)
+  hold(tab, "space", 10)
+  expect score(tab)[1] == "0:01.3" and advice(tab).starts_with("Loop wide")
+  tab.key_up("space")
+  wait(700ms)
+  expect score(tab)[1] == "0:02.0" and advice(tab).starts_with("Slow down and you sink!")
+}
+
+// Whatever button is pressed, it changes one of these, as long as the clock has run.
+fn state_of(tab: BrowserTab) -> List<Text> {
+  sound = if tab.is_visible(sound_button) { "on" } else { "off" }
+  score(tab) + tab.texts(css("h1 small, h2")) + [sound]
+}
+
+// No time passes, so only a button could change anything.
+fn expect_nothing_pressed(tab: BrowserTab, key: Str, repeats: Int) {
+  before = state_of(tab)
+  for _ in 0..repeats { tab.key_repeat(key) }
+  tab.key_up(key)
+  expect state_of(tab) == before
+}
+
+// The ways in which a button can get the focus from under a key.
+type Move = tabbing | mouse_down
+
+fn Move.make(self, tab: BrowserTab, button: Str) {
+  match self {
+    :tabbing => tab_to(tab, button)
+    :mouse_down => {
+      tab.hover(button)
+      tab.pointer_down()
+    }
+  }
+}
+
+fn Move.undo(self, tab: BrowserTab) {
+  if self != :mouse_down { return }
+  tab.hover(css("h1"))
+  tab.pointer_up()
+}
+
+test "a key that's already down presses no round button, however that gets the focus" {
+  set_time_limit(2m)
+  (key, move) = (each("space", "enter"), each(Move.all))
+  tab = open_game()
+  dash(tab, "w")
+  for button in round_buttons {
+    for repeats in [0, 3] {
+      tab.focus(canvas)
+      tab.key_down(key)
+      move.make(tab, button)
+      expect_nothing_pressed(tab, key, repeats)
+      move.undo(tab)
+    }
+  }
+}
+
+test "nor one in the menu, whether the key went down on the pond or on another of its buttons" {
+  set_time_limit(2m)
+  (key, starts_in_menu) = each(("space", false), ("space", true), ("enter", false))
+  move = each(Move.all)
+  tab = open_game()
+  dash(tab, "w")
+  for button in [css(".choices > :nth-child(2)"), "Back to the game"] {
+    for repeats in [0, 3] {
+      if not starts_in_menu { tab.key_down(key) }
+      tab.click(menu_button)
+      if starts_in_menu { tab.key_down(key) }
+      move.make(tab, button)
+      expect_nothing_pressed(tab, key, repeats)
+      move.undo(tab)
+      tab.press("escape")
+    }
+  }
+}
+
+test "nor one on the victory card, which takes the focus by itself"
+    with Setup = InstantWin { seats: seats_for([4; 6]) } {
+  set_time_limit(2m)
+  key = each("space", "enter")
+  (button, move) = each(("Next pond", Move.tabbing), ("Play again", Move.mouse_down))
+  tab = open_game()
+  tab.set_frame_rate(10)
+  pick_pond(tab, :soap_dish)
+  tab.key_down(key)
+  hold(tab, key, 26)
+  move.make(tab, button)
+  expect_nothing_pressed(tab, key, 3)
+  expect tab.is_visible("Next pond")
 }
