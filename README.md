@@ -26,6 +26,8 @@ It's a web page that draws on a 2D canvas, written in Stet. Stet's pages are exp
 
 A pointer that's held down has the steering, and otherwise any keys that are held have it. A second finger doesn't take over a dash. The second half of a double click is a press like any other, so if it lands on the water, it starts a dash.
 
+A key that was down before a button got the focus never presses it, however long it repeats.
+
 No touch zooms the page, wherever it starts, so the whole game stays in view. A finger can only scroll the pond menu.
 
 The clock only runs while you're off the bank. Your game waits behind the pond menu, and "Back to the game" is the way to carry on. Picking any pond there starts it afresh, even the one being played. A reload drops an unfinished game, and keeps your best time on each pond.

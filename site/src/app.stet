@@ -6,6 +6,7 @@ import ./rules/lizard { low_breath }
 import ./session
 import ./setup { UsualSetup, Setup }
 import ./sound
+import ./space_bar
 import ./stage { Stage }
 import ./words { advice_for, clock_text, remark_for }
 
@@ -20,8 +21,15 @@ view Page() {
   <main
     class="dark"
     on.pointerup={sound.allow()}
-    on.keydown={session.hold_key(event)}
-    on.keyup={session.release_key(event)}
+    on.keydown={
+      space_bar.go_down(event)
+      session.hold_key(event)
+    }
+    on.keyup={
+      space_bar.go_up(event)
+      session.release_key(event)
+    }
+    on.focusin={space_bar.leave_button()}
   >
     <Stage/>
     <header>

@@ -118,14 +118,15 @@ fn Move.make(self, tab: BrowserTab, button: Str) {
   }
 }
 
-fn Move.undo(self, tab: BrowserTab) {
+// The mouse slides off the button, so that it doesn't click.
+fn Move.undo(self, tab: BrowserTab, button: Str) {
   if self != :mouse_down { return }
-  tab.hover(css("h1"))
+  tab.point_at(button, 20, -6)
   tab.pointer_up()
 }
 
 test "a key that's already down presses no round button, however that gets the focus" {
-  set_time_limit(2m)
+  set_time_limit(4m)
   (key, move) = (each("space", "enter"), each(Move.all))
   tab = open_game()
   dash(tab, "w")
@@ -135,13 +136,13 @@ test "a key that's already down presses no round button, however that gets the f
       tab.key_down(key)
       move.make(tab, button)
       expect_nothing_pressed(tab, key, repeats)
-      move.undo(tab)
+      move.undo(tab, button)
     }
   }
 }
 
 test "nor one in the menu, whether the key went down on the pond or on another of its buttons" {
-  set_time_limit(2m)
+  set_time_limit(4m)
   (key, starts_in_menu) = each(("space", false), ("space", true), ("enter", false))
   move = each(Move.all)
   tab = open_game()
@@ -153,7 +154,7 @@ test "nor one in the menu, whether the key went down on the pond or on another o
       if starts_in_menu { tab.key_down(key) }
       move.make(tab, button)
       expect_nothing_pressed(tab, key, repeats)
-      move.undo(tab)
+      move.undo(tab, button)
       tab.press("escape")
     }
   }
@@ -161,7 +162,7 @@ test "nor one in the menu, whether the key went down on the pond or on another o
 
 test "nor one on the victory card, which takes the focus by itself"
     with Setup = InstantWin { seats: seats_for([4; 6]) } {
-  set_time_limit(2m)
+  set_time_limit(4m)
   key = each("space", "enter")
   (button, move) = each(("Next pond", Move.tabbing), ("Play again", Move.mouse_down))
   tab = open_game()

@@ -1,0 +1,23 @@
+// Lets Space press only the button that had the focus when it went down. A browser would press
+// whichever has it when Space is let go. Stet already sees to a held Enter.
+import browser
+
+// Whether Space went down on a button, and the focus has stayed there.
+var is_on_button = false
+
+pub fn go_down(event: KeyEvent) {
+  if event.code != "Space" { return }
+  if event.repeat {
+    event.prevent_default()
+  } else {
+    @is_on_button = browser.event_of(event.handle)?.target_element?.matches("button") else false
+  }
+}
+
+pub fn go_up(event: KeyEvent) {
+  if event.code != "Space" { return }
+  if not @is_on_button { event.prevent_default() }
+  @is_on_button = false
+}
+
+pub fn leave_button() { @is_on_button = false }
