@@ -174,3 +174,13 @@ test "nor one on the victory card, which takes the focus by itself"
   expect_nothing_pressed(tab, key, 3)
   expect tab.is_visible("Next pond")
 }
+
+test "a tap of Space on a round button opens the menu, and costs no dunking" {
+  tab = open_game()
+  tab_to(tab, menu_button)
+  tab.key_down("space")
+  wait(100ms)
+  tab.key_up("space")
+  wait(2s)
+  expect tab.is_visible(menu) and score(tab) == ["0 / 24", "0:00.0"]
+}
