@@ -3,7 +3,7 @@ import test_tabs { BrowserTab, css, role, wait }
 import ./rules/game { seats_for }
 import ./rules/stamps { loaded_opening }
 import ./setup { FixedSetup, InstantWin, Setup }
-import ./tabs { advice, canvas, open_game, pick_pond, score }
+import ./tabs { advice, canvas, open_game, open_page, pick_pond, score }
 
 with test_tabs
 
@@ -183,4 +183,123 @@ test "a tap of Space on a round button opens the menu, and costs no dunking" {
   tab.key_up("space")
   wait(2s)
   expect tab.is_visible(menu) and score(tab) == ["0 / 24", "0:00.0"]
+}
+
+test "a held Space works each of the other three once, and starts no dash" {
+  set_time_limit(4m)
+  tab = open_game()
+  dash(tab, "space")
+  tab.key_up("space")
+  wait(3s)
+  time = score(tab)[1]
+  press_slowly(tab, lesson_button)
+  tab.click("My turn")
+  expect state_of(tab) == ["0 / 24", time, "The Soap Dish", "on"] and time != "0:00.0"
+  press_slowly(tab, sound_button)
+  expect state_of(tab) == ["0 / 24", time, "The Soap Dish", "off"]
+  press_slowly(tab, restart_button)
+  expect state_of(tab) == ["0 / 24", "0:00.0", "The Soap Dish", "off"]
+}
+
+fn press_slowly(tab: BrowserTab, button: Str) {
+  tab_to(tab, button)
+  tab.key_down("space")
+  hold(tab, "space", 10)
+  tab.key_up("space")
+  wait(300ms)
+}
+
+// What's going on when a button is pressed.
+type Occasion = resting | dashing | lesson
+
+// Space has dashed on the Clover before, so it's a key that could again.
+fn Occasion.open(self, browser: Str) -> BrowserTab {
+  tab = open_page(browser: browser)
+  tab.set_frame_rate(10)
+  pick_pond(tab, :clover)
+  dash(tab, "space")
+  tab.key_up("space")
+  match self {
+    :resting => wait(2450ms)
+    :dashing => dash(tab, "w")
+    :lesson => {
+      tab.click(lesson_button)
+      wait(1450ms)
+    }
+  }
+
+  tab
+}
+
+// Enter presses a button as it goes down, and Space as it comes up.
+fn screen_after(key: Str, button: Str, occasion: Occasion) -> Text {
+  tab = occasion.open(key)
+  tab.focus(button)
+  if key == "space" {
+    tab.key_down(key)
+    hold(tab, key, 3)
+    tab.key_up(key)
+  } else {
+    wait(300ms)
+    tab.press(key)
+  }
+
+  wait(700ms)
+  screen = tab.screen()
+  tab.close()
+  screen
+}
+
+test "whatever is going on, Space on a round button does just what Enter does" {
+  set_time_limit(8m)
+  (button, occasion) = (each(round_buttons), each(Occasion.all))
+  expect screen_after("space", button, occasion) == screen_after("enter", button, occasion)
+}
+
+test "W dashes with the focus on any round button" {
+  set_time_limit(4m)
+  tab = open_game()
+  for button in round_buttons {
+    tab.click(restart_button)
+    tab_to(tab, button)
+    dash(tab, "w")
+    tab.key_up("w")
+    expect score(tab)[1] == "0:00.3"
+  }
+}
+
+// What a mouse or a finger can do to a button.
+type Touch = click | tap | right_click | slide_off
+
+fn Touch.make(self, tab: BrowserTab, button: Str) {
+  match self {
+    :click => tab.click(button)
+    :tap => tab.tap(button)
+    :right_click => tab.right_click(button)
+    :slide_off => {
+      Move.mouse_down.make(tab, button)
+      Move.mouse_down.undo(tab, button)
+    }
+  }
+
+  if tab.is_visible(menu) { tab.press("escape") }
+}
+
+test "after a pointer has been on a round button, Space is for the game, even if Tab led there" {
+  set_time_limit(8m)
+  (touch, is_in_lesson) = (each(Touch.all), each(false, true))
+  tab = open_game()
+  for button in round_buttons {
+    tab.click(if is_in_lesson { lesson_button } else { restart_button })
+    tab.focus(button)
+    touch.make(tab, button)
+    ends_lesson = tab.is_visible("My turn")
+    before = tab.is_visible(sound_button)
+    dash(tab, "space")
+    tab.key_up("space")
+    expect score(tab)[1] == (if ends_lesson { "0:00.0" } else { "0:00.3" })
+    expect not tab.is_visible("My turn") and not tab.is_visible(menu)
+    expect tab.is_visible(sound_button) == before
+    tab.click(restart_button)
+  }
 }
