@@ -111,9 +111,9 @@ view Score() {
   </dl>
 }
 
-// Space presses a button that has the focus, so here it mustn't reach the game.
+// Space presses a button that has the focus, so a mouse or a finger gives that to the pond instead.
 view Tools() {
-  <div class="tools" on.keydown.space={event.stop_propagation()}>
+  <div class="tools" on.mousedown.prevent={Window.focus("pond")}>
     <Tool label="Show me how" on.click={session.begin_lesson()}>
       <Icon name={icons.footprints}/>
     </Tool>

@@ -15,6 +15,7 @@ import ./rules/plane { Point, point }
 import ./rules/records { Records }
 import ./setup { Setup }
 import ./sound
+import ./space_bar
 
 live saved = storage.slot("records", Records {})
 pub live records = @saved.value
@@ -141,8 +142,9 @@ pub fn lift(event: PointerEvent) { @input.lift(event.id) }
 
 pub fn hold_key(event: KeyEvent) {
   if event.ctrl or event.meta or event.alt or not is_game_key(event.code) { return }
+  if event.code == "Space" and space_bar.is_on_button { return }
 
-  // After a win, Space is for the buttons, unless it's still held from the last dash.
+  // After a win, the game takes no new press.
   if @game.is_won() and not event.repeat { return }
   event.prevent_default()
   sound.allow()

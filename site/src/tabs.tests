@@ -11,7 +11,11 @@ pub const screen = point(1290, 920)
 // Here it's half a pixel, which is quicker to paint.
 pub const small_screen = point(645, 540)
 
-pub fn open_page(size: Point = small_screen, has_touch_screen: Bool = false, browser: Str = "tab") -> BrowserTab {
+pub fn open_page(
+  size: Point = small_screen,
+  has_touch_screen: Bool = false,
+  browser: Str = "tab",
+) -> BrowserTab {
   tab = open_blank_tab(browser: browser)
   if has_touch_screen { tab.add_touch_screen() }
   tab.resize(size.x.to_int_clamped(), size.y.to_int_clamped())
