@@ -73,6 +73,7 @@ Each pond has two to four, which start empty. They're 45 units in radius, and ea
 | Leaving the lesson starts no dash | The lizard never starts a dash unasked. As long as no press has counted as new, nothing that's held starts one. | That the press which ends the lesson doesn't count as new, and the next one does, for each sprint key, the mouse and a finger. That the first still starts no dash once something else has been pressed. |
 | A win takes every froglet | A pond is won when they're all aboard and he's asleep, and at no other time. Until then, the clock counts only the time spent dashing or paddling, and afterward it stands still. Only a quicker win replaces a best time. | That the page shows the time and saves it. |
 | The cards hide nothing | | All through the lesson, the welcome leaves the caiman, the red circle, the pads, the lizard and the froglets clear. The last close-up has his whole head and every tower on the screen and under no panel, even with everyone in one tower. No panel lies over another, and the advice makes way for the victory. Only the pond menu and tooltips open on top. That's for windows from 375 by 553 upright, or 568 by 320 sideways, at the usual text size. In smaller ones, a card's buttons are still in reach. 169 sizes are tried. |
+| The picture outlasts a restart of the browser's graphics | | Two frames after the canvas is restored, the picture and the score are those of an undisturbed game, rings included. That's tried by crashing Chromium's graphics process during play, the lesson and the menu. |
 | A key is for the game or a button | | That neither Space nor Enter presses a round button, or one in the menu or on the victory card, that got the focus after the key went down. That a new Space on each round button does what Enter does, and that it's for the game after a pointer has been there. |
 | No touch hides the game | | Spreads and drags on each panel and button, the water and the menu leave the page unzoomed and in place, on an emulated phone and on a laptop's touch screen. The victory card is an empty stand-in there. One finger scrolls the menu, and a second changes nothing in a dash. A browser that's set to force zooming hasn't been tried. |
 | One hand steers at a time | While the page thinks that a pointer is down, the lizard steers toward a spot, and the keys don't turn it. Otherwise, while it thinks that a key is held, only the keys steer. | That the page keeps track of what's held, so that a stray key doesn't cancel a pointer's press. That the spot is the pointer's, and which way each key turns. |

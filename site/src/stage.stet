@@ -2,9 +2,12 @@
 import browser
 import ./picture/camera { Camera }
 import ./picture/finale { settled_camera }
-import ./picture/scene { Backdrop, paint_scene }
+import ./picture/scene { Backdrop, Sheets, paint_scene }
 import ./rules/plane { Point, point }
 import ./session
+
+// When the browser's graphics restart, a canvas comes back blank.
+var is_backdrop_wiped = false
 
 pub view Stage() {
   <canvas
@@ -22,7 +25,12 @@ pub view Stage() {
 }
 
 fn animate(canvas: HTMLCanvasElement) {
-  var backdrop = Backdrop(session.game.level, overview_of(canvas), density())
+  sheets = Sheets()
+  for surface in [canvas, sheets.courtyard, sheets.lit] {
+    surface.on_contextrestored(_ => @is_backdrop_wiped = true)
+  }
+
+  var backdrop = Backdrop(sheets, session.game.level, overview_of(canvas), density())
   var last_frame = await Window.next_frame()
   loop {
     now = await Window.next_frame()
@@ -31,8 +39,9 @@ fn animate(canvas: HTMLCanvasElement) {
     session.advance(min(now - last_frame, 100.0) / 1000.0)
     last_frame = now
     overview = overview_of(canvas)
-    if not backdrop.suits(session.game.level, overview, density()) {
-      backdrop = Backdrop(session.game.level, overview, density())
+    if @is_backdrop_wiped or not backdrop.suits(session.game.level, overview, density()) {
+      @is_backdrop_wiped = false
+      backdrop = Backdrop(sheets, session.game.level, overview, density())
     }
 
     paint_scene(canvas, backdrop, session.scene(now / 1000.0))

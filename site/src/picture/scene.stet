@@ -16,7 +16,15 @@ import ./spray { Spray }
 import ./tiles { paint_tiles }
 import ./water { on_water, paint_earshot, paint_rings, pattern_of }
 
-// The parts that are slow to paint. They're kept until the pond or their camera changes.
+// The hidden canvases that each backdrop in turn is painted on.
+pub data Sheets { courtyard: HTMLCanvasElement, lit: HTMLCanvasElement }
+
+pub fn Sheets.new() -> Sheets {
+  Sheets { courtyard: document.create_element("canvas"), lit: document.create_element("canvas") }
+}
+
+// The parts that are slow to paint. They're kept until the pond or their camera changes, or the
+// browser wipes them.
 pub data Backdrop {
   level: Level,
   camera: Camera,
@@ -25,10 +33,10 @@ pub data Backdrop {
   lit_tiles: CanvasPattern,
 }
 
-pub fn Backdrop.new(level: Level, camera: Camera, density: F64) -> Backdrop {
-  courtyard = blank_canvas(camera.size * density)
+pub fn Backdrop.new(sheets: Sheets, level: Level, camera: Camera, density: F64) -> Backdrop {
+  courtyard = blanked(sheets.courtyard, camera.size * density)
   paint_courtyard(Brush(courtyard, camera), level)
-  lit = blank_canvas(camera.size * density)
+  lit = blanked(sheets.lit, camera.size * density)
   brush = Brush(lit, camera)
   paint_tiles(brush, level, is_lit: true)
   Backdrop { level, camera, density, courtyard, lit_tiles: pattern_of(lit, brush) }
@@ -38,8 +46,7 @@ pub fn Backdrop.suits(self, level: Level, camera: Camera, density: F64) -> Bool 
   @level == level and @camera == camera and @density == density
 }
 
-fn blank_canvas(pixels: Point) -> HTMLCanvasElement {
-  canvas = document.create_element("canvas")
+fn blanked(canvas: HTMLCanvasElement, pixels: Point) -> HTMLCanvasElement {
   canvas.width = pixels.x.ceil()
   canvas.height = pixels.y.ceil()
   canvas
