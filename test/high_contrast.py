@@ -1,0 +1,47 @@
+#!/usr/bin/env python3
+"""Checks that the breath bar can be read with forced colors on, which a page test can't turn on."""
+from chromium import open_tab
+
+# Has the browser decode a screenshot into rows of (red, green, blue).
+DECODE = """async png => {
+  const bitmap = await createImageBitmap(new Blob([Uint8Array.from(atob(png), it => it.charCodeAt(0))]))
+  const pen = new OffscreenCanvas(bitmap.width, bitmap.height).getContext('2d')
+  pen.drawImage(bitmap, 0, 0)
+  const pixel = (x, y) => [...pen.getImageData(x, y, 1, 1).data.slice(0, 3)]
+  return Array.from({length: bitmap.height}, (_, y) => Array.from({length: bitmap.width}, (_, x) => pixel(x, y)))
+}"""
+
+MARGIN = 4
+
+
+def brightness(color):
+    parts = [part / 255 for part in color]
+    red, green, blue = [p / 12.92 if p <= 0.04045 else ((p + 0.055) / 1.055) ** 2.4 for p in parts]
+    return 0.2126 * red + 0.7152 * green + 0.0722 * blue + 0.05
+
+
+def stands_out(color, behind):
+    """This is the contrast that WCAG asks of a graphic."""
+    return max(brightness(color) / brightness(behind), brightness(behind) / brightness(color)) >= 3
+
+
+def read_bar(tab):
+    """Returns the bar and its margin, as rows of whether each pixel stands out from the panel."""
+    [(x, y, width, height)] = [map(round, box) for box in tab.boxes("progress")]
+    clip = {"x": x - MARGIN, "y": y - MARGIN, "width": width + 2 * MARGIN, "height": height + 2 * MARGIN}
+    png = tab.send("Page.captureScreenshot", clip={**clip, "scale": 1})["data"]
+    rows = tab.run(f"({DECODE})('{png}')")
+    return [[stands_out(color, rows[0][0]) for color in row] for row in rows]
+
+
+def start(tab, theme, width, height):
+    features = {"forced-colors": "active", "prefers-color-scheme": theme}
+    tab.send("Emulation.setEmulatedMedia", features=[{"name": n, "value": v} for n, v in features.items()])
+    tab.visit(width, height, is_phone=True)
+    tab.tap(".welcome button")
+
+
+with open_tab() as tab:
+    start(tab, "light", 645, 540)
+    rows = read_bar(tab)
+    assert all(rows[len(rows) // 2][MARGIN + 2:-MARGIN - 2]), "the full bar can't be seen"
