@@ -34,14 +34,33 @@ def read_bar(tab):
     return [[stands_out(color, rows[0][0]) for color in row] for row in rows]
 
 
-def start(tab, theme, width, height):
+def start(tab, theme):
     features = {"forced-colors": "active", "prefers-color-scheme": theme}
     tab.send("Emulation.setEmulatedMedia", features=[{"name": n, "value": v} for n, v in features.items()])
-    tab.visit(width, height, is_phone=True)
+    tab.visit(645, 540, is_phone=True)
     tab.tap(".welcome button")
 
 
-with open_tab() as tab:
-    start(tab, "light", 645, 540)
+def expect_bar(tab, theme, breath):
     rows = read_bar(tab)
-    assert all(rows[len(rows) // 2][MARGIN + 2:-MARGIN - 2]), "the full bar can't be seen"
+    middle, width = len(rows) // 2, len(rows[0]) - 2 * MARGIN
+    name = f"{theme}, with {breath:.0%} of the breath"
+    for x in range(4, width - 4):
+        column = [row[MARGIN + x] for row in rows]
+        if abs(x - breath * width) > 2:
+            assert column[middle] == (x < breath * width), f"{name}: the fill is wrong at {x}"
+        assert any(column[:middle]) and any(column[middle:]), f"{name}: the track is gone at {x}"
+    assert any(rows[middle][-MARGIN - 1:]), f"{name}: the track has no end"
+
+
+with open_tab() as tab:
+    for theme in ["light", "dark"]:
+        start(tab, theme)
+        expect_bar(tab, theme, 1)
+
+        # The lizard circles a finger that's held still. Under a quarter, the bar has other styles.
+        tab.touch("Start", (0, (200, 300)))
+        for seconds, breath in [(7, 0.5), (4.2, 0.2), (2.9, 0)]:
+            tab.wait(seconds)
+            expect_bar(tab, theme, breath)
+        tab.touch("End")
