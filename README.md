@@ -28,7 +28,7 @@ A pointer that's held down has the steering, and otherwise any keys that are hel
 
 A key that's held for a dash never presses a button, and a key that presses a button never starts a dash. On a button that has the focus, a new press of Space does what Enter does, once, when it's let go. A key that was down before a button got the focus never presses it, however long it repeats. After a button is clicked or tapped, Space is still for the game, and the other game keys work from the round buttons too.
 
-No touch zooms the page, wherever it starts, so the whole game stays in view. A finger can only scroll the pond menu.
+No touch zooms the page, wherever it starts, so the whole game stays in view. Only the pond menu scrolls. With forced colors, the breath bar is outlined, and is drawn in the theme's text color.
 
 The clock only runs while you're off the bank. Your game waits behind the pond menu, and "Back to the game" is the way to carry on. Picking any pond there starts it afresh, even the one being played. A reload drops an unfinished game, and keeps your best time on each pond.
 
@@ -78,7 +78,7 @@ Each pond has two to four, which start empty. They're 45 units in radius, and ea
 | No touch hides the game | | Spreads and drags on each panel and button, the water and the menu leave the page unzoomed and in place, on an emulated phone and on a laptop's touch screen. The victory card is an empty stand-in there. One finger scrolls the menu, and a second changes nothing in a dash. A browser that's set to force zooming hasn't been tried. |
 | One hand steers at a time | While the page thinks that a pointer is down, the lizard steers toward a spot, and the keys don't turn it. Otherwise, while it thinks that a key is held, only the keys steer. | That the page keeps track of what's held, so that a stray key doesn't cancel a pointer's press. That the spot is the pointer's, and which way each key turns. |
 
-Froglets also move by themselves: they shoulder each other apart, and swim clear of the bank, the snout and the caiman's flanks. That's what keeps them out of corners, and it's only tested. The lesson is tested at 11 steady frame rates and 40 uneven ones. No test listens to the sound. A script checks on screenshots that the breath bar's fill is as tall as its track.
+Froglets also move by themselves: they shoulder each other apart, and swim clear of the bank, the snout and the caiman's flanks. That's what keeps them out of corners, and it's only tested. The lesson is tested at 11 steady frame rates and 40 uneven ones. No test listens to the sound. A script checks on screenshots that the breath bar's fill is as tall as its track. Another checks that with forced colors, light or dark, both the fill and the bar's whole length stand out.
 
 When he points up the screen, the towers rise past his head. His open eyes are painted over them, so no tower covers his final expression, but a tower can end behind an eye or stand before part of his snout.
 

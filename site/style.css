@@ -97,6 +97,12 @@ h1 small {
 .score progress::-webkit-progress-value { background: currentColor }
 .score progress::-moz-progress-bar { background: currentColor }
 
+/* Forced colors would paint over the fill and the track, which are both backgrounds. */
+@media (forced-colors: active) {
+  .score progress, .score .low progress { forced-color-adjust: none; color: CanvasText; background: Canvas; outline: 1px solid; outline-offset: 1px }
+  .score progress::-webkit-progress-bar { background: Canvas }
+}
+
 .tools {
   grid-column: -2;
   grid-row: 1;
