@@ -6,7 +6,7 @@ It's a web page that draws on a 2D canvas, written in Stet. Stet's pages are exp
 
     stet run --watch    # serves it, with Node 22.15 or later
     stet test           # needs Chromium, and takes about five minutes
-    stet test --scripts # runs test/ too, which needs Python 3
+    stet test --scripts # runs test/ too, which needs Python 3.10 or later
     stet prove
     stet release        # writes the site to site/dist
 
@@ -32,7 +32,7 @@ No touch zooms the page, wherever it starts, so the whole game stays in view. On
 
 The clock only runs while you're off the bank. Your game waits behind the pond menu, and "Back to the game" is the way to carry on. Picking any pond there starts it afresh, even the one being played. A reload drops an unfinished game, and keeps your best time on each pond.
 
-A first visit opens with a lesson, which the footprints button plays again. It shows a loop and a hairpin, and then stamps the pad that caught the misses. Your own game waits meanwhile: "My turn" brings it back, and "Start this pond again" starts it afresh. A press on the pond or a game key also ends the lesson. That press starts no dash however long it's held, even through a paddle, and the advice says to let go. It does keep up a dash that the lesson interrupted.
+A first visit opens with a lesson, which the footprints button plays again. It shows a loop and a hairpin, and then stamps the pad that caught the misses. Your own game waits meanwhile: "My turn" brings it back, and "Start this pond again" starts it afresh. A press on the pond or a game key also ends the lesson, as does a game key that's still held and repeating. So Space on "My turn" counts as a game key. That press starts no dash however long it's held, even through a paddle, and the advice says to let go. It does keep up a dash that the lesson interrupted.
 
 ## Going down kicking
 
@@ -96,6 +96,8 @@ Where the proofs stop:
 - site/src/rules/ is the game, with its claims, and knows nothing of the page. Start at game.stet.
 - site/src/picture/ paints it.
 - site/src/session.stet has the state, and app.stet, stage.stet and pond_menu.stet have the views.
+- site/src/space_bar.stet decides whether Space is for a button or for the game.
+- test/ has scripts for what a page test can't see. test/chromium.py drives the built site for them.
 - site/src/setup.stet lets a page test open a pond that's about to be won, or has loaded pads.
 
 It uses Stet's look, dialog, tooltips and icons. It leaves widgets/shortcuts, which handles presses, since these keys are held. It leaves widgets/toasts too, since the line of advice follows the game's state and shouldn't time out.
