@@ -1,11 +1,11 @@
-import test_tabs { BrowserTab, TestColor, css, open_blank_tab, role, wait }
+import test_tabs { TestColor, css, open_blank_tab, role, wait }
+import ./helpers/games { straight_on }
 import ./lesson { Lesson }
 import ./mouse_player { make_move, pass_frames, play_until_aboard }
 import ./rules/froglet { Perch }
 import ./rules/game { Game }
 import ./rules/levels { Level }
-import ./rules/lizard { Controls }
-import ./rules/plane { Point, direction, distance, origin, point }
+import ./rules/plane { origin, point }
 import ./rules/ripples { push_at }
 import ./tabs {
   advice, canvas, color_on_pond, open_game, open_page, open_with_records, point_at, score, screen,
@@ -67,7 +67,7 @@ test "the water changes color just where it pushes" {
   var game = Game(:soap_dish)
   tab.key_down("space")
   wait(1400ms)
-  pass_frames(edit game, Controls { is_sprinting: true }, 28)
+  pass_frames(edit game, straight_on, 28)
 
   var pushed = 0, still = 0
   for at, place in row {

@@ -1,7 +1,6 @@
 // Checks that a key is either for the game or for a button, and never for both.
 import test_tabs { BrowserTab, css, role, wait }
-import ./rules/game { seats_for }
-import ./rules/stamps { loaded_opening }
+import ./helpers/games { loaded_opening, resting, seats_for }
 import ./setup { FixedSetup, InstantWin, Setup }
 import ./tabs { advice, canvas, open_game, open_page, pick_pond, score }
 
@@ -54,7 +53,7 @@ test "pausing while Space is held leaves the Clover waiting behind the menu" {
 }
 
 test "twelve who are aboard are still aboard after such a pause"
-    with Setup = FixedSetup { opening: loaded_opening(:soap_dish, [2; 6], [6, 6]) } {
+    with Setup = FixedSetup { opening: loaded_opening(:soap_dish, [2; 6], sitting: [6, 6]) } {
   tab = open_game()
   pick_pond(tab, :soap_dish)
   tab.key_down("space")

@@ -1,8 +1,7 @@
+import ./helpers/games { after_footfall_at, after_letting_go, loaded_game }
 import ./lesson { Lesson }
-import ./rules/game { after_footfall_at, longest_step }
+import ./rules/game { longest_step }
 import ./rules/lizard { Controls }
-import ./rules/slaps { after_letting_go }
-import ./rules/stamps { loaded_game }
 
 test "in the lesson, each froglet that takes off is heard to come down once" {
   var game = Game(:soap_dish), lesson = Lesson {}, heard = List<Happening>()
@@ -21,7 +20,7 @@ test "in the lesson, each froglet that takes off is heard to come down once" {
 
 test "a stamp is heard once, loaded or not, and makes no splash" {
   sitting = each(0, 2)
-  before = loaded_game(:soap_dish, [0; 6], [sitting])
+  before = loaded_game(:soap_dish, [0; 6], sitting: [sitting])
   after = after_footfall_at(before, before.crowd.pond.pads[0])
   expect happenings_between(before, after)
     == [Happening.stamp] + List.filled(sitting, Happening.fling)

@@ -1,8 +1,9 @@
 // Checks that the towers don't hide a froglet that's still to be got aboard.
 import test_tabs { TestColor, wait }
+import ./helpers/games { about_to_win }
 import ./mouse_player { pass_frames }
 import ./rules/froglet { Froglet }
-import ./rules/game { Game, about_to_win }
+import ./rules/game { Game }
 import ./rules/levels { Level, Opening }
 import ./rules/lizard { Controls }
 import ./rules/plane { Point, distance, point }

@@ -1,14 +1,14 @@
 // Checks the lily pads on the page.
 import math { tau }
 import test_tabs { BrowserTab, TestColor, css, wait }
+import ./helpers/games { loaded_opening, sprint_toward }
 import ./hiding { skins }
 import ./mouse_player { make_move, moves_to_load_a_pad, pass_frames }
 import ./picture/camera { Camera }
 import ./rules/caiman { Caiman }
-import ./rules/game { Game, sprint_toward }
+import ./rules/game { Game }
 import ./rules/levels { Level, Opening }
 import ./rules/plane { Point, direction, distance, point }
-import ./rules/stamps { loaded_opening }
 import ./setup { FixedSetup, Setup }
 import ./tabs {
   advice, canvas, color_on_pond, open_game, open_page, pick_pond, point_at, score, screen,
@@ -50,14 +50,14 @@ const pads = Level.soap_dish.pond().pads
 const white = TestColor { r: 255, g: 255, b: 255, a: 255 }
 
 test "on any screen, each of six sitters shows its own face"
-    with Setup = FixedSetup { opening: loaded_opening(:soap_dish, [0; 6], [6]) } {
+    with Setup = FixedSetup { opening: loaded_opening(:soap_dish, [0; 6], sitting: [6]) } {
   set_time_limit(2m)
   camera = Camera { size: each(point(1280, 800), point(568, 320), point(375, 553)) }
   tab = open_page()
   tab.resize(camera.size.x.to_int_clamped(), camera.size.y.to_int_clamped(), pixel_ratio: 2.0)
   pick_pond(tab, :soap_dish)
   wait(100ms)
-  for index, sitter in loaded_opening(:soap_dish, [0; 6], [6]).froglets {
+  for index, sitter in loaded_opening(:soap_dish, [0; 6], sitting: [6]).froglets {
     pixel = camera.to_screen(sitter.place + camera.up() * 2.0)
     expect tab.color_at(canvas, pixel.x, pixel.y) == skins[index % 5]
   }
@@ -65,7 +65,7 @@ test "on any screen, each of six sitters shows its own face"
 
 fn loaded_as_he_dives() -> Opening {
   caiman = Caiman { ..Level.soap_dish.caiman(), mood: :diving(2.5) }
-  Opening { ..loaded_opening(:soap_dish, [0; 6], [1]), caiman }
+  Opening { ..loaded_opening(:soap_dish, [0; 6], sitting: [1]), caiman }
 }
 
 test "only a loaded pad shows a footprint, and only while he's asleep"
@@ -119,7 +119,9 @@ fn shows_footprint(tab: BrowserTab, middle: Point) -> Bool {
 }
 
 test "a last sitter waits through the lesson, and a stamp wins the pond"
-    with Setup = FixedSetup { opening: loaded_opening(:soap_dish, [4, 4, 4, 4, 4, 3], [1]) } {
+    with Setup = FixedSetup {
+      opening: loaded_opening(:soap_dish, [4, 4, 4, 4, 4, 3], sitting: [1]),
+    } {
   set_time_limit(2m)
   tab = open_page()
   pick_pond(tab, :soap_dish)

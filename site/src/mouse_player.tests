@@ -1,9 +1,9 @@
 // Plays the page by mouse. It plans on a copy of the game, which keeps in step with the page's.
-import test_tabs { BrowserTab, TestColor, css, open_blank_tab, role, wait }
+import test_tabs { BrowserTab, wait }
 import ./rules/froglet { Flight }
 import ./rules/game { Game }
 import ./rules/lizard { Controls }
-import ./rules/plane { Point, direction, distance, origin, point }
+import ./rules/plane { Point, direction, distance, origin }
 import ./tabs { point_at, score }
 
 // Does to a copy of the game what the page does to its own, at 20 frames a second.

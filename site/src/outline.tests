@@ -1,7 +1,8 @@
 // Compares where a foot splashes with where the caiman is painted.
 import test_tabs { BrowserTab, TestColor, wait }
+import ./helpers/games { after_footfall }
 import ./rules/caiman { Caiman }
-import ./rules/game { Game, after_footfall }
+import ./rules/game { Game }
 import ./rules/levels { Level }
 import ./tabs { color_on_pond, open_page, pick_pond, screen }
 

@@ -1,9 +1,11 @@
 // Compares the pixels with the rules, on screens where the pond is scaled and turned.
 import math { tau }
 import test_tabs { BrowserTab, TestColor, css, open_blank_tab, wait }
+import ./helpers/games { sprint_toward }
+import ./helpers/ponds { water_grid }
 import ./mouse_player { pass_frames }
-import ./rules/game { Game, sprint_toward }
-import ./rules/lizard { Controls, water_grid }
+import ./rules/game { Game }
+import ./rules/lizard { Controls }
 import ./rules/plane { Point, direction, distance, point }
 import ./rules/ripples { push_at }
 import ./tabs { canvas }

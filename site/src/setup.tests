@@ -1,6 +1,6 @@
 import test_tabs { wait }
+import ./helpers/games { about_to_win, seats_for }
 import ./rules/caiman { Seat }
-import ./rules/game { about_to_win, seats_for }
 import ./tabs { open_page, pick_pond }
 
 // Whichever pond is picked is won at once, with a froglet on each of `seats`.

@@ -1,7 +1,8 @@
 // Checks a sinking lizard's slaps on the page.
 import test_tabs { BrowserTab, TestColor, wait }
+import ./helpers/games { sprint_toward }
 import ./mouse_player { pass_frames }
-import ./rules/game { Game, sprint_toward }
+import ./rules/game { Game }
 import ./rules/lizard { Controls }
 import ./rules/plane { Point, direction, point }
 import ./rules/ripples { Ring }
@@ -30,7 +31,7 @@ fn sink(tab: BrowserTab, target: Point, frames: Int) -> Game {
   after_dash(target, frames)
 }
 
-fn pass(edit game: Game, frames: Int) {
+fn wait_frames(edit game: Game, frames: Int) {
   wait(50ms * frames)
   pass_frames(edit game, Controls {}, frames)
 }
@@ -46,7 +47,7 @@ fn shows_foot_at(tab: BrowserTab, place: Point) -> Bool {
 
 // Waits three frames, in the last of which a slap has to come, and show its foot.
 fn expect_slap(tab: BrowserTab, edit game: Game, number: Int) {
-  pass(edit game, 3)
+  wait_frames(edit game, 3)
   expect slaps_in(game).size == number
   expect shows_foot_at(tab, slaps_in(game)[number - 1].footfall.place)
 }
@@ -56,9 +57,9 @@ test "each slap shows a foot where its ring starts, and no fourth follows" {
   tab = open_game(size: screen)
   var game = sink(tab, point(0, 0), 6)
   for number in 1..=3 { expect_slap(tab, edit game, number) }
-  pass(edit game, 2)
+  wait_frames(edit game, 2)
   for _ in 0..4 {
-    pass(edit game, 1)
+    wait_frames(edit game, 1)
     expect not shows_foot_at(tab, game.lizard.foot()) and not shows_foot_at(tab, game.lizard.place)
   }
 }

@@ -1,7 +1,7 @@
 // Opens the page for a test, and reads back its words and its pixels.
-import test_tabs { BrowserTab, TestColor, css, open_blank_tab, role, wait }
+import test_tabs { BrowserTab, TestColor, css, open_blank_tab, wait }
 import ./rules/levels { Level }
-import ./rules/plane { Point, direction, distance, origin, point }
+import ./rules/plane { Point, point }
 
 pub const canvas = css("canvas")
 

@@ -1,12 +1,13 @@
 // Checks that the last close-up shows the caiman's face and every tower, clear of the panels.
 import math { tau }
 import test_tabs { BoundingBox, BrowserTab, TestColor, css, wait }
+import ./helpers/games { loaded_game, loaded_opening, seats_for }
 import ./hiding { skins }
 import ./panels { box_round, fault_at, windows }
 import ./picture/camera { Camera }
 import ./picture/finale { finale_camera }
 import ./picture/froglet_art { rise_of }
-import ./rules/game { Game, about_to_win, seats_for, won_with }
+import ./rules/game { Game }
 import ./rules/levels { Level, Opening }
 import ./rules/plane { Point, direction, distance, point }
 import ./setup { InstantWin, Setup }
@@ -20,7 +21,7 @@ test "on a sideways phone, the victory leaves his snout clear"
   tab = open_page(size: size)
   pick_pond(tab, :soap_dish)
   wait(3s)
-  snout = box_round(finale_camera(size, won_with(:soap_dish, [4; 6]), 3), caiman.snout(), 20)
+  snout = box_round(finale_camera(size, loaded_game(:soap_dish, [4; 6]), 3), caiman.snout(), 20)
   expect not tab.bounding_box(css(".victory")).overlaps(snout)
 }
 
@@ -57,9 +58,7 @@ expect towers_on(:lazy_susan) == [8, 8, 20, 8, 8, 8]
 type OneTallTower {}
 
 OneTallTower is Setup {
-  fn opening_of(self, level: Level) -> Opening {
-    about_to_win(level.caiman(), seats_for(towers_on(level)))
-  }
+  fn opening_of(self, level: Level) -> Opening { loaded_opening(level, towers_on(level)) }
 }
 
 // Looks across the middle of `box` for a color.
@@ -81,7 +80,8 @@ test "three seconds after any win, his face and each tower's top are painted in 
   pick_pond(tab, level)
   wait(3s)
   for frame, size in [point(667, 375), point(568, 320), point(375, 553), point(1280, 800)] {
-    game = won_with(level, towers_on(level), turn: level.caiman().spin * (3.1 + 0.1 * F64(frame)))
+    game =
+      loaded_game(level, towers_on(level), turn: level.caiman().spin * (3.1 + 0.1 * F64(frame)))
     expect fault_at(tab, size, sights_in(game, size)) is none
 
     tab.resize(size.x.to_int_clamped(), size.y.to_int_clamped(), pixel_ratio: 2.0)
@@ -113,10 +113,10 @@ fn extreme_wins(level: Level) -> List<Game> {
   var wins = List<Game>()
   for twelfth in 0..(if level.caiman().spin == 0.0 { 1 } else { 12 }) {
     turn = tau * F64(twelfth) / 12.0
-    wins.push(won_with(level, [level.dozens * 2; 6], turn: turn))
+    wins.push(loaded_game(level, [level.dozens * 2; 6], turn: turn))
     for tallest in 0..6 {
       towers = List.filled_by(6, seat => if seat == tallest { level.dozens * 12 } else { 0 })
-      wins.push(won_with(level, towers, turn: turn))
+      wins.push(loaded_game(level, towers, turn: turn))
     }
   }
 

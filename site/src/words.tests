@@ -1,8 +1,8 @@
+import ./helpers/games { after_footfall, after_footfall_at, loaded_game, loaded_opening }
 import ./rules/froglet { Froglet }
-import ./rules/game { after_footfall, after_footfall_at, with_lizard }
+import ./rules/game { with_lizard }
 import ./rules/lizard { Controls, Gait, Lizard }
 import ./rules/plane { origin, point }
-import ./rules/stamps { loaded_game, loaded_opening }
 
 fn says_to_stamp(game: Game) -> Bool { advice_for(game, false).contains("stamp") }
 
@@ -14,7 +14,7 @@ test "the advice is to stamp when a pad is full, or when all who aren't aboard a
     ([2, 1], 0, true),
     ([0, 0], 1, false),
   )
-  var opening = loaded_opening(:soap_dish, [each(0, 3); 6], sitting)
+  var opening = loaded_opening(:soap_dish, [each(0, 3); 6], sitting: sitting)
   opening.froglets.grow_by(swimming, Froglet { place: point(-200, 0) })
   var game = Game.from_opening(:soap_dish, opening)
   game.step(Controls {}, 0)
@@ -23,12 +23,12 @@ test "the advice is to stamp when a pad is full, or when all who aren't aboard a
 }
 
 test "once they're flung, it no longer says to stamp" {
-  game = loaded_game(:soap_dish, [3; 6], [6])
+  game = loaded_game(:soap_dish, [3; 6], sitting: [6])
   expect not says_to_stamp(after_footfall_at(game, game.crowd.pond.pads[0]))
 }
 
 test "the warnings, and the advice to let go, come before the advice to stamp" {
-  game = loaded_game(:soap_dish, [3; 6], [6])
+  game = loaded_game(:soap_dish, [3; 6], sitting: [6])
   expect advice_for(game, true).starts_with("Let go")
   expect advice_for(after_footfall(game, 196, 0), false).starts_with("Too near the snout!")
   (gait, breath, start) = each(

@@ -1,7 +1,7 @@
 import math { tau }
 import ../rules/levels { Level }
 import ../rules/lizard { Lizard }
-import ../rules/plane { distance, point }
+import ../rules/plane { distance }
 
 const screens = [point(1280, 720), point(390, 800), point(844, 390), point(900, 900)]
 

@@ -1,6 +1,6 @@
+import ../helpers/games { loaded_game }
 import ../rules/caiman { seat_count }
 import ../rules/froglet { Doing }
-import ../rules/game { won_with }
 import ../rules/levels { Level }
 import ../rules/pond { Slot }
 
@@ -49,5 +49,5 @@ const still_ponds = [Level.soap_dish, Level.jelly_bean, Level.peanut, Level.clov
 // rest, so this covers every stacking that there can be.
 test "where he lies still, at least half of each froglet shows" {
   level = each(still_ponds)
-  expect least_showing(won_with(level, [level.dozens * 12; seat_count])) >= 0.5
+  expect least_showing(loaded_game(level, [level.dozens * 12; seat_count])) >= 0.5
 }

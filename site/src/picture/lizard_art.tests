@@ -1,8 +1,7 @@
-import ../rules/game { game_with }
+import ../helpers/games { game_with, sunk_at }
+import ../helpers/ponds { water_grid }
 import ../rules/levels { Level }
-import ../rules/lizard { water_grid }
 import ../rules/plane { distance }
-import ../rules/slaps { sunk_at }
 
 test "as a foot lands, it's drawn where the rules put the footfall" (is_on_left_foot: Bool) {
   lizard = Lizard { place: point(30, 40), heading: 2, gait: :sprinting, is_on_left_foot }

@@ -2,7 +2,7 @@ import math { pi }
 
 const facing_down = Caiman { center: point(100, 0), angle: pi / 2.0 }
 
-fn pass(edit caiman: Caiman, tenths: Int) {
+fn pass_tenths(edit caiman: Caiman, tenths: Int) {
   for _ in 0..tenths { caiman.step(0.1) }
 }
 
@@ -15,12 +15,12 @@ test "only a splash near the snout wakes it" {
 test "it glares, sinks, and comes up asleep, however much more it's splashed" {
   var caiman = facing_down
   _ = caiman.hear(caiman.snout())
-  pass(edit caiman, 5)
+  pass_tenths(edit caiman, 5)
   expect caiman.is_afloat() and not caiman.is_asleep()
-  pass(edit caiman, 20)
+  pass_tenths(edit caiman, 20)
   expect not caiman.is_afloat() and caiman.depth() == 1.0
   expect not caiman.hear(caiman.snout()) and not caiman.has_body_at(caiman.center)
-  pass(edit caiman, 20)
+  pass_tenths(edit caiman, 20)
   expect caiman == facing_down
 }
 

@@ -1,4 +1,5 @@
-import ./froglet { Doing, Flight, Perch, hairpin_at }
+import ../helpers/ponds { hairpin_at }
+import ./froglet { Doing, Perch }
 import ./plane { point }
 
 fn jostle_from(doing: Doing) -> Point {

@@ -1,17 +1,11 @@
 import math { tau }
+import ../helpers/ponds { far_sleeper, hairpin_at, lake_with, sitters_on, water_grid }
 import ./levels { Level }
-import ./lizard { water_grid }
 import ./plane { point }
-import ./ripples { ring_at }
 
 const oval = Pond { half_width: 540, half_height: 330 }
 const sleeper = Caiman { center: origin, angle: 0 }
 const no_towers: Towers = [0; seat_count]
-
-// The rings of a hairpin that was run northward past (x, y).
-pub fn hairpin_at(x: F64, y: F64) -> List<Ring> {
-  [ring_at(x - 70.0, y, 70, heading: point(0, -1)), ring_at(x + 30.0, y, 30, heading: point(0, 1))]
-}
 
 // The rings last for one step, and then the water is calm for ten seconds.
 fn after(
@@ -147,11 +141,6 @@ test "whenever in his waking it's tossed, it boards just if he's asleep as it co
   }
 }
 
-// It's so wide that nobody near the middle minds the bank, or can reach `far_sleeper`.
-pub fn lake_with(pads: [Point]) -> Pond { Pond { half_width: 1500, half_height: 1500, pads } }
-
-pub const far_sleeper = Caiman { center: point(0, -1000), angle: 0 }
-
 // This toss is 200 long, so it reaches 122 from its line.
 fn tossed_east(pads: [Point], caiman: Caiman = far_sleeper, crowd: [Froglet] = []) -> Flight {
   plan_flight(origin, point(200, 0), lake_with(pads), caiman, no_towers, crowd)
@@ -174,14 +163,6 @@ test "it takes a seat at full stretch before a pad that's dead ahead, unless he'
   caiman = Caiman { ..south, center: point(100, 115) - south.seat(0) }
   expect tossed_east([point(200, 0)], caiman: caiman).goal == :seat(0)
   expect tossed_east([point(200, 0)], caiman: Caiman { ..caiman, mood: :diving(0) }).goal is :pad(_)
-}
-
-// Froglets in the first `count` slots of a pad.
-pub fn sitters_on(pond: Pond, pad: Int, count: Int) -> List<Froglet> {
-  List.filled_by(count, number => {
-    slot = Slot { pad, number }
-    Froglet { place: pond.place_of(slot), doing: :on_pad(slot) }
-  })
 }
 
 test "of the pads that have room, it takes the one nearest its line" {

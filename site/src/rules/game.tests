@@ -1,51 +1,11 @@
 import math { pi }
-import ./caiman { Mood, Seat, seat_count }
-import ./froglet { Flight, Froglet, flight_seconds }
-import ./lizard { Steering, sprint_speed, straddle }
+import ../helpers/games { after_footfall, after_footfall_at, game_with, play, sprint_toward }
+import ./caiman { Mood, seat_count }
+import ./lizard { Steering }
 import ./plane { angle_of, point }
 
-pub fn sprint_toward(target: Point) -> Controls {
-  Controls { is_sprinting: true, steering: :toward(target) }
-}
-
-pub fn play(edit game: Game, controls: Controls, tenths: Int) {
-  for _ in 0..tenths * 5 { game.step(controls, longest_step) }
-}
-
-pub fn game_with(level: Level, places: [Point]) -> Game {
-  froglets = places.map(place => Froglet { place })
-  Game.from_opening(level, Opening { caiman: level.caiman(), froglets })
-}
-
+// This isn't in helpers/, since only this module may set a game's fields.
 pub fn with_lizard(game: Game, lizard: Lizard) -> Game { Game { ..game, lizard } }
-
-// A froglet is about to land on each of `seats`, so the first step wins.
-pub fn about_to_win(caiman: Caiman, seats: [Seat]) -> Opening {
-  froglets = seats.map(seat => {
-    place = caiman.seat(seat)
-    Froglet {
-      place,
-      doing: :flying(Flight { from: place, to: place, goal: :seat(seat), seconds: flight_seconds }),
-    }
-  })
-
-  Opening { caiman, froglets }
-}
-
-// The seats of the froglets in towers of these heights.
-pub fn seats_for(towers: [Int]) -> List<Seat> {
-  var seats = List<Seat>()
-  for seat in 0..seat_count { seats.grow_by(towers[seat], seat) }
-  seats
-}
-
-// `turn` is how far the caiman has drifted round.
-pub fn won_with(level: Level, towers: [Int], turn: F64 = 0.0) -> Game {
-  caiman = Caiman { ..level.caiman(), angle: level.caiman().angle + turn }
-  var game = Game.from_opening(level, about_to_win(caiman, seats_for(towers)))
-  game.step(Controls {}, 0)
-  game
-}
 
 test "each pond starts calm, with its dozens of froglets and a stopped clock" {
   (level, count) = each(
@@ -125,20 +85,6 @@ test "running over the caiman's back makes no rings there, and doesn't wake it" 
   }
 
   expect game.caiman.has_body_at(game.lizard.place) and game.caiman.is_asleep()
-}
-
-// The game once a sprinting foot has come down at a spot on the caiman.
-pub fn after_footfall(game: Game, x: F64, y: F64) -> Game {
-  after_footfall_at(game, game.caiman.spot(x, y))
-}
-
-pub fn after_footfall_at(game: Game, foot: Point) -> Game {
-  place = foot + point(0, straddle)
-  lizard = Lizard { place, heading: 0, gait: :sprinting, speed: sprint_speed, stride: 1 }
-  var next = with_lizard(game, lizard)
-  next.step(Controls { is_sprinting: true }, 0)
-  expect distance(next.lizard.foot(), foot) < 0.001
-  next
 }
 
 test "a foot splashes beside him and on his snout or tail, but not on his back" {

@@ -1,8 +1,9 @@
+import ../helpers/games { straight_on }
+import ../helpers/ponds { water_grid }
 import ./levels { Level }
 import ./plane { origin, point }
 
 const oval = Pond { half_width: 500, half_height: 300 }
-const straight_on = Controls { is_sprinting: true }
 
 // Returns the footfalls. It stops early if the lizard comes back to the bank.
 fn run(edit lizard: Lizard, controls: Controls, tenths: Int) -> List<Footfall> {
@@ -74,18 +75,6 @@ test "nor does one that was made again after a stumble" {
   for controls in [straight_on, Controls {}] { _ = run(edit lizard, controls, 3) }
   _ = run(edit lizard, straight_on, 50)
   expect lizard.gait is :ashore and run(edit lizard, straight_on, 5).is_empty()
-}
-
-// Spots on the water, `spacing` apart.
-pub fn water_grid(pond: Pond, spacing: Int) -> List<Point> {
-  var grid = List<Point>()
-  for column in -640 / spacing..=640 / spacing {
-    for row in -440 / spacing..=440 / spacing {
-      grid.push(point(F64(column * spacing), F64(row * spacing)))
-    }
-  }
-
-  grid.filter(place => pond.is_water(place))
 }
 
 // Sets off, and returns whether the first foot comes down on the water.

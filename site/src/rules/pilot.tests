@@ -1,8 +1,9 @@
 // These play whole dashes, to check that the game can be played as the brief says.
 import math { pi, tau }
+import ../helpers/games { game_with, play, sprint_toward }
+import ../helpers/ponds { sitters_on }
 import ./crowd { expect_smooth_landings }
-import ./froglet { sitters_on }
-import ./game { Game, game_with, longest_step, play, sprint_toward }
+import ./game { Game, longest_step }
 import ./levels { Level }
 import ./plane { direction, origin }
 

@@ -1,5 +1,5 @@
 import math { pi }
-import ./plane { distance, origin }
+import ./plane { origin }
 
 const peanut = Pond { half_width: 400, half_height: 300, lobes: [Lobes { count: 2, depth: 0.25 }] }
 

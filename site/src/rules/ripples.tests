@@ -4,6 +4,7 @@ import ./plane { direction, point }
 const east = point(1, 0)
 const west = point(-1, 0)
 
+// This isn't in helpers/, since it needs this module's private constants.
 pub fn ring_at(x: F64, y: F64, radius: F64, heading: Point = east) -> Ring {
   Ring {
     footfall: Footfall { place: point(x, y), heading },

@@ -1,32 +1,17 @@
 // Sinks the lizard on the real ponds, and follows its last three slaps.
-import math { pi, tau }
+import math { pi }
+import ../helpers/games {
+  after_footfall_at, after_letting_go, game_with, loaded_game, play, resting, sprint_toward,
+  straight_on, sunk_at,
+}
 import ./caiman { Caiman, Mood }
-import ./game { Game, after_footfall_at, game_with, longest_step, play, sprint_toward, with_lizard }
+import ./game { Game, longest_step }
 import ./levels { Level, Opening }
-import ./lizard { Controls, Lizard, sinking_speed }
+import ./lizard { Controls, Lizard }
 import ./plane { Point, angle_of, direction, distance, point }
-import ./ripples { Footfall, Side }
-import ./stamps { loaded_game }
+import ./ripples { Footfall }
 
-const straight_on = Controls { is_sprinting: true }
 const frame = 1.0 / 60.0
-
-// The game just as the lizard sinks at `place`.
-pub fn sunk_at(game: Game, place: Point, heading: F64) -> Game {
-  lizard = Lizard { place, heading, gait: :sprinting, speed: sinking_speed - 1.0 }
-  var sunk = with_lizard(game, lizard)
-  sunk.step(Controls {}, 0)
-  expect sunk.lizard.is_dunked()
-  sunk
-}
-
-// The game just as the lizard sinks, after a short dash to 100 units from anything.
-pub fn after_letting_go() -> Game {
-  var game = Game(:soap_dish)
-  for _ in 0..18 { game.step(straight_on, frame) }
-  while not game.lizard.is_dunked() { game.step(Controls {}, frame) }
-  game
-}
 
 // A ring that started `seconds` into a paddle, and the lizard at that moment.
 data Splash { seconds: F64, footfall: Footfall, lizard: Lizard }
@@ -140,9 +125,6 @@ fn at_first_slap() -> Game {
   game
 }
 
-// The lizard goes back to the bank at once, so that it does nothing more.
-fn resting(game: Game) -> Game { with_lizard(game, Game(game.level).lizard) }
-
 test "a slap's ring pushes a swimmer just as a sprinting foot's does, and lasts as long" {
   var slapped = resting(at_first_slap())
   (foot, swimmer) = (slapped.rings[0].footfall.place, slapped.crowd.froglets[0].place)
@@ -187,7 +169,7 @@ test "by the bank, one slap splashes, one falls on land, and a new dash doesn't 
 }
 
 test "slaps under a pad make no ring and no stamp, and aren't made up later" {
-  loaded = loaded_game(:soap_dish, [0; 6], [3])
+  loaded = loaded_game(:soap_dish, [0; 6], sitting: [3])
   var game = sunk_at(loaded, point(0, 215 - 55), pi / 2.0)
   expect game.lizard.gait is :paddling(landing) and distance(landing, point(0, 345)) < 0.001
   while game.lizard.is_dunked() {
@@ -212,7 +194,7 @@ test "slaps on his back make no ring, unless he's under" {
 
 test "a sinking by the snout never wakes him, and just the slaps in the red circle are left out" {
   level = each(Level.all)
-  (asleep, snout) = (loaded_game(level, [2; 6], [1]), level.caiman().snout())
+  (asleep, snout) = (loaded_game(level, [2; 6], sitting: [1]), level.caiman().snout())
   var left_out = 0, kept = 0
   for spot in 0..60 {
     place = snout + direction(2.4 * F64(spot)) * (2.0 * F64(spot))
@@ -237,7 +219,7 @@ test "slaps in the red circle do splash while he's awake, or once the pond is wo
   start = each(
     game_in_mood(:soap_dish, :glaring(0)),
     game_in_mood(:soap_dish, :diving(1)),
-    loaded_game(:soap_dish, [4; 6], []),
+    loaded_game(:soap_dish, [4; 6]),
   )
   snout = start.caiman.snout()
   var game = sunk_at(start, snout, 0)

@@ -1,33 +1,15 @@
 // Runs the lizard over the pads of the real ponds.
 import math { tau }
-import ./caiman { Caiman, seat_count }
-import ./froglet { Froglet, sitters_on }
-import ./game {
-  Game, about_to_win, after_footfall, after_footfall_at, play, seats_for, with_lizard,
+import ../helpers/games {
+  after_footfall, after_footfall_at, after_rest, loaded_game, play, straight_on,
 }
-import ./levels { Level, Opening }
+import ./caiman { seat_count }
+import ./froglet { Froglet }
+import ./game { Game, with_lizard }
+import ./levels { Level }
 import ./lizard { Controls, Lizard, sprint_speed }
 import ./plane { Point, direction, distance, point }
 import ./pond { Pond }
-
-const straight_on = Controls { is_sprinting: true }
-
-// `sitting` has a count for each of the first few pads.
-pub fn loaded_opening(level: Level, towers: [Int], sitting: [Int], turn: F64 = 0.0) -> Opening {
-  caiman = Caiman { ..level.caiman(), angle: level.caiman().angle + turn }
-  var opening = about_to_win(caiman, seats_for(towers))
-  for pad, count in sitting {
-    opening.froglets.append(sitters_on(level.pond(), pad, count))
-  }
-
-  opening
-}
-
-pub fn loaded_game(level: Level, towers: [Int], sitting: [Int], turn: F64 = 0.0) -> Game {
-  var game = Game.from_opening(level, loaded_opening(level, towers, sitting, turn: turn))
-  game.step(Controls {}, 0)
-  game
-}
 
 fn towers_in(game: Game) -> List<Int> {
   List.filled_by(
@@ -46,13 +28,6 @@ fn sprinting_at(place: Point, heading: F64) -> Lizard {
   Lizard { place, heading, gait: :sprinting, speed: sprint_speed }
 }
 
-// The lizard goes back to the bank at once, so that it does nothing more.
-fn after_rest(game: Game, tenths: Int) -> Game {
-  var rested = with_lizard(game, Game(game.level).lizard)
-  play(edit rested, Controls {}, tenths)
-  rested
-}
-
 test "the first foot on any pad flings its four sitters to the lowest towers, from any angle" {
   level = each(Level.all)
   pads = level.pond().pads
@@ -60,7 +35,7 @@ test "the first foot on any pad flings its four sitters to the lowest towers, fr
   sitting = List.filled_by(pads.size, other => if other == pad { 4 } else { 2 })
   turn = if level == :lazy_susan { angle } else { 0.0 }
   var game = with_lizard(
-    loaded_game(level, [3, 1, 2, 2, 4, 2], sitting, turn: turn),
+    loaded_game(level, [3, 1, 2, 2, 4, 2], sitting: sitting, turn: turn),
     sprinting_at(pads[pad] - direction(angle) * 100.0, angle),
   )
   others = sitters_in(game).filter(sitter => distance(sitter.place, pads[pad]) > 45.0)
@@ -83,7 +58,9 @@ test "the first foot on any pad flings its four sitters to the lowest towers, fr
 
 const lesson_pad = Level.soap_dish.pond().pads[0]
 
-fn ten_aboard_and_five_sitting() -> Game { loaded_game(:soap_dish, [2, 2, 2, 2, 1, 1], [5]) }
+fn ten_aboard_and_five_sitting() -> Game {
+  loaded_game(:soap_dish, [2, 2, 2, 2, 1, 1], sitting: [5])
+}
 
 test "sitters stay through his glare and his dive, stamped or not, until a stamp finds him asleep" {
   var game = after_footfall(ten_aboard_and_five_sitting(), 196, 0)
@@ -110,7 +87,7 @@ test "if he's woken a tenth of a second after a stamp, the sitters come down in 
 test "a paddle across a loaded pad is just what it would be with no pad, and stamps nothing" {
   // It has stopped trying, and has half a stride to go before it sinks.
   var lizard = Lizard { ..sprinting_at(lesson_pad - point(0, 70), tau / 4.0), speed: 130 }
-  var game = with_lizard(loaded_game(:soap_dish, [0; 6], [3]), lizard), crossings = 0
+  var game = with_lizard(loaded_game(:soap_dish, [0; 6], sitting: [3]), lizard), crossings = 0
   bare_pond = Pond { ..game.crowd.pond, pads: [] }
   while game.lizard.gait is not :ashore {
     game.step(Controls {}, 0.02)
@@ -131,7 +108,7 @@ test "a pad gives no breath, and a lizard that slows on one sinks" {
 }
 
 test "a last sitter wins the pond as it lands, and not before" {
-  var game = after_rest(loaded_game(:soap_dish, [4, 4, 4, 4, 4, 3], [1]), 20)
+  var game = after_rest(loaded_game(:soap_dish, [4, 4, 4, 4, 4, 3], sitting: [1]), 20)
   expect game.crowd.count_aboard() == 23 and not game.is_won()
   game = after_footfall_at(game, lesson_pad)
   expect not after_rest(game, 11).is_won() and after_rest(game, 12).is_won()
