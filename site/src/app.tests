@@ -1,40 +1,40 @@
-import test_tabs { TestColor, css, open_blank_tab, role, wait }
+import test_tabs { css, role, wait }
 import ./helpers/games { straight_on }
+import ./helpers/mouse_player { make_move, pass_frames, play_until_aboard }
+import ./helpers/pixels { color_on_pond, colors_on_pond, shows_froglet_at, shows_lizard_at, yellow }
+import ./helpers/tabs {
+  advice, canvas, large_screen, open_game, open_page, open_with_records, point_at, score,
+}
 import ./lesson { Lesson }
-import ./mouse_player { make_move, pass_frames, play_until_aboard }
 import ./rules/froglet { Perch }
 import ./rules/game { Game }
 import ./rules/levels { Level }
 import ./rules/plane { origin, point }
 import ./rules/ripples { push_at }
-import ./tabs {
-  advice, canvas, color_on_pond, open_game, open_page, open_with_records, point_at, score, screen,
-  shows_froglet_at, shows_lizard_at,
-}
 
 with test_tabs
 
 test "the pond is tiled in mint and pink" {
-  tab = open_game(size: screen)
+  tab = open_game(size: large_screen)
   (mint, pink) = (color_on_pond(tab, point(200, 200)), color_on_pond(tab, point(200, 140)))
   expect mint.g > mint.b > mint.r
   expect pink.r > pink.b > pink.g
 }
 
 test "the caiman and the froglets are drawn where the rules have them" {
-  tab = open_game(size: screen)
+  tab = open_game(size: large_screen)
   back = color_on_pond(tab, Level.soap_dish.caiman().center)
   expect back.b < 100 and back.g > back.r
 
   // Every fifth froglet is yellow.
   for index in 0..24 by 5 {
     forehead = Level.soap_dish.froglet_places()[index] + point(0, -3)
-    expect color_on_pond(tab, forehead) == TestColor { r: 255, g: 210, b: 63, a: 255 }
+    expect color_on_pond(tab, forehead) == yellow
   }
 }
 
 test "the red circle is as wide as the caiman's hearing" {
-  tab = open_game(size: screen)
+  tab = open_game(size: large_screen)
   snout = Level.soap_dish.caiman().snout()
   (inside, outside) =
     (color_on_pond(tab, snout + point(72, 0)), color_on_pond(tab, snout + point(80, 0)))
@@ -45,7 +45,7 @@ const start = point(-560, 75)
 const south_bank = point(0, 345)
 
 test "a held key sprints the lizard straight across, from bank to bank" {
-  tab = open_game(size: screen)
+  tab = open_game(size: large_screen)
   expect shows_lizard_at(tab, start)
   tab.key_down("up")
   wait(5s)
@@ -53,17 +53,17 @@ test "a held key sprints the lizard straight across, from bank to bank" {
 }
 
 test "pointing at the land walks the lizard round the bank" {
-  tab = open_game(size: screen)
-  tab.point_at(canvas, 645, 805)
+  tab = open_game(size: large_screen)
+  point_at(tab, south_bank)
   wait(2s)
   expect shows_lizard_at(tab, south_bank)
 }
 
 test "the water changes color just where it pushes" {
   set_time_limit(2m)
-  tab = open_game(size: screen)
+  tab = open_game(size: large_screen)
   row = List.filled_by(110, step => point(-520.0 + F64(step), 120))
-  calm = row.map(place => color_on_pond(tab, place))
+  calm = colors_on_pond(tab, row)
   var game = Game(:soap_dish)
   tab.key_down("space")
   wait(1400ms)
@@ -109,11 +109,8 @@ test "the clock and the breath run only during a dash, and starting again resets
 }
 
 test "on a phone, a touch that's interrupted is a dunking and no worse" {
-  tab = open_blank_tab()
-  tab.add_touch_screen()
-  tab.resize(390, 800)
+  tab = open_page(size: point(390, 800), has_touch_screen: true)
   tab.set_frame_rate(10)
-  tab.visit("/")
   expect not tab.overflows_horizontally(css("header"))
   tab.tap("My turn")
   tab.finger_down(canvas, 300, 400)
@@ -220,7 +217,7 @@ test "after the menu is closed, Space sprints" {
 
 test "a tower is drawn as tall as the froglets that are stacked in it" {
   set_time_limit(2m)
-  tab = open_page(size: screen)
+  tab = open_page(size: large_screen)
   tab.click("Show me how")
   wait(12s)
   var game = Game(:soap_dish), lesson = Lesson {}, top = Perch { seat: 0, level: 0 }
@@ -236,7 +233,7 @@ test "a tower is drawn as tall as the froglets that are stacked in it" {
 
 test "the left and right keys turn the lizard to its own left and right" {
   (key, bank) = each(("left", point(-414, -282)), ("d", point(-400, 290)))
-  tab = open_game(size: screen)
+  tab = open_game(size: large_screen)
   tab.key_down("space")
   wait(400ms)
   tab.key_down(key)

@@ -1,23 +1,16 @@
 // Checks that a key is either for the game or for a button, and never for both.
 import test_tabs { BrowserTab, css, role, wait }
 import ./helpers/games { loaded_opening, resting, seats_for }
-import ./setup { FixedSetup, InstantWin, Setup }
-import ./tabs { advice, canvas, open_game, open_page, pick_pond, score }
+import ./helpers/setups { FixedSetup, InstantWin }
+import ./helpers/tabs { advice, canvas, keep_holding, open_game, open_page, pick_pond, score }
+import ./setup { Setup }
 
 with test_tabs
-
-// A key repeats while it's held.
-fn hold(tab: BrowserTab, key: Str, tenths: Int) {
-  for _ in 0..tenths {
-    wait(100ms)
-    tab.key_repeat(key)
-  }
-}
 
 // Sprints for a third of a second, and leaves the key down.
 fn dash(tab: BrowserTab, key: Str) {
   tab.key_down(key)
-  hold(tab, key, 3)
+  keep_holding(tab, key, 300ms)
   wait(50ms)
 }
 
@@ -42,10 +35,10 @@ test "pausing while Space is held leaves the Clover waiting behind the menu" {
   tab = open_game()
   pick_pond(tab, :clover)
   tab.key_down("space")
-  hold(tab, "space", 7)
+  keep_holding(tab, "space", 700ms)
   wait(50ms)
   tab.click(menu_button)
-  hold(tab, "space", 3)
+  keep_holding(tab, "space", 300ms)
   tab.key_up("space")
   expect tab.is_visible(menu)
   tab.click("Back to the game")
@@ -57,10 +50,10 @@ test "twelve who are aboard are still aboard after such a pause"
   tab = open_game()
   pick_pond(tab, :soap_dish)
   tab.key_down("space")
-  hold(tab, "space", 3)
+  keep_holding(tab, "space", 300ms)
   wait(50ms)
   tab.click(menu_button)
-  hold(tab, "space", 3)
+  keep_holding(tab, "space", 300ms)
   tab.key_up("space")
   tab.click("Back to the game")
   expect score(tab) == ["12 / 24", "0:00.3"]
@@ -73,7 +66,7 @@ test "a new press of Space in the menu picks a pond, and the lizard waits on the
   tab.key_up("space")
   tab.press("tab")
   tab.key_down("space")
-  hold(tab, "space", 3)
+  keep_holding(tab, "space", 300ms)
   tab.key_up("space")
   wait(500ms)
   expect score(tab) == ["0 / 36", "0:00.0"] and not tab.is_visible(menu)
@@ -83,7 +76,7 @@ test "a dash goes on while Tab moves the focus, and letting go only sinks the li
   tab = open_game()
   dash(tab, "space")
   tab_to(tab, restart_button)
-  hold(tab, "space", 10)
+  keep_holding(tab, "space", 1s)
   expect score(tab)[1] == "0:01.3" and advice(tab).starts_with("Loop wide")
   tab.key_up("space")
   wait(700ms)
@@ -168,7 +161,7 @@ test "nor one on the victory card, which takes the focus by itself"
   tab.set_frame_rate(10)
   pick_pond(tab, :soap_dish)
   tab.key_down(key)
-  hold(tab, key, 26)
+  keep_holding(tab, key, 2600ms)
   move.make(tab, button)
   expect_nothing_pressed(tab, key, 3)
   expect tab.is_visible("Next pond")
@@ -203,7 +196,7 @@ test "a held Space works each of the other three once, and starts no dash" {
 fn press_slowly(tab: BrowserTab, button: Str) {
   tab_to(tab, button)
   tab.key_down("space")
-  hold(tab, "space", 10)
+  keep_holding(tab, "space", 1s)
   tab.key_up("space")
   wait(300ms)
 }
@@ -236,7 +229,7 @@ fn screen_after(key: Str, button: Str, occasion: Occasion) -> Text {
   tab.focus(button)
   if key == "space" {
     tab.key_down(key)
-    hold(tab, key, 3)
+    keep_holding(tab, key, 300ms)
     tab.key_up(key)
   } else {
     wait(300ms)

@@ -1,8 +1,10 @@
 // Checks each way of leaving the lesson.
 import test_tabs { BrowserTab, css, wait }
+import ./helpers/tabs {
+  advice, canvas, keep_holding, open_game, open_page, pick_pond, point_at, score,
+}
 import ./rules/levels { Level }
 import ./rules/plane { origin, point }
-import ./tabs { advice, canvas, open_game, open_page, pick_pond, point_at, score }
 
 with test_tabs
 
@@ -72,12 +74,8 @@ fn Press.make(self, tab: BrowserTab) {
   }
 }
 
-// A key repeats while it's held.
-fn Press.hold(self, tab: BrowserTab, half_seconds: Int) {
-  for _ in 0..half_seconds {
-    if self is :space | :up | :w { tab.key_repeat(@name) }
-    wait(500ms)
-  }
+fn Press.hold(self, tab: BrowserTab, time: Duration) {
+  if self is :mouse | :finger { wait(time) } else { keep_holding(tab, @name, time) }
 }
 
 fn Press.release(self, tab: BrowserTab) {
@@ -95,7 +93,7 @@ test "whatever press ends the lesson, it starts no dash, and the next one does" 
   press = each(Press.all)
   tab = open_page()
   press.make(tab)
-  press.hold(tab, 6)
+  press.hold(tab, 3s)
   expect score(tab) == ["0 / 24", "0:00.0"] and not tab.is_visible("My turn")
   expect advice(tab) == let_go
   press.release(tab)
@@ -110,7 +108,7 @@ test "another press dashes even while that one is held" {
   (first, second) = each((Press.space, Press.w), (Press.w, Press.mouse), (Press.finger, Press.up))
   tab = open_page()
   first.make(tab)
-  first.hold(tab, 1)
+  first.hold(tab, 500ms)
   second.make(tab)
   wait(550ms)
   expect score(tab)[1] == "0:00.5" and advice(tab) != let_go
@@ -133,7 +131,7 @@ test "nothing else that's pressed turns the key that ended the lesson into a das
     :menu => pick_pond(tab, :soap_dish)
   }
 
-  Press.w.hold(tab, 1)
+  Press.w.hold(tab, 500ms)
   expect score(tab)[1] == "0:00.0" and advice(tab) == let_go
 }
 
@@ -162,14 +160,14 @@ fn open_lesson_after_letting_go(time: Duration) -> BrowserTab {
 test "a press that brings back a paddling lizard starts no dash on landing" {
   tab = open_lesson_after_letting_go(700ms)
   Press.w.make(tab)
-  Press.w.hold(tab, 6)
+  Press.w.hold(tab, 3s)
   expect score(tab)[1] == "0:02.4" and advice(tab) == let_go
 }
 
 test "a press that brings back a sprinting lizard keeps it from sinking" {
   tab = open_lesson_after_letting_go(50ms)
   Press.w.make(tab)
-  Press.w.hold(tab, 2)
+  Press.w.hold(tab, 1s)
   expect advice(tab).starts_with("Loop wide")
 }
 
@@ -178,6 +176,6 @@ test "any other press that's made while paddling, and held, starts a dash on lan
   tab.click("My turn")
   Press.w.make(tab)
   expect advice(tab).starts_with("Slow down and you sink!")
-  Press.w.hold(tab, 4)
+  Press.w.hold(tab, 2s)
   expect advice(tab).starts_with("Loop wide")
 }

@@ -1,24 +1,18 @@
 // Checks that the towers don't hide a froglet that's still to be got aboard.
-import test_tabs { TestColor, wait }
+import test_tabs { wait }
 import ./helpers/games { about_to_win }
-import ./mouse_player { pass_frames }
+import ./helpers/mouse_player { pass_frames }
+import ./helpers/pixels { color_on_pond, skins }
+import ./helpers/setups { FixedSetup }
+import ./helpers/tabs { large_screen, open_page, pick_pond }
 import ./rules/froglet { Froglet }
 import ./rules/game { Game }
 import ./rules/levels { Level, Opening }
 import ./rules/lizard { Controls }
 import ./rules/plane { Point, distance, point }
-import ./setup { FixedSetup, Setup }
-import ./tabs { color_on_pond, open_page, pick_pond, screen }
+import ./setup { Setup }
 
 with test_tabs
-
-pub const skins = [
-  TestColor { r: 255, g: 210, b: 63, a: 255 },
-  TestColor { r: 255, g: 138, b: 61, a: 255 },
-  TestColor { r: 182, g: 226, b: 58, a: 255 },
-  TestColor { r: 255, g: 176, b: 46, a: 255 },
-  TestColor { r: 108, g: 184, b: 255, a: 255 },
-]
 
 fn is_behind_a_tower(game: Game, place: Point) -> Bool {
   game.crowd.froglets.any(
@@ -37,7 +31,7 @@ fn tower_and_straggler() -> Opening {
 test "a straggler behind a tower stays in view as the tower wobbles"
     with Setup = FixedSetup { opening: tower_and_straggler() } {
   set_time_limit(2m)
-  tab = open_page(size: screen)
+  tab = open_page(size: large_screen)
   pick_pond(tab, :soap_dish)
   var game = Game.from_opening(:soap_dish, tower_and_straggler())
 

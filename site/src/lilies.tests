@@ -1,19 +1,19 @@
 // Checks the lily pads on the page.
 import math { tau }
 import test_tabs { BrowserTab, TestColor, css, wait }
-import ./helpers/games { loaded_opening, sprint_toward }
-import ./hiding { skins }
-import ./mouse_player { make_move, moves_to_load_a_pad, pass_frames }
+import ./helpers/games { loaded_opening }
+import ./helpers/mouse_player { dash_at, make_move, moves_to_load_a_pad }
+import ./helpers/pixels { color_on_pond, colors_on_pond, skins, white }
+import ./helpers/setups { FixedSetup }
+import ./helpers/tabs {
+  advice, canvas, large_screen, open_game, open_page, pick_pond, point_at, score,
+}
 import ./picture/camera { Camera }
 import ./rules/caiman { Caiman }
 import ./rules/game { Game }
 import ./rules/levels { Level, Opening }
 import ./rules/plane { Point, direction, distance, point }
-import ./setup { FixedSetup, Setup }
-import ./tabs {
-  advice, canvas, color_on_pond, open_game, open_page, pick_pond, point_at, score, screen,
-  small_screen,
-}
+import ./setup { Setup }
 
 with test_tabs
 
@@ -24,15 +24,19 @@ fn spots_round(middle: Point, radius: F64) -> List<Point> {
   List.filled_by(24, step => middle + direction(tau * F64(step) / 24.0) * radius)
 }
 
+fn colors_round(tab: BrowserTab, middle: Point, radius: F64) -> List<TestColor> {
+  colors_on_pond(tab, spots_round(middle, radius))
+}
+
 fn expect_rim_within_three(tab: BrowserTab, middle: Point) {
-  expect spots_round(middle, 42).all(spot => is_leaf(color_on_pond(tab, spot)))
-  expect not spots_round(middle, 48).any(spot => is_leaf(color_on_pond(tab, spot)))
+  expect colors_round(tab, middle, 42).all(is_leaf)
+  expect not colors_round(tab, middle, 48).any(is_leaf)
 }
 
 test "every pad is painted darker than the tiles, just where a foot would stamp it" {
   set_time_limit(2m)
   level = each(Level.all)
-  tab = open_page(size: screen)
+  tab = open_page(size: large_screen)
   pick_pond(tab, level)
   wait(100ms)
   for middle in level.pond().pads { expect_rim_within_three(tab, middle) }
@@ -47,14 +51,12 @@ test "the menu's pictures show each pond's pads" {
 }
 
 const pads = Level.soap_dish.pond().pads
-const white = TestColor { r: 255, g: 255, b: 255, a: 255 }
 
 test "on any screen, each of six sitters shows its own face"
     with Setup = FixedSetup { opening: loaded_opening(:soap_dish, [0; 6], sitting: [6]) } {
   set_time_limit(2m)
   camera = Camera { size: each(point(1280, 800), point(568, 320), point(375, 553)) }
-  tab = open_page()
-  tab.resize(camera.size.x.to_int_clamped(), camera.size.y.to_int_clamped(), pixel_ratio: 2.0)
+  tab = open_page(size: camera.size, pixel_ratio: 2.0)
   pick_pond(tab, :soap_dish)
   wait(100ms)
   for index, sitter in loaded_opening(:soap_dish, [0; 6], sitting: [6]).froglets {
@@ -70,7 +72,7 @@ fn loaded_as_he_dives() -> Opening {
 
 test "only a loaded pad shows a footprint, and only while he's asleep"
     with Setup = FixedSetup { opening: loaded_as_he_dives() } {
-  tab = open_page(size: screen)
+  tab = open_page(size: large_screen)
   pick_pond(tab, :soap_dish)
   wait(200ms)
   expect is_leaf(color_on_pond(tab, pads[0]))
@@ -78,24 +80,10 @@ test "only a loaded pad shows a footprint, and only while he's asleep"
   expect color_on_pond(tab, pads[0]) == white and is_leaf(color_on_pond(tab, pads[1]))
 }
 
-fn colors_round(tab: BrowserTab, middle: Point, radius: F64) -> List<TestColor> {
-  spots_round(middle, radius).map(spot => color_on_pond(tab, spot))
-}
-
-// Sprints at `target` for some frames, and returns a copy of the page's game.
-fn run_at(tab: BrowserTab, target: Point, frames: Int) -> Game {
-  var game = Game(:soap_dish)
-  tab.point_at(canvas, target.x + screen.x / 2.0, target.y + screen.y / 2.0)
-  tab.pointer_down()
-  wait(50ms * frames)
-  pass_frames(edit game, sprint_toward(target), frames)
-  game
-}
-
 test "rings aren't painted on a pad" {
-  tab = open_game(size: screen)
+  tab = open_game(size: large_screen)
   calm = [10.0, 25.0, 40.0].map(radius => colors_round(tab, pads[1], radius))
-  game = run_at(tab, point(0, -200), 52)
+  game = dash_at(tab, point(0, -200), 52)
   expect game.stamps.is_empty()
   expect spots_round(pads[1], 25).count(spot => game.rings.any(ring => ring.covers(spot))) > 6
   expect [10.0, 25.0, 40.0].map(radius => colors_round(tab, pads[1], radius)) == calm
@@ -103,9 +91,9 @@ test "rings aren't painted on a pad" {
 
 test "a stamp makes a pad bounce, and it then settles" {
   set_time_limit(2m)
-  tab = open_game(size: screen)
+  tab = open_game(size: large_screen)
   calm = colors_round(tab, pads[1], 25)
-  game = run_at(tab, point(-130, -280), 44)
+  game = dash_at(tab, point(-130, -280), 44)
   expect game.stamps.size > 0 and distance(game.lizard.place, pads[1]) > 125.0
   expect colors_round(tab, pads[1], 25) != calm
   expect_rim_within_three(tab, pads[1])
@@ -114,8 +102,7 @@ test "a stamp makes a pad bounce, and it then settles" {
 }
 
 fn shows_footprint(tab: BrowserTab, middle: Point) -> Bool {
-  pixel = Camera { size: small_screen }.to_screen(middle + point(0, 3))
-  tab.color_at(canvas, pixel.x, pixel.y) == white
+  color_on_pond(tab, middle + point(0, 3)) == white
 }
 
 test "a last sitter waits through the lesson, and a stamp wins the pond"

@@ -1,10 +1,11 @@
 // Compares where a foot splashes with where the caiman is painted.
-import test_tabs { BrowserTab, TestColor, wait }
+import test_tabs { BrowserTab, wait }
 import ./helpers/games { after_footfall }
+import ./helpers/pixels { caiman_hide, color_on_pond }
+import ./helpers/tabs { large_screen, open_page, pick_pond }
 import ./rules/caiman { Caiman }
 import ./rules/game { Game }
 import ./rules/levels { Level }
-import ./tabs { color_on_pond, open_page, pick_pond, screen }
 
 with test_tabs
 
@@ -13,7 +14,6 @@ const hips = -112
 const eyes = 128
 
 const neck = 90
-const hide = TestColor { r: 93, g: 122, b: 72, a: 255 }
 
 // How far out from his spine the outline is. On his head, that's where the water begins. Elsewhere
 // a leg may be in the way, so this goes by his hide, which ends about 2 short of it.
@@ -21,7 +21,7 @@ fn outline_at(tab: BrowserTab, caiman: Caiman, x: Int, side: Int) -> Int {
   for y in reverse 0..50 {
     color = color_on_pond(tab, caiman.spot(F64(x), F64(y * side)))
     if x > neck and color.b < 100 and color.r < 150 { return y }
-    if color == hide { return y + 2 }
+    if color == caiman_hide { return y + 2 }
   }
 
   panic("he isn't painted there")
@@ -30,7 +30,7 @@ fn outline_at(tab: BrowserTab, caiman: Caiman, x: Int, side: Int) -> Int {
 test "a foot splashes everywhere but on his painted back, to within 3 units" {
   set_time_limit(2m)
   game = Game(each(Level.soap_dish, Level.jelly_bean))
-  tab = open_page(size: screen)
+  tab = open_page(size: large_screen)
   pick_pond(tab, game.level)
   wait(100ms)
 

@@ -1,14 +1,15 @@
 // Compares the pixels with the rules, on screens where the pond is scaled and turned.
 import math { tau }
-import test_tabs { BrowserTab, TestColor, css, open_blank_tab, wait }
+import test_tabs { BrowserTab, TestColor, wait }
 import ./helpers/games { sprint_toward }
+import ./helpers/mouse_player { pass_frames }
+import ./helpers/pixels { yellow }
 import ./helpers/ponds { water_grid }
-import ./mouse_player { pass_frames }
+import ./helpers/tabs { canvas, open_page, pick_pond }
 import ./rules/game { Game }
 import ./rules/lizard { Controls }
 import ./rules/plane { Point, direction, distance, point }
 import ./rules/ripples { push_at }
-import ./tabs { canvas }
 
 with test_tabs
 
@@ -28,13 +29,9 @@ fn color_at(tab: BrowserTab, pixel: Point) -> TestColor { tab.color_at(canvas, p
 
 // This pond has no lesson's arrows marching over it.
 fn open_jelly_bean(screen: Screen) -> BrowserTab {
-  tab = open_blank_tab()
-  tab.add_touch_screen()
-  tab.resize(screen.width, screen.height, pixel_ratio: screen.pixel_ratio)
-  tab.set_frame_rate(20)
-  tab.visit("/")
-  tab.click("Pick a pond")
-  tab.click(css(".choices strong", text: "The Jelly Bean"))
+  size = point(F64(screen.width), F64(screen.height))
+  tab = open_page(size: size, pixel_ratio: screen.pixel_ratio, has_touch_screen: true)
+  pick_pond(tab, :jelly_bean)
   wait(200ms)
   tab
 }
@@ -131,7 +128,7 @@ test "on any screen, froglets are drawn where the rings have pushed them" {
   for index in 0..36 by 5 {
     place = game.crowd.froglets[index].place
     forehead = screen.pixel_of(place) - point(0, 3.0 * screen.scale)
-    expect color_at(tab, forehead) == TestColor { r: 255, g: 210, b: 63, a: 255 }
+    expect color_at(tab, forehead) == yellow
     if distance(place, game.level.froglet_places()[index]) > 12.0 { pushed += 1 }
   }
 

@@ -1,21 +1,7 @@
 import test_tabs { wait }
-import ./helpers/games { about_to_win, seats_for }
-import ./rules/caiman { Seat }
-import ./tabs { open_page, pick_pond }
-
-// Whichever pond is picked is won at once, with a froglet on each of `seats`.
-pub data InstantWin { seats: List<Seat> }
-
-pub InstantWin is Setup {
-  fn opening_of(self, level: Level) -> Opening { about_to_win(level.caiman(), @seats) }
-}
-
-// Whichever pond is picked opens like this.
-pub data FixedSetup { opening: Opening }
-
-pub FixedSetup is Setup {
-  fn opening_of(self, level: Level) -> Opening { @opening }
-}
+import ./helpers/games { seats_for }
+import ./helpers/setups { InstantWin }
+import ./helpers/tabs { open_page, pick_pond }
 
 test "winning the last pond completes the prank"
     with test_tabs, Setup = InstantWin { seats: seats_for([10; 6]) } {

@@ -1,34 +1,25 @@
 // Checks a sinking lizard's slaps on the page.
-import test_tabs { BrowserTab, TestColor, wait }
-import ./helpers/games { sprint_toward }
-import ./mouse_player { pass_frames }
+import test_tabs { BrowserTab, wait }
+import ./helpers/mouse_player { dash_at, pass_frames }
+import ./helpers/pixels { color_on_pond, colors_on_pond, lizard_green }
+import ./helpers/tabs { large_screen, open_game }
 import ./rules/game { Game }
 import ./rules/lizard { Controls }
 import ./rules/plane { Point, direction, point }
 import ./rules/ripples { Ring }
-import ./tabs { canvas, color_on_pond, open_game, screen }
 
 with test_tabs
 
-// The game on the frame when the lizard sinks, after sprinting at `target` for some frames.
-fn after_dash(target: Point, frames: Int) -> Game {
-  var game = Game(:soap_dish)
-  pass_frames(edit game, sprint_toward(target), frames)
+// Dashes, lets go, and returns a copy of the page's game on the frame when the lizard sinks.
+fn sink(tab: BrowserTab, target: Point, frames: Int) -> Game {
+  var game = dash_at(tab, target, frames)
+  tab.pointer_up()
+  wait(500ms)  // Slowing takes ten frames.
   while game.lizard.gait is :sprinting {
     pass_frames(edit game, Controls { steering: :toward(target) }, 1)
   }
 
   game
-}
-
-// Does the same on the page, and returns a copy of the page's game. Slowing takes ten frames.
-fn sink(tab: BrowserTab, target: Point, frames: Int) -> Game {
-  tab.point_at(canvas, target.x + screen.x / 2.0, target.y + screen.y / 2.0)
-  tab.pointer_down()
-  wait(50ms * frames)
-  tab.pointer_up()
-  wait(500ms)
-  after_dash(target, frames)
 }
 
 fn wait_frames(edit game: Game, frames: Int) {
@@ -42,7 +33,7 @@ fn slaps_in(game: Game) -> List<Ring> {
 
 // Only what's above the water is this green.
 fn shows_foot_at(tab: BrowserTab, place: Point) -> Bool {
-  color_on_pond(tab, place) == TestColor { r: 31, g: 191, b: 92, a: 255 }
+  color_on_pond(tab, place) == lizard_green
 }
 
 // Waits three frames, in the last of which a slap has to come, and show its foot.
@@ -54,7 +45,7 @@ fn expect_slap(tab: BrowserTab, edit game: Game, number: Int) {
 
 test "each slap shows a foot where its ring starts, and no fourth follows" {
   set_time_limit(2m)
-  tab = open_game(size: screen)
+  tab = open_game(size: large_screen)
   var game = sink(tab, point(0, 0), 6)
   for number in 1..=3 { expect_slap(tab, edit game, number) }
   wait_frames(edit game, 2)
@@ -67,7 +58,7 @@ test "each slap shows a foot where its ring starts, and no fourth follows" {
 test "a foot is seen above his tail, which the lizard swims under, and through the sinking's spray" {
   set_time_limit(2m)
   caiman = Game(:soap_dish).caiman
-  tab = open_game(size: screen)
+  tab = open_game(size: large_screen)
   var game = sink(tab, point(40, -150), 43)
   for number in 1..=3 { expect_slap(tab, edit game, number) }
   spot = (slaps_in(game)[0].footfall.place - caiman.center).rotate(direction(-caiman.angle))
@@ -77,7 +68,7 @@ test "a foot is seen above his tail, which the lizard swims under, and through t
 test "the other two slaps wait behind the menu or the lesson, and then come on time" {
   set_time_limit(2m)
   (away, back) = each(("Pick a pond", "Back to the game"), ("Show me how", "My turn"))
-  tab = open_game(size: screen)
+  tab = open_game(size: large_screen)
   var game = sink(tab, point(0, 0), 6)
   expect_slap(tab, edit game, 1)
   tab.click(away)
@@ -88,17 +79,17 @@ test "the other two slaps wait behind the menu or the lesson, and then come on t
 
 test "starting again between two slaps leaves the water calm" {
   set_time_limit(2m)
-  tab = open_game(size: screen)
+  tab = open_game(size: large_screen)
 
   // The lesson's arrows march over the water, but not along this row.
   row = List.filled_by(25, step => point(-520.0 + 4.0 * F64(step), 100))
-  calm = row.map(place => color_on_pond(tab, place))
+  calm = colors_on_pond(tab, row)
   var game = sink(tab, point(0, 0), 6)
   expect_slap(tab, edit game, 1)
-  expect row.map(place => color_on_pond(tab, place)) != calm
+  expect colors_on_pond(tab, row) != calm
   tab.click("Start this pond again")
   for _ in 0..5 {
     wait(250ms)
-    expect row.map(place => color_on_pond(tab, place)) == calm
+    expect colors_on_pond(tab, row) == calm
   }
 }

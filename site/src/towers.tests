@@ -1,12 +1,13 @@
 // Checks on the canvas that the towers don't hide each other.
 import test_tabs { wait }
-import ./hiding { skins }
+import ./helpers/pixels { skins }
+import ./helpers/setups { InstantWin }
+import ./helpers/tabs { canvas, open_page, pick_pond, score }
 import ./picture/camera { Camera }
 import ./rules/caiman { Seat }
 import ./rules/levels { Level }
 import ./rules/plane { point }
-import ./setup { InstantWin, Setup }
-import ./tabs { canvas, open_page, pick_pond, score }
+import ./setup { Setup }
 
 with test_tabs
 

@@ -2,16 +2,17 @@
 import math { tau }
 import test_tabs { BoundingBox, BrowserTab, TestColor, css, wait }
 import ./helpers/games { loaded_game, loaded_opening, seats_for }
-import ./hiding { skins }
-import ./panels { box_round, fault_at, windows }
+import ./helpers/panels { box_round, fault_at, windows }
+import ./helpers/pixels { caiman_eyelid, caiman_hide, skins }
+import ./helpers/setups { InstantWin }
+import ./helpers/tabs { canvas, open_page, pick_pond }
 import ./picture/camera { Camera }
 import ./picture/finale { finale_camera }
 import ./picture/froglet_art { rise_of }
 import ./rules/game { Game }
 import ./rules/levels { Level, Opening }
 import ./rules/plane { Point, direction, distance, point }
-import ./setup { InstantWin, Setup }
-import ./tabs { canvas, open_page, pick_pond }
+import ./setup { Setup }
 
 with test_tabs
 
@@ -68,9 +69,6 @@ fn shows(tab: BrowserTab, box: BoundingBox, color: TestColor) -> Bool {
     .any(x => tab.color_at(canvas, x, box.y + box.height / 2.0) == color)
 }
 
-const hide = TestColor { r: 93, g: 122, b: 72, a: 255 }
-const eyelid = TestColor { r: 127, g: 154, b: 90, a: 255 }
-
 test "three seconds after any win, his face and each tower's top are painted in the clear"
     with Setup = OneTallTower {} {
   set_time_limit(4m)
@@ -88,8 +86,8 @@ test "three seconds after any win, his face and each tower's top are painted in 
     wait(100ms)
     camera = finale_camera(size, game, 3)
     eyes = [game.caiman.spot(116, -20), game.caiman.spot(116, 20)]
-    for eye in eyes { expect shows(tab, box_round(camera, eye, 22), eyelid) }
-    expect shows(tab, box_round(camera, game.caiman.spot(200, 0), 20), hide)
+    for eye in eyes { expect shows(tab, box_round(camera, eye, 22), caiman_eyelid) }
+    expect shows(tab, box_round(camera, game.caiman.spot(200, 0), 20), caiman_hide)
 
     var top = -1
     for height in towers_on(level) {

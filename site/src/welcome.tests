@@ -1,7 +1,8 @@
 // Checks that the welcome leaves the lesson in view.
 import test_tabs { BoundingBox, css, wait }
+import ./helpers/panels { box_round, fault_at, is_tiny, windows }
+import ./helpers/tabs { open_page }
 import ./lesson { Lesson }
-import ./panels { box_round, fault_at, is_tiny, windows }
 import ./picture/camera { Camera }
 import ./picture/froglet_art { rise_of }
 import ./picture/lizard_art { Tail }
@@ -9,7 +10,6 @@ import ./rules/froglet { flight_seconds }
 import ./rules/game { Game }
 import ./rules/levels { Level }
 import ./rules/plane { direction, point }
-import ./tabs { open_page }
 
 with test_tabs
 

@@ -1,9 +1,10 @@
 // Plays the page by mouse. It plans on a copy of the game, which keeps in step with the page's.
 import test_tabs { BrowserTab, wait }
-import ./rules/froglet { Flight }
-import ./rules/game { Game }
-import ./rules/lizard { Controls }
-import ./rules/plane { Point, direction, distance, origin }
+import ../rules/froglet { Flight }
+import ../rules/game { Game }
+import ../rules/lizard { Controls }
+import ../rules/plane { Point, direction, distance, origin }
+import ./games { sprint_toward }
 import ./tabs { point_at, score }
 
 // Does to a copy of the game what the page does to its own, at 20 frames a second.
@@ -11,10 +12,21 @@ pub fn pass_frames(edit game: Game, controls: Controls, frames: Int) {
   for _ in 0..3 * frames { game.step(controls, 0.05 / 3.0) }
 }
 
+// Holds the pointer on `target` for some frames of a new Soap Dish, and leaves it down. Returns a
+// copy of the page's game.
+pub fn dash_at(tab: BrowserTab, target: Point, frames: Int) -> Game {
+  var game = Game(:soap_dish)
+  point_at(tab, target)
+  tab.pointer_down()
+  wait(50ms * frames)
+  pass_frames(edit game, sprint_toward(target), frames)
+  game
+}
+
 // A move lets go for one frame, and then holds the pointer on `target` for a second and a half.
 fn after_move(take game: Game, target: Point) -> Game {
   pass_frames(edit game, Controls { steering: :toward(target) }, 1)
-  pass_frames(edit game, Controls { is_sprinting: true, steering: :toward(target) }, 30)
+  pass_frames(edit game, sprint_toward(target), 30)
   game
 }
 

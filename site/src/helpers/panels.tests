@@ -1,7 +1,7 @@
 // Measures the panels that float over the canvas.
 import test_tabs { BoundingBox, BrowserTab, css }
-import ./picture/camera { Camera }
-import ./rules/plane { Point, point }
+import ../picture/camera { Camera }
+import ../rules/plane { Point, point }
 
 // The pixels within `reach` units of a place on the pond, each way.
 pub fn box_round(camera: Camera, place: Point, reach: F64) -> BoundingBox {
