@@ -28,6 +28,15 @@ FRAMES_ON_REQUEST = """{
   }
 }"""
 
+# Has the browser decode a screenshot into rows of (red, green, blue).
+DECODE = """async png => {
+  const bitmap = await createImageBitmap(new Blob([Uint8Array.from(atob(png), it => it.charCodeAt(0))]))
+  const pen = new OffscreenCanvas(bitmap.width, bitmap.height).getContext('2d')
+  pen.drawImage(bitmap, 0, 0)
+  const pixel = (x, y) => [...pen.getImageData(x, y, 1, 1).data.slice(0, 3)]
+  return Array.from({length: bitmap.height}, (_, y) => Array.from({length: bitmap.width}, (_, x) => pixel(x, y)))
+}"""
+
 
 class QuietFiles(http.server.SimpleHTTPRequestHandler):
     def log_message(self, *_):
@@ -90,8 +99,25 @@ class Tab:
         [(left, top, width, height)] = self.boxes(selector)
         return left + width / 2, top + height / 2
 
+    def pixels(self, selector, margin=0):
+        """Returns a screenshot of the one match and a margin round it, as rows of [red, green, blue]."""
+        [(x, y, width, height)] = [map(round, box) for box in self.boxes(selector)]
+        clip = {"x": x - margin, "y": y - margin, "width": width + 2 * margin, "height": height + 2 * margin}
+        png = self.send("Page.captureScreenshot", clip={**clip, "scale": 1})["data"]
+        return self.run(f"({DECODE})('{png}')")
+
     def score(self):
         return self.run("[...document.querySelectorAll('#aboard, #time')].map(it => it.textContent)")
+
+    def mouse(self, kind, x, y):
+        """`kind` is Pressed or Released."""
+        self.send("Input.dispatchMouseEvent", type="mouse" + kind, x=x, y=y, button="left", clickCount=1)
+
+    def click(self, selector):
+        place = self.middle(selector)
+        self.mouse("Pressed", *place)
+        self.mouse("Released", *place)
+        self.wait(0.2)
 
     def touch(self, kind, *fingers):
         """`kind` is Start, Move or End, and each finger is its number and its place."""

@@ -2,15 +2,6 @@
 """Checks that the breath bar can be read with forced colors on, which a page test can't turn on."""
 from chromium import open_tab
 
-# Has the browser decode a screenshot into rows of (red, green, blue).
-DECODE = """async png => {
-  const bitmap = await createImageBitmap(new Blob([Uint8Array.from(atob(png), it => it.charCodeAt(0))]))
-  const pen = new OffscreenCanvas(bitmap.width, bitmap.height).getContext('2d')
-  pen.drawImage(bitmap, 0, 0)
-  const pixel = (x, y) => [...pen.getImageData(x, y, 1, 1).data.slice(0, 3)]
-  return Array.from({length: bitmap.height}, (_, y) => Array.from({length: bitmap.width}, (_, x) => pixel(x, y)))
-}"""
-
 MARGIN = 4
 
 
@@ -27,10 +18,7 @@ def stands_out(color, behind):
 
 def read_bar(tab):
     """Returns the bar and its margin, as rows of whether each pixel stands out from the panel."""
-    [(x, y, width, height)] = [map(round, box) for box in tab.boxes("progress")]
-    clip = {"x": x - MARGIN, "y": y - MARGIN, "width": width + 2 * MARGIN, "height": height + 2 * MARGIN}
-    png = tab.send("Page.captureScreenshot", clip={**clip, "scale": 1})["data"]
-    rows = tab.run(f"({DECODE})('{png}')")
+    rows = tab.pixels("progress", MARGIN)
     return [[stands_out(color, rows[0][0]) for color in row] for row in rows]
 
 
