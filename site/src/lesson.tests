@@ -29,7 +29,7 @@ test "at any frame rate, the lesson tosses a dozen aboard, loads a pad, and stam
   expect_whole_lesson(1.0 / F64(each(50, 60, 72, 75, 90, 100, 120, 144, 165, 240, 360)), 0, 0)
 }
 
-test "and so it does when the frames come unevenly" {
+test "with uneven frames, the lesson tosses a dozen aboard, loads a pad, and stamps it" {
   set_time_limit(2m)
   expect_whole_lesson(0.004, 0.016, each(0..40))
 }

@@ -22,7 +22,7 @@ test "the advice is to stamp when a pad is full, or when all who aren't aboard a
   expect says_to_stamp(after_footfall_at(game, point(-400, 0))) == is_time
 }
 
-test "once they're flung, it no longer says to stamp" {
+test "once the sitters are flung, the advice no longer says to stamp" {
   game = loaded_game(:soap_dish, [3; 6], sitting: [6])
   expect not says_to_stamp(after_footfall_at(game, game.crowd.pond.pads[0]))
 }

@@ -6,13 +6,13 @@ fn pass_tenths(edit caiman: Caiman, tenths: Int) {
   for _ in 0..tenths { caiman.step(0.1) }
 }
 
-test "only a splash near the snout wakes it" {
+test "only a splash near the snout wakes the caiman" {
   var caiman = facing_down
   expect not caiman.hear(point(100, -196)) and not caiman.hear(point(177, 196))
   expect caiman.hear(point(175, 196))
 }
 
-test "it glares, sinks, and comes up asleep, however much more it's splashed" {
+test "a woken caiman glares, sinks, and comes up asleep, however much more he's splashed" {
   var caiman = facing_down
   _ = caiman.hear(caiman.snout())
   pass_tenths(edit caiman, 5)
@@ -24,6 +24,6 @@ test "it glares, sinks, and comes up asleep, however much more it's splashed" {
   expect caiman == facing_down
 }
 
-test "every seat is on its back" (seat: Seat) {
+test "every seat is on the caiman's back" (seat: Seat) {
   expect facing_down.has_body_at(facing_down.seat(seat))
 }

@@ -23,38 +23,38 @@ fn after(
   froglet
 }
 
-test "in calm, open water it stays where it is" {
+test "in calm, open water a froglet stays where it is" {
   expect after(Froglet { place: point(-200, 150) }, []).place == point(-200, 150)
 }
 
-test "tossed at the caiman, it lands on top of the lowest tower in reach" {
+test "tossed at the caiman, a froglet lands on top of the lowest tower in reach" {
   froglet = after(Froglet { place: point(5, 200) }, hairpin_at(5, 200), towers: [6, 6, 6, 6, 2, 6])
   expect froglet.doing is :aboard(Perch { seat: 4, level: 2, .. })
   expect froglet.place == sleeper.seat(4)
 }
 
-test "tossed wide, it comes down in the water" {
+test "tossed wide, a froglet comes down in the water" {
   froglet = after(Froglet { place: point(-300, 150) }, hairpin_at(-300, 150))
   expect froglet.is_floating() and distance(froglet.place, point(-300, -150)) < 0.01
 }
 
-test "tossed at the land, it comes down in the pond and swims clear of the bank" {
+test "tossed at the land, a froglet comes down in the pond and swims clear of the bank" {
   froglet = after(Froglet { place: point(0, -200) }, hairpin_at(0, -200))
   expect froglet.is_floating() and oval.room_at(froglet.place).is_near(lane_width, 1)
 }
 
-test "if the caiman sinks while it's in the air, it ends up afloat" {
+test "if the caiman sinks while a froglet is in the air, it ends up afloat" {
   sunk = Caiman { ..sleeper, mood: :diving(1) }
   expect after(Froglet { place: point(5, 200) }, hairpin_at(5, 200), caiman: sunk).is_floating()
 }
 
-test "it swims out from the snout, and from over the caiman" {
+test "a froglet swims out from the snout, and from over the caiman" {
   froglet = after(Froglet { place: each(sleeper.snout(), sleeper.center, point(150, 9)) }, [])
   expect distance(froglet.place, sleeper.snout()) > earshot + 40.0
   expect not sleeper.has_body_at(froglet.place)
 }
 
-test "it makes for no seat that's behind it, or on a caiman that's about to dive" {
+test "a froglet makes for no seat that's behind it, or on a caiman that's about to dive" {
   (from, north) = (point(5, 75), point(0, -300))
   glaring = Caiman { ..sleeper, mood: :glaring(0) }
   expect plan_flight(from, north, oval, sleeper, no_towers, []).goal is :seat(_)
@@ -62,14 +62,14 @@ test "it makes for no seat that's behind it, or on a caiman that's about to dive
   expect plan_flight(from, north, oval, glaring, no_towers, []).goal is :water
 }
 
-test "it flies to where a turning caiman's seat is going to be" {
+test "a froglet flies to where a turning caiman's seat is going to be" {
   var caiman = Caiman { ..sleeper, spin: 0.08 }
   flight = plan_flight(point(-80, 200), point(0, -300), oval, caiman, no_towers, [])
   for _ in 0..115 { caiman.step(0.01) }
   expect flight.goal is :seat(seat) and distance(flight.to, caiman.seat(seat)) < 0.01
 }
 
-test "tossed at a slanting bank, it still flies the way that it was tossed" {
+test "tossed at a slanting bank, a froglet still flies the way that it was tossed" {
   var flier = Froglet { place: point(-400, -100) }, towers = copy no_towers
   flier.step(oval, sleeper, hairpin_at(-400, -100), none, [], origin, edit towers, 0.02)
   while flier.is_flying() {
@@ -123,14 +123,14 @@ fn tossed_from(x: F64, y: F64, edit caiman: Caiman, seconds: F64) -> Froglet {
   froglet
 }
 
-test "tossed at a caiman who's coming up, it stays on his back" {
+test "tossed at a caiman who's coming up, a froglet stays on his back" {
   var caiman = Caiman { ..sleeper, mood: :diving(3) }
   froglet = tossed_from(5, 300, edit caiman, 0.02)
   expect caiman.is_asleep() and caiman.has_body_at(froglet.place)
   expect froglet.is_aboard()
 }
 
-test "whenever in his waking it's tossed, it boards just if he's asleep as it comes down" {
+test "whenever in his waking a froglet is tossed, it boards just if he's asleep as it comes down" {
   seconds = each(0.02, 1.0 / 60.0, 1.0 / 144.0)
   var caiman = Caiman { ..sleeper, spin: each(0.0, 0.08), mood: :glaring(0) }
   for _ in 0..(5.0 / seconds).to_int_clamped() {
@@ -152,12 +152,12 @@ test "a toss takes a pad whose middle is in reach" {
   expect flight.goal is :pad(Slot { pad: 0, .. }) and distance(flight.to, middle) < 30.0
 }
 
-test "it passes a pad whose middle is out of reach or behind it" {
+test "a toss passes a pad whose middle is out of reach or behind it" {
   middle = each(point(100, 130), point(100, -123), point(-10, 80), point(323, 0))
   expect tossed_east([middle]) == Flight { from: origin, to: point(200, 0) }
 }
 
-test "it takes a seat at full stretch before a pad that's dead ahead, unless he's diving" {
+test "a toss takes a seat at full stretch before a pad that's dead ahead, unless he's diving" {
   // He points away, so only the seat by his tail is in reach.
   south = Caiman { center: origin, angle: tau / 4.0 }
   caiman = Caiman { ..south, center: point(100, 115) - south.seat(0) }
@@ -165,7 +165,7 @@ test "it takes a seat at full stretch before a pad that's dead ahead, unless he'
   expect tossed_east([point(200, 0)], caiman: Caiman { ..caiman, mood: :diving(0) }).goal is :pad(_)
 }
 
-test "of the pads that have room, it takes the one nearest its line" {
+test "of the pads that have room, a toss takes the one nearest its line" {
   pads = [point(20, 100), point(190, -60), point(190, 110)]
   (sitting, pad) = each((0, 1), (5, 1), (6, 0))
   flight = tossed_east(pads, crowd: sitters_on(lake_with(pads), 1, sitting))

@@ -1,8 +1,8 @@
-import math { pi }
 import ../helpers/games { after_footfall, after_footfall_at, game_with, play, sprint_toward }
-import ./caiman { Mood, seat_count }
+import ../helpers/scripted_player { after_lesson }
+import ./caiman { Mood }
 import ./lizard { Steering }
-import ./plane { angle_of, point }
+import ./plane { angle_of, origin, point }
 
 // This isn't in helpers/, since only this module may set a game's fields.
 pub fn with_lizard(game: Game, lizard: Lizard) -> Game { Game { ..game, lizard } }
@@ -19,14 +19,6 @@ test "each pond starts calm, with its dozens of froglets and a stopped clock" {
   play(edit game, Controls {}, 10)
   expect game.crowd.froglets.size == count and game.crowd.count_aboard() == 0
   expect game.rings.is_empty() and game.seconds == 0.0 and not game.is_won()
-}
-
-test "every seat is in the pond, however the caiman has turned" {
-  (level, seat) = (each(Level.all), each(0..seat_count))
-  for degrees in 0..360 {
-    caiman = Caiman { ..level.caiman(), angle: F64(degrees) * pi / 180.0 }
-    expect level.pond().holds(caiman.seat(seat))
-  }
 }
 
 test "every stride on the water makes a ring, and sinking makes just three more" {
@@ -104,6 +96,32 @@ test "his back keeps a foot dry while he glares, and not while he's under" {
   (mood, rings) = each((Mood.glaring(0.5), 0), (Mood.diving(1.5), 1))
   game = Game { ..Game(:soap_dish), caiman: Caiman { ..Level.soap_dish.caiman(), mood } }
   expect after_footfall(game, 0, 0).rings.size == rings
+}
+
+test "a dunking costs only the paddle" {
+  var game = after_lesson()
+  (aboard, seconds) = (game.crowd.count_aboard(), game.seconds)
+  play(edit game, sprint_toward(origin), 2)
+  play(edit game, Controls {}, 6)
+  expect game.lizard.gait is :paddling(_)
+  play(edit game, Controls {}, 100)
+  expect game.crowd.count_aboard() == aboard and 1.2 < game.seconds - seconds < 2.0
+}
+
+test "a splash by the snout floats everyone off him, and he dozes off again" {
+  var game = after_lesson()
+  sitters = game.crowd.froglets.filter(froglet => froglet.is_on_pad())
+  while game.caiman.is_asleep() { play(edit game, sprint_toward(game.caiman.snout()), 1) }
+  play(edit game, Controls {}, 12)
+  expect game.crowd.count_aboard() == 0
+  play(edit game, Controls {}, 50)
+  expect game.caiman.is_asleep()
+  expect sitters.size > 0 and sitters.all(sitter => game.crowd.froglets.has(sitter))
+  expect game.crowd.froglets.all(
+    froglet => not (froglet.is_flying()
+      or froglet.is_aboard()
+      or game.caiman.has_body_at(froglet.place))
+  )
 }
 
 data Move { x: i8, y: i8, is_sprinting: Bool }

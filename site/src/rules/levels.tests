@@ -43,3 +43,11 @@ test "the seats are numbered from his tail" {
   gaps = List.filled_by(seat_count, seat => distance(caiman.seat(seat), caiman.spot(-250, 0)))
   for seat in 1..seat_count { expect gaps[seat - 1] < gaps[seat] }
 }
+
+test "every seat is in the pond, however the caiman has turned" {
+  (level, seat) = (each(Level.all), each(0..seat_count))
+  for degrees in 0..360 {
+    caiman = Caiman { ..level.caiman(), angle: F64(degrees) * pi / 180.0 }
+    expect level.pond().holds(caiman.seat(seat))
+  }
+}

@@ -36,13 +36,13 @@ test "a lizard that slows down sinks, and paddles to the nearest bank with just 
   expect lizard.gait is :ashore and distance(lizard.place, point(-516, 0)) < 1.0
 }
 
-test "it survives a short stumble" {
+test "a lizard survives a short stumble" {
   var lizard = Lizard(oval, pi)
   for controls in [straight_on, Controls {}, straight_on] { _ = run(edit lizard, controls, 3) }
   expect lizard.gait is :sprinting and lizard.speed == sprint_speed
 }
 
-test "it can't circle for ever, and gets its breath back on the bank" {
+test "a lizard can't circle for ever, and gets its breath back on the bank" {
   var lizard = Lizard(oval, pi)
   circling = Controls { is_sprinting: true, steering: :toward(origin) }
   _ = run(edit lizard, circling, 139)
@@ -53,7 +53,7 @@ test "it can't circle for ever, and gets its breath back on the bank" {
   expect lizard.gait is :ashore and lizard.breath == 1.0
 }
 
-test "between dashes it walks round the bank to a spot on land, and stays dry" {
+test "between dashes, the lizard walks round the bank to a spot on land, and stays dry" {
   var lizard = Lizard(oval, pi)
   _ = run(edit lizard, Controls { steering: :toward(point(0, 100)) }, 10)
   expect distance(lizard.place, point(-516, 0)) < 1.0
@@ -70,7 +70,7 @@ test "a press that's still held at the far bank doesn't start another dash" {
   expect not run(edit lizard, straight_on, 5).is_empty()
 }
 
-test "nor does one that was made again after a stumble" {
+test "a press that's made again after a stumble doesn't start another dash at the far bank" {
   var lizard = Lizard(oval, pi)
   for controls in [straight_on, Controls {}] { _ = run(edit lizard, controls, 3) }
   _ = run(edit lizard, straight_on, 50)
@@ -93,7 +93,7 @@ test "a dash that's aimed past a headland starts with a splash" {
   expect starts_with_splash(Lizard(pond, pi / 12.0), pond, :toward(point(440, -160)), 0.02)
 }
 
-test "so does every dash, from anywhere on any bank, however it's steered" {
+test "every dash starts with a splash, from anywhere on any bank, however it's steered" {
   set_time_limit(2m)
   (pond, seconds) = (each(Level.all).pond(), each(0.02, 1.0 / 144.0))
   by_keys: List<Steering> = [:turn(-1), :turn(0), :turn(1)]
@@ -107,7 +107,7 @@ test "so does every dash, from anywhere on any bank, however it's steered" {
   }
 }
 
-test "a foot that's due just as the lizard sinks doesn't slap the water" {
+test "a foot that's due just as the lizard sinks doesn't come down" {
   var lizard = Lizard { place: origin, heading: 0, gait: :sprinting, speed: 121, stride: 0.99 }
   expect lizard.step(oval, Controls {}, 0.02) is none
   expect lizard.gait is :paddling(_)
@@ -139,7 +139,7 @@ test "from anywhere on any pond, a dunked lizard takes the short way ashore, in 
   }
 }
 
-test "after its first stride, it can turn onto the bank" {
+test "after its first stride, the lizard can turn onto the bank" {
   var lizard = Lizard(oval, pi)
   _ = run(edit lizard, straight_on, 2)
   while lizard.gait is :sprinting {

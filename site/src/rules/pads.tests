@@ -1,9 +1,14 @@
-// Checks the lily pads' rules, on a pond of its own.
+// Checks the lily pads' rules for swimmers and sitters. stamps.tests runs the lizard over them.
 import math { tau }
 import ../helpers/ponds { far_sleeper, hairpin_at, lake_with, sitters_on }
+import ../helpers/scripted_player { hairpin }
 import ./crowd { Crowd }
 import ./froglet { Froglet }
-import ./plane { direction, origin, point }
+import ./game { Game, longest_step }
+import ./levels { Level }
+import ./lizard { Controls }
+import ./pilot { Pilot }
+import ./plane { direction, distance, origin, point }
 import ./ripples { Ring, ring_at }
 
 // The rings spread for a number of steps.
@@ -88,4 +93,33 @@ test "a stamp frees its sitters' slots, and not those of froglets on their way" 
   pass_steps(edit crowd, [], 60)
   slots = crowd.froglets.filter_map(froglet => froglet.slot())
   expect crowd.count_aboard() == 3 and slots.size == 6 and Set.of(slots).size == 6
+}
+
+// Charges blindly about a pond whose pads are nearly full. Returns the most that sat on one.
+fn check_pads_in_blind_play(level: Level) -> Int {
+  pond = level.pond()
+  var opening = level.opening()
+  for pad in 0..pond.pads.size { opening.froglets.append(sitters_on(pond, pad, 5)) }
+  var game = Game.from_opening(level, opening), most_sitting = 0
+  for turn in 0..12 {
+    place = game.crowd.froglets[turn * 7 % game.crowd.froglets.size].place
+    var pilot = Pilot { route: hairpin(game, place, 1, F64(turn)) }
+    for step in 0..500 {
+      game.step(if step < 250 { pilot.steer(game.lizard) } else { Controls {} }, longest_step)
+      for middle in pond.pads {
+        near = game.crowd.froglets.filter(
+          froglet => not froglet.is_flying() and distance(froglet.place, middle) < 62.99
+        )
+        expect near.size <= 6 and near.all(froglet => froglet.is_on_pad())
+        most_sitting = max(most_sitting, near.size)
+      }
+    }
+  }
+
+  most_sitting
+}
+
+test "in blind play, no swimmer is ever on a pad, and pads fill up to six and no further" {
+  set_time_limit(2m)
+  expect Level.all.map(check_pads_in_blind_play).max() == 6
 }

@@ -29,7 +29,7 @@ pub fn Pilot.steer(edit self, lizard: Lizard) -> Controls {
 }
 
 // Cuts a route's corners until it's a curve.
-fn rounded(corners: [Point]) -> List<Point> {
+pub fn rounded(corners: [Point]) -> List<Point> {
   var route: List<Point> = corners
   for _ in 0..4 {
     var cut: List<Point> = [route[0]]

@@ -28,7 +28,7 @@ test "a swimmer that's sent onto a pad stops just beside it" (x: i8, y: i8) {
   expect stop.length() >= 63.0
 }
 
-test "one that's sent to the very middle stops on the side that it came from" {
+test "a swimmer that's sent to a pad's very middle stops on the side that it came from" {
   stop = Pond { ..peanut, pads: [origin] }.keep_off_pads(point(0, 150), origin)
   expect distance(stop, point(0, 63)) < 0.02
 }

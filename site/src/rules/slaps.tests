@@ -52,8 +52,8 @@ fn expect_three_slaps(splashes: [Splash], sunk: Lizard, step: F64) {
   }
 }
 
-// The spots and the moment in this test and the next are from the game before it had slaps.
-test "a lizard that lets go slaps three times, and its paddle and next dash are as they were" {
+// The spots and the moment in this test and the next were recorded from a game with no slaps.
+test "a lizard that lets go slaps three times, which changes neither its paddle nor its next dash" {
   var game = after_letting_go()
   (sunk, seconds) = (game.lizard, game.seconds)
   splashes = paddle_ashore(edit game)
@@ -66,7 +66,7 @@ test "a lizard that lets go slaps three times, and its paddle and next dash are 
     and distance(ring.footfall.place, point(-517.843, 62.14)) < 0.001
 }
 
-test "a stumble that doesn't sink it makes just the rings that it always did" {
+test "a stumble that doesn't sink the lizard makes no slap, and moves none of its strides' rings" {
   var game = Game(:soap_dish), places = List<Point>()
   for at in 0..400 {
     turn = if 36 <= at < 58 { 1.0 } else { 0.0 }
@@ -81,7 +81,7 @@ test "a stumble that doesn't sink it makes just the rings that it always did" {
   ]
 }
 
-test "out of breath, it slaps the same three times whatever is pressed, at any frame rate" {
+test "out of breath, a lizard slaps the same three times whatever is pressed, at any frame rate" {
   // The page splits each of 20 frames a second into three steps.
   step = each(longest_step, 0.05 / 3.0, 1.0 / 60.0, 1.0 / 144.0, 1.0 / 360.0)
   circling = sprint_toward(point(-370, 40))
