@@ -1,14 +1,14 @@
 // Checks that the panels which float over the canvas leave the game in view.
 import math { tau }
 import test_tabs { BrowserTab, css, wait }
-import ./helpers/panels { box_round }
-import ./helpers/ponds { water_grid }
-import ./helpers/tabs { advice, open_page }
-import ./picture/camera { Camera }
-import ./rules/game { Game }
-import ./rules/levels { Level }
-import ./rules/lizard { Lizard }
-import ./rules/plane { Point, point }
+import ../helpers/panels { box_round }
+import ../helpers/ponds { water_grid }
+import ../helpers/tabs { advice, open_page }
+import ../picture/camera { Camera }
+import ../rules/game { Game }
+import ../rules/levels { Level }
+import ../rules/lizard { Lizard }
+import ../rules/plane { Point, point }
 
 with test_tabs
 

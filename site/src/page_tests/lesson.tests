@@ -1,12 +1,44 @@
-// Checks each way of leaving the lesson.
+// Checks what the lesson shows, and each way of leaving it.
 import test_tabs { BrowserTab, css, wait }
-import ./helpers/tabs {
+import ../helpers/tabs {
   advice, canvas, keep_holding, open_game, open_page, pick_pond, point_at, score,
 }
-import ./rules/levels { Level }
-import ./rules/plane { origin, point }
+import ../rules/levels { Level }
+import ../rules/plane { origin, point }
 
 with test_tabs
+
+test "the lesson does what its captions say, and then starts over" {
+  set_time_limit(2m)
+  tab = open_page(size: each(point(1280, 800), point(568, 320), point(375, 553)))
+  tab.set_frame_rate(10)
+  wait(5s)
+  expect advice(tab).starts_with("Run a wide loop") and score(tab)[0] == "0 / 24"
+  wait(5s)
+  expect advice(tab).starts_with("Charge at the caiman")
+  wait(3s)
+  expect score(tab)[0] == "14 / 24"
+  wait(2s)
+  expect advice(tab).starts_with("Lily pads catch") and score(tab)[0] == "14 / 24"
+  wait(4s)
+  expect advice(tab).starts_with("Sprint over a pad") and score(tab)[0] == "17 / 24"
+  wait(1.5s)
+  expect advice(tab).starts_with("Press and hold") and score(tab) == ["0 / 24", "0:00.0"]
+}
+
+test "a game waits while the lesson plays, even if that's asked for twice" {
+  tab = open_game()
+  tab.key_down("w")
+  wait(1050ms)
+  tab.key_up("w")
+  for _ in 0..2 {
+    tab.click("Show me how")
+    wait(3s)
+  }
+
+  tab.click("My turn")
+  expect score(tab) == ["0 / 24", "0:01.0"] and not tab.is_visible("My turn")
+}
 
 // Makes one short dash on the Clover, which ends in a paddle, and then asks for the lesson.
 fn open_lesson_from_clover() -> BrowserTab {
@@ -103,7 +135,7 @@ test "whatever press ends the lesson, it starts no dash, and the next one does" 
   expect score(tab)[1] == "0:00.5"
 }
 
-test "another press dashes even while that one is held" {
+test "a new press dashes even while the one that ended the lesson is held" {
   set_time_limit(2m)
   (first, second) = each((Press.space, Press.w), (Press.w, Press.mouse), (Press.finger, Press.up))
   tab = open_page()
@@ -157,21 +189,21 @@ fn open_lesson_after_letting_go(time: Duration) -> BrowserTab {
   tab
 }
 
-test "a press that brings back a paddling lizard starts no dash on landing" {
+test "a press that ends the lesson while the lizard paddles starts no dash on landing" {
   tab = open_lesson_after_letting_go(700ms)
   Press.w.make(tab)
   Press.w.hold(tab, 3s)
   expect score(tab)[1] == "0:02.4" and advice(tab) == let_go
 }
 
-test "a press that brings back a sprinting lizard keeps it from sinking" {
+test "a press that ends the lesson while the lizard sprints keeps it from sinking" {
   tab = open_lesson_after_letting_go(50ms)
   Press.w.make(tab)
   Press.w.hold(tab, 1s)
   expect advice(tab).starts_with("Loop wide")
 }
 
-test "any other press that's made while paddling, and held, starts a dash on landing" {
+test "a new press that's made while paddling, and held, starts a dash on landing" {
   tab = open_lesson_after_letting_go(700ms)
   tab.click("My turn")
   Press.w.make(tab)

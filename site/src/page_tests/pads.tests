@@ -1,19 +1,19 @@
 // Checks the lily pads on the page.
 import math { tau }
-import test_tabs { BrowserTab, TestColor, css, wait }
-import ./helpers/games { loaded_opening }
-import ./helpers/mouse_player { dash_at, make_move, moves_to_load_a_pad }
-import ./helpers/pixels { color_on_pond, colors_on_pond, skins, white }
-import ./helpers/setups { FixedSetup }
-import ./helpers/tabs {
+import test_tabs { BrowserTab, TestColor, wait }
+import ../helpers/games { loaded_opening }
+import ../helpers/mouse_player { dash_at, make_move, moves_to_load_a_pad }
+import ../helpers/pixels { color_on_pond, colors_on_pond, skins, white }
+import ../helpers/setups { FixedSetup }
+import ../helpers/tabs {
   advice, canvas, large_screen, open_game, open_page, pick_pond, point_at, score,
 }
-import ./picture/camera { Camera }
-import ./rules/caiman { Caiman }
-import ./rules/game { Game }
-import ./rules/levels { Level, Opening }
-import ./rules/plane { Point, direction, distance, point }
-import ./setup { Setup }
+import ../picture/camera { Camera }
+import ../rules/caiman { Caiman }
+import ../rules/game { Game }
+import ../rules/levels { Level, Opening }
+import ../rules/plane { Point, direction, distance, point }
+import ../setup { Setup }
 
 with test_tabs
 
@@ -40,14 +40,6 @@ test "every pad is painted darker than the tiles, just where a foot would stamp 
   pick_pond(tab, level)
   wait(100ms)
   for middle in level.pond().pads { expect_rim_within_three(tab, middle) }
-}
-
-test "the menu's pictures show each pond's pads" {
-  tab = open_page()
-  tab.click("Pick a pond")
-  counts =
-    [1, 2, 3, 4, 5].map(at => tab.bounding_boxes(css(".choices > :nth-child({at}) .pad")).size)
-  expect counts == [2, 3, 3, 4, 4]
 }
 
 const pads = Level.soap_dish.pond().pads

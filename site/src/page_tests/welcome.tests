@@ -1,15 +1,15 @@
 // Checks that the welcome leaves the lesson in view.
 import test_tabs { BoundingBox, css, wait }
-import ./helpers/panels { box_round, fault_at, is_tiny, windows }
-import ./helpers/tabs { open_page }
-import ./lesson { Lesson }
-import ./picture/camera { Camera }
-import ./picture/froglet_art { rise_of }
-import ./picture/lizard_art { Tail }
-import ./rules/froglet { flight_seconds }
-import ./rules/game { Game }
-import ./rules/levels { Level }
-import ./rules/plane { direction, point }
+import ../helpers/panels { box_round, fault_at, is_tiny, windows }
+import ../helpers/tabs { open_page }
+import ../lesson { Lesson }
+import ../picture/camera { Camera }
+import ../picture/froglet_art { rise_of }
+import ../picture/lizard_art { Tail }
+import ../rules/froglet { flight_seconds }
+import ../rules/game { Game }
+import ../rules/levels { Level }
+import ../rules/plane { direction, point }
 
 with test_tabs
 

@@ -1,13 +1,41 @@
-// Compares where a foot splashes with where the caiman is painted.
+// Checks that the pond, the caiman and the red circle are painted where the rules have them.
 import test_tabs { BrowserTab, wait }
-import ./helpers/games { after_footfall }
-import ./helpers/pixels { caiman_hide, color_on_pond }
-import ./helpers/tabs { large_screen, open_page, pick_pond }
-import ./rules/caiman { Caiman }
-import ./rules/game { Game }
-import ./rules/levels { Level }
+import ../helpers/games { after_footfall }
+import ../helpers/pixels { caiman_hide, color_on_pond, yellow }
+import ../helpers/tabs { large_screen, open_game, open_page, pick_pond }
+import ../rules/caiman { Caiman }
+import ../rules/game { Game }
+import ../rules/levels { Level }
+import ../rules/plane { point }
 
 with test_tabs
+
+test "the pond is tiled in mint and pink" {
+  tab = open_game(size: large_screen)
+  (mint, pink) = (color_on_pond(tab, point(200, 200)), color_on_pond(tab, point(200, 140)))
+  expect mint.g > mint.b > mint.r
+  expect pink.r > pink.b > pink.g
+}
+
+test "the caiman and the froglets are drawn where the rules have them" {
+  tab = open_game(size: large_screen)
+  back = color_on_pond(tab, Level.soap_dish.caiman().center)
+  expect back.b < 100 and back.g > back.r
+
+  // Every fifth froglet is yellow.
+  for index in 0..24 by 5 {
+    forehead = Level.soap_dish.froglet_places()[index] + point(0, -3)
+    expect color_on_pond(tab, forehead) == yellow
+  }
+}
+
+test "the red circle is as wide as the caiman's hearing" {
+  tab = open_game(size: large_screen)
+  snout = Level.soap_dish.caiman().snout()
+  (inside, outside) =
+    (color_on_pond(tab, snout + point(72, 0)), color_on_pond(tab, snout + point(80, 0)))
+  expect inside.r > inside.g and outside.r < outside.g
+}
 
 // His back runs from the crease at his hips to the front of his eyes.
 const hips = -112

@@ -1,17 +1,39 @@
-// Compares the pixels with the rules, on screens where the pond is scaled and turned.
+// Checks that the rings push just where they're painted, however the screen scales or turns them.
 import math { tau }
 import test_tabs { BrowserTab, TestColor, wait }
-import ./helpers/games { sprint_toward }
-import ./helpers/mouse_player { pass_frames }
-import ./helpers/pixels { yellow }
-import ./helpers/ponds { water_grid }
-import ./helpers/tabs { canvas, open_page, pick_pond }
-import ./rules/game { Game }
-import ./rules/lizard { Controls }
-import ./rules/plane { Point, direction, distance, point }
-import ./rules/ripples { push_at }
+import ../helpers/games { sprint_toward, straight_on }
+import ../helpers/mouse_player { pass_frames }
+import ../helpers/pixels { color_on_pond, colors_on_pond, yellow }
+import ../helpers/ponds { water_grid }
+import ../helpers/tabs { canvas, large_screen, open_game, open_page, pick_pond }
+import ../rules/game { Game }
+import ../rules/lizard { Controls }
+import ../rules/plane { Point, direction, distance, origin, point }
+import ../rules/ripples { push_at }
 
 with test_tabs
+
+test "the water changes color just where it pushes" {
+  set_time_limit(2m)
+  tab = open_game(size: large_screen)
+  row = List.filled_by(110, step => point(-520.0 + F64(step), 120))
+  calm = colors_on_pond(tab, row)
+  var game = Game(:soap_dish)
+  tab.key_down("space")
+  wait(1400ms)
+  pass_frames(edit game, straight_on, 28)
+
+  var pushed = 0, still = 0
+  for at, place in row {
+    // A pixel that a ring's edge runs through could be either.
+    corners = [point(-0.5, -0.5), point(1.5, -0.5), point(-0.5, 1.5), point(1.5, 1.5)]
+    pushes = corners.count(corner => push_at(game.rings, place + corner) != origin)
+    if pushes == 4 { pushed += 1 } else if pushes == 0 { still += 1 } else { continue }
+    expect (color_on_pond(tab, place) != calm[at]) == (pushes == 4)
+  }
+
+  expect pushed > 15 and still > 15
+}
 
 // `scale` is pixels to a unit of the pond. It's worked out by hand, so as not to trust the camera.
 table Screen     | width: Int | height: Int | pixel_ratio: F64 | scale: F64 | is_turned: Bool {

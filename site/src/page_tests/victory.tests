@@ -1,18 +1,18 @@
 // Checks that the last close-up shows the caiman's face and every tower, clear of the panels.
 import math { tau }
 import test_tabs { BoundingBox, BrowserTab, TestColor, css, wait }
-import ./helpers/games { loaded_game, loaded_opening, seats_for }
-import ./helpers/panels { box_round, fault_at, windows }
-import ./helpers/pixels { caiman_eyelid, caiman_hide, skins }
-import ./helpers/setups { InstantWin }
-import ./helpers/tabs { canvas, open_page, pick_pond }
-import ./picture/camera { Camera }
-import ./picture/finale { finale_camera }
-import ./picture/froglet_art { rise_of }
-import ./rules/game { Game }
-import ./rules/levels { Level, Opening }
-import ./rules/plane { Point, direction, distance, point }
-import ./setup { Setup }
+import ../helpers/games { loaded_game, loaded_opening, seats_for }
+import ../helpers/panels { box_round, fault_at, windows }
+import ../helpers/pixels { caiman_eyelid, caiman_hide, skins }
+import ../helpers/setups { InstantWin }
+import ../helpers/tabs { canvas, open_page, pick_pond }
+import ../picture/camera { Camera }
+import ../picture/finale { finale_camera }
+import ../picture/froglet_art { rise_of }
+import ../rules/game { Game }
+import ../rules/levels { Level, Opening }
+import ../rules/plane { Point, direction, distance, point }
+import ../setup { Setup }
 
 with test_tabs
 
@@ -121,7 +121,7 @@ fn extreme_wins(level: Level) -> List<Game> {
   wins
 }
 
-test "in any window, any win's face and towers are clear of the panels, and those of each other"
+test "in any window, any win's face and towers are clear of the panels, and no panels overlap"
     with Setup = OneTallTower {} {
   set_time_limit(4m)
 

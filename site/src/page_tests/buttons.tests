@@ -1,9 +1,9 @@
 // Checks that a key is either for the game or for a button, and never for both.
 import test_tabs { BrowserTab, css, role, wait }
-import ./helpers/games { loaded_opening, resting, seats_for }
-import ./helpers/setups { FixedSetup, InstantWin }
-import ./helpers/tabs { advice, canvas, keep_holding, open_game, open_page, pick_pond, score }
-import ./setup { Setup }
+import ../helpers/games { loaded_opening, resting, seats_for }
+import ../helpers/setups { FixedSetup, InstantWin }
+import ../helpers/tabs { advice, canvas, keep_holding, open_game, open_page, pick_pond, score }
+import ../setup { Setup }
 
 with test_tabs
 
@@ -45,7 +45,7 @@ test "pausing while Space is held leaves the Clover waiting behind the menu" {
   expect score(tab) == ["0 / 48", "0:00.7"] and tab.is_visible("The Clover")
 }
 
-test "twelve who are aboard are still aboard after such a pause"
+test "pausing while Space is held leaves twelve froglets aboard"
     with Setup = FixedSetup { opening: loaded_opening(:soap_dish, [2; 6], sitting: [6, 6]) } {
   tab = open_game()
   pick_pond(tab, :soap_dish)
@@ -133,7 +133,7 @@ test "a key that's already down presses no round button, however that gets the f
   }
 }
 
-test "nor one in the menu, whether the key went down on the pond or on another of its buttons" {
+test "a key that's already down presses no button in the menu, wherever it went down" {
   set_time_limit(4m)
   (key, starts_in_menu) = each(("space", false), ("space", true), ("enter", false))
   move = each(Move.all)
@@ -152,7 +152,7 @@ test "nor one in the menu, whether the key went down on the pond or on another o
   }
 }
 
-test "nor one on the victory card, which takes the focus by itself"
+test "a key that's already down presses no button on the victory card, which takes the focus"
     with Setup = InstantWin { seats: seats_for([4; 6]) } {
   set_time_limit(4m)
   key = each("space", "enter")
@@ -177,7 +177,7 @@ test "a tap of Space on a round button opens the menu, and costs no dunking" {
   expect tab.is_visible(menu) and score(tab) == ["0 / 24", "0:00.0"]
 }
 
-test "a held Space works each of the other three once, and starts no dash" {
+test "a held Space works the lesson, sound and restart buttons once each, and starts no dash" {
   set_time_limit(4m)
   tab = open_game()
   dash(tab, "space")

@@ -1,12 +1,12 @@
 // Checks a sinking lizard's slaps on the page.
 import test_tabs { BrowserTab, wait }
-import ./helpers/mouse_player { dash_at, pass_frames }
-import ./helpers/pixels { color_on_pond, colors_on_pond, lizard_green }
-import ./helpers/tabs { large_screen, open_game }
-import ./rules/game { Game }
-import ./rules/lizard { Controls }
-import ./rules/plane { Point, direction, point }
-import ./rules/ripples { Ring }
+import ../helpers/mouse_player { dash_at, pass_frames }
+import ../helpers/pixels { color_on_pond, colors_on_pond, lizard_green }
+import ../helpers/tabs { large_screen, open_game }
+import ../rules/game { Game }
+import ../rules/lizard { Controls }
+import ../rules/plane { Point, direction, point }
+import ../rules/ripples { Ring }
 
 with test_tabs
 
@@ -65,7 +65,7 @@ test "a foot is seen above his tail, which the lizard swims under, and through t
   expect -170.0 < spot.x < -115.0 and spot.y.abs() < 10.0
 }
 
-test "the other two slaps wait behind the menu or the lesson, and then come on time" {
+test "the slaps still to come wait behind the menu or the lesson, and then come on time" {
   set_time_limit(2m)
   (away, back) = each(("Pick a pond", "Back to the game"), ("Show me how", "My turn"))
   tab = open_game(size: large_screen)
