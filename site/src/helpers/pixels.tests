@@ -5,6 +5,7 @@ import ./tabs { canvas, pixels_of }
 
 pub const yellow = TestColor { r: 255, g: 210, b: 63, a: 255 }
 pub const white = TestColor { r: 255, g: 255, b: 255, a: 255 }
+pub const warning_red = TestColor { r: 255, g: 107, b: 127, a: 255 }
 pub const lizard_green = TestColor { r: 31, g: 191, b: 92, a: 255 }
 pub const caiman_hide = TestColor { r: 93, g: 122, b: 72, a: 255 }
 pub const caiman_eyelid = TestColor { r: 127, g: 154, b: 90, a: 255 }

@@ -1,7 +1,7 @@
 // Opens the page for a test, works it, and reads back its words.
 import test_tabs { BrowserTab, css, open_blank_tab, wait }
 import ../rules/levels { Level }
-import ../rules/plane { Point, point }
+import ../rules/plane { Point, origin, point }
 
 pub const canvas = css("canvas")
 
@@ -52,6 +52,21 @@ pub fn keep_holding(tab: BrowserTab, key: Str, time: Duration) {
     wait(100ms)
     tab.key_repeat(key)
   }
+}
+
+// Holds a key and a modifier, such as "ctrl", for long enough that a dash would run the clock.
+pub fn hold_shortcut(tab: BrowserTab, modifier: Str, key: Str) {
+  tab.key_down(modifier)
+  tab.key_down(key)
+  keep_holding(tab, key, 300ms)
+  tab.key_up(key)
+  tab.key_up(modifier)
+}
+
+pub fn right_click_water(tab: BrowserTab) {
+  point_at(tab, origin)
+  tab.right_click(canvas)
+  wait(300ms)
 }
 
 // Where places on the pond are on the canvas. That's worked out by hand, so as not to trust the

@@ -1,7 +1,8 @@
 // Checks what the lesson shows, and each way of leaving it.
 import test_tabs { BrowserTab, css, wait }
 import ../helpers/tabs {
-  advice, canvas, keep_holding, open_game, open_page, pick_pond, point_at, score,
+  advice, canvas, hold_shortcut, keep_holding, open_game, open_page, pick_pond, point_at,
+  right_click_water, score,
 }
 import ../rules/levels { Level }
 import ../rules/plane { origin, point }
@@ -90,6 +91,19 @@ test "a tap of Space ends the lesson, and costs no dunking" {
   wait(3s)
   expect score(tab) == ["0 / 24", "0:00.0"] and not tab.is_visible("My turn")
   expect advice(tab).starts_with("Press and hold on the water")
+}
+
+test "a browser's shortcut or a right click leaves the lesson playing, and a plain W ends it" {
+  tab = open_page()
+  for (modifier, key) in [("ctrl", "w"), ("alt", "w"), ("meta", "up")] {
+    hold_shortcut(tab, modifier, key)
+  }
+
+  right_click_water(tab)
+  wait(1s)
+  expect tab.is_visible("My turn") and score(tab)[1] != "0:00.0"
+  tab.press("w")
+  expect not tab.is_visible("My turn")
 }
 
 // Everything that can start a dash.

@@ -1,6 +1,6 @@
 // Checks what the page keeps between visits.
-import test_tabs { css }
-import ../helpers/tabs { open_game, open_with_records }
+import test_tabs { css, wait }
+import ../helpers/tabs { open_game, open_with_records, score }
 
 with test_tabs
 
@@ -10,6 +10,15 @@ test "someone who comes back skips the lesson, and picks up at the first pond th
   tab.click("Pick a pond")
   expect tab.texts(css(".best"))
     == ["Best 1:05.3", "Still asleep", "Best 2:00.0", "Still asleep", "Still asleep"]
+}
+
+test "with every pond won, the page opens on the Soap Dish, with no lesson" {
+  tab = open_with_records(
+    `{"best_tenths": {"soap_dish": 1, "jelly_bean": 2, "peanut": 3, "clover": 4, "lazy_susan": 5}}`
+  )
+  wait(2s)
+  expect tab.is_visible("The Soap Dish") and not tab.is_visible("My turn")
+  expect score(tab) == ["0 / 24", "0:00.0"]
 }
 
 test "records that can't be read count as none" {

@@ -1,7 +1,10 @@
 // Checks that the keys, the mouse and a finger move the lizard.
 import test_tabs { css, wait }
 import ../helpers/pixels { shows_lizard_at }
-import ../helpers/tabs { advice, canvas, large_screen, open_game, open_page, point_at, score }
+import ../helpers/tabs {
+  advice, canvas, hold_shortcut, keep_holding, large_screen, open_game, open_page, point_at,
+  right_click_water, score,
+}
 import ../rules/plane { point }
 
 with test_tabs
@@ -67,4 +70,27 @@ test "a stray key doesn't stop the lizard from circling a pointer that's held st
   tab.press("space")
   wait(4050ms)
   expect score(tab)[1] == "0:06.0"
+}
+
+test "neither a browser's shortcut nor a right click starts a dash" {
+  tab = open_game()
+  for (modifier, key) in [("ctrl", "space"), ("alt", "w"), ("meta", "up")] {
+    hold_shortcut(tab, modifier, key)
+  }
+
+  right_click_water(tab)
+  expect score(tab)[1] == "0:00.0"
+}
+
+// The page never hears such a key go down, and only hears it repeat.
+test "a key that went down in the menu dashes only if it has been pressed since the lesson" {
+  (was_pressed, time) = each((true, "0:00.3"), (false, "0:00.0"))
+  tab = open_game()
+  if was_pressed { tab.press("w") }
+  tab.click("Pick a pond")
+  tab.key_down("w")
+  tab.click("Back to the game")
+  keep_holding(tab, "w", 400ms)
+  wait(50ms)
+  expect score(tab)[1] == time
 }
