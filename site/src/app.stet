@@ -1,12 +1,12 @@
 // Frogs on the Caiman. The rules are in rules/, and the painting is in picture/.
 import icons { Icon }
 import widgets/tooltips
+import ./events
 import ./pond_menu { PondMenu }
 import ./rules/lizard { low_breath }
 import ./session
 import ./setup { UsualSetup, Setup }
 import ./sound
-import ./space_bar
 import ./stage { Stage }
 import ./words { advice_for, clock_text, remark_for }
 
@@ -21,15 +21,9 @@ view Page() {
   <main
     class="dark"
     on.pointerup={sound.allow()}
-    on.keydown={
-      space_bar.go_down(event)
-      session.hold_key(event)
-    }
-    on.keyup={
-      space_bar.go_up(event)
-      session.release_key(event)
-    }
-    on.focusin={space_bar.leave_button()}
+    on.keydown={events.key_down(event)}
+    on.keyup={events.key_up(event)}
+    on.focusin={events.move_focus()}
   >
     <Stage/>
     <header>

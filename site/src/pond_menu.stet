@@ -1,20 +1,19 @@
 // The dialog in which a pond is chosen.
 import widgets/dialog
+import ./events
 import ./picture/pad_art { leaf }
 import ./picture/tiles { outline }
 import ./rules/levels { Level }
 import ./rules/pond { pad_radius }
 import ./rules/records { Records }
-import ./space_bar
 import ./words { clock_text }
 
 pub view PondMenu(records: Records, current: Level, on.choose: Level, on.close) {
-  // A keydown never leaves a dialog, so the page's own handler doesn't hear it.
   <dialog.Dialog
     class="ponds"
     aria-label="Ponds"
     on.close={on.close()}
-    on.keydown={space_bar.go_down(event)}
+    on.keydown={events.key_down_in_menu(event)}
   >
     <h2>"Pick a pond"</h2>
     <div class="choices">

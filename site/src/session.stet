@@ -1,9 +1,8 @@
 // The game that's being played, and the hands that are playing it.
 import storage
 import ./happenings { happenings_between }
-import ./input { Input, is_game_key }
+import ./input { Input }
 import ./lesson { Lesson }
-import ./picture/camera { Camera }
 import ./picture/lizard_art { Tail }
 import ./picture/scene { Scene }
 import ./picture/spray { Spray }
@@ -11,11 +10,10 @@ import ./rules/game { Game, longest_step }
 import ./rules/levels { Level }
 import ./rules/lizard { Controls, asks_for_dash }
 import ./rules/pilot { lesson_route }
-import ./rules/plane { Point, point }
+import ./rules/plane { Point }
 import ./rules/records { Records }
 import ./setup { Setup }
 import ./sound
-import ./space_bar
 
 live saved = storage.slot("records", Records {})
 pub live records = @saved.value
@@ -125,40 +123,20 @@ pub fn scene(time: F64) -> Scene {
   }
 }
 
-fn place_of(event: PointerEvent) -> Point {
-  Camera { size: point(event.width, event.height) }.to_pond(point(event.x, event.y))
-}
-
-pub fn press(event: PointerEvent) {
-  if event.button != 0 { return }
-  if not event.touch { sound.allow() }
+// A press on the pond or a game key ends the lesson, and so isn't fresh.
+pub fn press(pointer: Int, target: Point) {
   is_fresh = @lesson is none
   end_lesson()
-  @input.press(event.id, place_of(event), is_fresh: is_fresh)
+  @input.press(pointer, target, is_fresh: is_fresh)
 }
 
-pub fn move(event: PointerEvent) { @input.move(event.id, place_of(event)) }
-pub fn lift(event: PointerEvent) { @input.lift(event.id) }
-
-pub fn hold_key(event: KeyEvent) {
-  if event.ctrl or event.meta or event.alt or not is_game_key(event.code) { return }
-  if event.code == "Space" and space_bar.is_on_button { return }
-
-  // After a win, the game takes no new press.
-  if @game.is_won() and not event.repeat { return }
-  event.prevent_default()
-  sound.allow()
-  is_fresh = @lesson is none and not event.repeat
+pub fn hold_key(code: Str, is_repeat: Bool) {
+  is_fresh = @lesson is none and not is_repeat
   end_lesson()
-  @input.hold_key(event.code, is_fresh: is_fresh)
+  @input.hold_key(code, is_fresh: is_fresh)
 }
 
-pub fn release_key(event: KeyEvent) { @input.release_key(event.code) }
-
-// A key or a button that's let go in another window is never reported.
-task let_go_on_leaving {
-  loop {
-    await Window.wait_for(["blur"])
-    @input.let_go()
-  }
-}
+pub fn move(pointer: Int, target: Point) { @input.move(pointer, target) }
+pub fn lift(pointer: Int) { @input.lift(pointer) }
+pub fn release_key(code: Str) { @input.release_key(code) }
+pub fn let_go() { @input.let_go() }

@@ -1,5 +1,6 @@
 // The canvas, and the loop that runs the game on it.
 import browser
+import ./events
 import ./picture/camera { Camera }
 import ./picture/finale { settled_camera }
 import ./picture/scene { Backdrop, Sheets, paint_scene }
@@ -16,10 +17,10 @@ pub view Stage() {
     aria-label="The pond"
     tabindex="-1"
     on.mount={await animate(element)}
-    on.pointerdown={session.press(event)}
-    on.pointermove={session.move(event)}
-    on.pointerup={session.lift(event)}
-    on.pointercancel={session.lift(event)}
+    on.pointerdown={events.pointer_down(event)}
+    on.pointermove={events.pointer_move(event)}
+    on.pointerup={events.pointer_up(event)}
+    on.pointercancel={events.pointer_up(event)}
     on.contextmenu={event.prevent_default()}
   ></canvas>
 }
