@@ -14,28 +14,33 @@ table command_for(code: Str) -> Command? {
 
 pub fn is_game_key(code: Str) -> Bool { command_for(code) is not none }
 
+// Something that can be pressed. Every finger and the mouse count as one pointer.
+type Source = pointer | key(code: Text)
+
 // `pressed` is the id of the pointer that's down. Any other finger is ignored until it lifts.
-// A press is fresh if it was made after the lesson had ended, and only then can it start a dash.
+//
+// A press is fresh if it's made after the lesson has ended. From then until the next lesson, its
+// source is `unlocked`, which means that holding it can start a dash. Letting go doesn't lock it
+// again, since a key may next go down unheard, as in the menu, and come back only as a repeat.
 pub type Input {
   target: Point? = none,
   pressed: Int? = none,
   keys: Set<Text> = Set(),
-  is_pointer_fresh: Bool = false,
-  fresh_keys: Set<Text> = Set(),
+  unlocked: Set<Source> = Set(),
 }
   // A pointer that's down has the steering. Failing that, any keys that are held have it.
   claim if @pressed is not none { @target is not none } else { @keys.is_empty() or @target is none }
 
 pub fn Input.new() -> Input { Input {} }
 
-// A key that's really still down will repeat, and is then no more or less fresh than it was.
-pub fn Input.let_go(edit self) { self = Input { fresh_keys: @fresh_keys } }
+// A key that's really still down will repeat, and is then held again.
+pub fn Input.let_go(edit self) { self = Input { unlocked: @unlocked } }
 
 pub fn Input.press(edit self, pointer: Int, target: Point, is_fresh: Bool = true) {
   if @pressed is none { @pressed = pointer }
   if @pressed != pointer { return }
   @target = target
-  @is_pointer_fresh = is_fresh
+  if is_fresh { @unlocked.add(:pointer) }
 }
 
 pub fn Input.move(edit self, pointer: Int, target: Point) {
@@ -51,7 +56,7 @@ pub fn Input.lift(edit self, pointer: Int) {
 
 pub fn Input.hold_key(edit self, code: Str, is_fresh: Bool = true) {
   @keys.add(code)
-  if is_fresh { @fresh_keys.add(code) }
+  if is_fresh { @unlocked.add(:key(code)) }
   if @pressed is none { @target = none }
 }
 
@@ -73,15 +78,16 @@ pub fn Input.controls(self) -> Controls {
   }
 }
 
-// Any press keeps a dash going, but it takes a fresh one to start it.
+// Any press keeps a dash going, but only an unlocked source starts one.
 pub fn Input.controls_for(self, lizard: Lizard) -> Controls {
   claim identical(result.steering, @controls().steering)
-  claim if lizard.gait is not :sprinting and not @is_pointer_fresh and @fresh_keys.is_empty() {
-    not result.is_sprinting
+  claim if lizard.gait is not :sprinting and result.is_sprinting {
+    (@pressed is not none and @unlocked.has(:pointer))
+      or any code in @keys { @unlocked.has(:key(code)) }
   }
 
   if lizard.gait is :sprinting { return @controls() }
-  is_sprinting = (@pressed is not none and @is_pointer_fresh)
-    or @keys.any(code => command_for(code) == :sprint and @fresh_keys.has(code))
+  is_sprinting = (@pressed is not none and @unlocked.has(:pointer))
+    or @keys.any(code => command_for(code) == :sprint and @unlocked.has(:key(code)))
   Controls { ..@controls(), is_sprinting }
 }
