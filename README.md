@@ -95,7 +95,7 @@ Where the proofs stop:
 
 - site/src/rules/ is the game, with its claims, and knows nothing of the page. Start at game.stet.
 - site/src/picture/ paints it.
-- site/src/session.stet has the state, and app.stet, stage.stet and pond_menu.stet have the views.
+- site/src/play.stet and session.stet have the state, and app.stet, stage.stet and pond_menu.stet have the views.
 - site/src/events.stet reads keys and pointers, and decides who gets each key.
 - test/ has scripts for what a page test can't see. test/chromium.py drives the built site for them.
 - site/src/setup.stet lets a page test open a pond that's about to be won, or has loaded pads.

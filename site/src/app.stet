@@ -2,6 +2,7 @@
 import icons { Icon }
 import widgets/tooltips
 import ./events
+import ./play
 import ./pond_menu { PondMenu }
 import ./rules/lizard { low_breath }
 import ./session
@@ -16,7 +17,7 @@ with Setup = UsualSetup {}
 const seconds_before_victory = 2.2
 
 view Page() {
-  live shows_victory = session.since_win > seconds_before_victory
+  live shows_victory = play.since_win > seconds_before_victory
 
   <main
     class="dark"
@@ -27,18 +28,18 @@ view Page() {
   >
     <Stage/>
     <header>
-      <h1>"Frogs on the Caiman" <small>{session.game.level.title}</small></h1>
+      <h1>"Frogs on the Caiman" <small>{play.game.level.title}</small></h1>
       <Score/>
       <Tools/>
     </header>
     <p class="advice" role="status" hidden={@shows_victory}>
-      {session.lesson?.caption() else advice_for(session.game, session.holds_stale_press)}
+      {session.lesson?.caption() else advice_for(play.game, session.holds_stale_press)}
     </p>
     if session.lesson is not none { <Welcome/> }
     if @shows_victory { <Victory/> }
     if session.is_choosing_pond {
       <PondMenu
-        records={session.records}
+        records={play.records}
         current={session.own_level}
         on.choose={session.start(value)}
         on.close={session.set_choosing_pond(false)}
@@ -60,13 +61,13 @@ view Welcome() {
 }
 
 view Victory() {
-  live level = session.game.level
-  live tenths = session.game.tenths()
+  live level = play.game.level
+  live tenths = play.game.tenths()
 
   <section class="placard victory" aria-label="Victory">
     <h2>{remark_for(@level.face)}</h2>
-    <p>"All {session.game.crowd.froglets.size} aboard in {clock_text(@tenths)}."</p>
-    if session.records.best(@level) is some(best) {
+    <p>"All {play.game.crowd.froglets.size} aboard in {clock_text(@tenths)}."</p>
+    if play.records.best(@level) is some(best) {
       <small>
         if best < @tenths { "Your best is {clock_text(best)}." } else { "That’s your best!" }
       </small>
@@ -86,19 +87,17 @@ view Victory() {
 }
 
 view Score() {
-  live breath = (session.game.lizard.breath * 100.0).ceil().to_int_clamped(0, 100)
+  live breath = (play.game.lizard.breath * 100.0).ceil().to_int_clamped(0, 100)
 
   <dl class="score">
     <div>
       <dt>"Aboard"</dt>
-      <dd id="aboard">
-        "{session.game.crowd.count_aboard()} / {session.game.crowd.froglets.size}"
-      </dd>
+      <dd id="aboard">"{play.game.crowd.count_aboard()} / {play.game.crowd.froglets.size}"</dd>
     </div>
-    <div><dt>"Time"</dt><dd id="time">{clock_text(session.game.tenths())}</dd></div>
+    <div><dt>"Time"</dt><dd id="time">{clock_text(play.game.tenths())}</dd></div>
     <div>
       <dt>"Breath"</dt>
-      <dd class.low={session.game.lizard.breath < low_breath}>
+      <dd class.low={play.game.lizard.breath < low_breath}>
         <progress aria-label="Breath" max="100" value="{@breath}"></progress>
       </dd>
     </div>

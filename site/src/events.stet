@@ -7,6 +7,7 @@
 import browser
 import ./input { is_game_key }
 import ./picture/camera { Camera }
+import ./play
 import ./rules/plane { Point, point }
 import ./session
 import ./sound
@@ -55,7 +56,7 @@ fn is_for_game(event: KeyEvent) -> Bool {
 
   // After a win, a new press is left to the victory card. A key may still be held from the last
   // dash, though, so the game goes on taking repeats, to keep the browser from acting on them.
-  not session.game.is_won() or event.repeat
+  not play.game.is_won() or event.repeat
 }
 
 pub fn pointer_down(event: PointerEvent) {

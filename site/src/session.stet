@@ -1,38 +1,27 @@
-// The game that's being played, and the hands that are playing it.
-import storage
-import ./happenings { happenings_between }
+// Whose turn it is: the player's, the lesson's, or nobody's while the menu is open.
 import ./input { Input }
 import ./lesson { Lesson }
-import ./picture/lizard_art { Tail }
-import ./picture/scene { Scene }
-import ./picture/spray { Spray }
-import ./rules/game { Game, longest_step }
+import ./play
+import ./rules/game { Game }
 import ./rules/levels { Level }
 import ./rules/lizard { Controls, asks_for_dash }
-import ./rules/pilot { lesson_route }
 import ./rules/plane { Point }
-import ./rules/records { Records }
 import ./setup { Setup }
-import ./sound
 
-live saved = storage.slot("records", Records {})
-pub live records = @saved.value
-
-pub var game = Game(@records.first_unwon())
 pub var is_choosing_pond = false
-pub var since_win = 0.0
-var tail = Tail(@game.lizard)
-var spray = Spray()
 var input = Input()
 
 // Whether a press is held that would start a dash, if it weren't left over from the lesson.
-pub live holds_stale_press = asks_for_dash(@input.controls(), @game.crowd.pond)
-  and not @input.controls_for(@game.lizard).is_sprinting
+pub live holds_stale_press = asks_for_dash(@input.controls(), play.game.crowd.pond)
+  and not @input.controls_for(play.game.lizard).is_sprinting
 
 // While the lesson plays, the player's own game waits.
-pub var lesson: Lesson? = if @records.best_tenths.is_empty() { Lesson {} } else { none }
+pub var lesson: Lesson? = if play.records.best_tenths.is_empty() { Lesson {} } else { none }
 var waiting_game = Game(:soap_dish)
-pub live own_level = if @lesson is none { @game.level } else { @waiting_game.level }
+pub live own_level = if @lesson is none { play.game.level } else { @waiting_game.level }
+
+// The lesson shows where it's pointing.
+pub live lesson_pointer = @lesson.map(playing => playing.pilot.pointer())
 
 pub fn start(level: Level) {
   @is_choosing_pond = false
@@ -49,7 +38,7 @@ pub fn set_choosing_pond(is_choosing: Bool) {
 }
 
 pub fn begin_lesson() {
-  if @lesson is none { @waiting_game = @game }
+  if @lesson is none { @waiting_game = play.game }
   @lesson = Lesson {}
   @input = Input()
   show(Game(:soap_dish))
@@ -63,64 +52,25 @@ pub fn end_lesson() {
 }
 
 fn show(take next: Game) {
-  @tail = Tail(next.lizard)
   @input.let_go()
-  @spray = Spray()
-  @since_win = 0
-  @game = next
+  play.show(next)
 }
 
 pub fn advance(seconds: F64) {
   if @is_choosing_pond { return }
-  before = @game
-  steps = (seconds / longest_step).ceil()
-  for _ in 0..steps.to_int_clamped() { step(seconds / steps) }
-  @spray.step(seconds)
-  for happening in happenings_between(before, @game) {
-    @spray.add(happening)
-    sound.play(happening)
-  }
-
-  if @game.is_won() and not before.is_won() { celebrate(@game.level, @game.tenths()) }
+  play.advance(seconds, steer)
   if @lesson is some(lesson) and lesson.is_over() { begin_lesson() }
 }
 
-fn celebrate(level: Level, tenths: Size) {
-  @saved.change(it => it.add(level, tenths))
-  sound.play_fanfare()
-}
-
-fn step(seconds: F64) {
-  controls = steer(seconds)
-  @game.step(controls, seconds)
-  @tail.follow(@game.lizard)
-  if @game.is_won() { @since_win += seconds }
-}
-
 fn steer(seconds: F64) -> Controls {
-  if edit @lesson is some(lesson) { return lesson.steer(@game, seconds) }
+  if edit @lesson is some(lesson) { return lesson.steer(play.game, seconds) }
 
   // Once the prank is done, the lizard makes its own getaway.
-  if @game.is_won() {
-    return Controls { is_sprinting: @game.lizard.gait is :sprinting }
+  if play.game.is_won() {
+    return Controls { is_sprinting: play.game.lizard.gait is :sprinting }
   }
 
-  @input.controls_for(@game.lizard)
-}
-
-pub fn scene(time: F64) -> Scene {
-  // The lesson's route stays on the first pond for about one dash, so that it can be copied.
-  shows_route =
-    @game.level == :soap_dish and @game.seconds < 12.0 and @game.crowd.count_aboard() == 0
-  Scene {
-    game: @game,
-    tail: @tail,
-    spray: @spray,
-    route: if shows_route { lesson_route } else { [] },
-    pointer: @lesson.map(playing => playing.pilot.pointer()),
-    since_win: @since_win,
-    time,
-  }
+  @input.controls_for(play.game.lizard)
 }
 
 // A press on the pond or a game key ends the lesson, and so isn't fresh.

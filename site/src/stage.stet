@@ -4,6 +4,7 @@ import ./events
 import ./picture/camera { Camera }
 import ./picture/finale { settled_camera }
 import ./picture/scene { Backdrop, Sheets, paint_scene }
+import ./play
 import ./rules/plane { Point, point }
 import ./session
 
@@ -31,7 +32,7 @@ fn animate(canvas: HTMLCanvasElement) {
     surface.on_contextrestored(_ => @is_backdrop_wiped = true)
   }
 
-  var backdrop = Backdrop(sheets, session.game.level, overview_of(canvas), density())
+  var backdrop = Backdrop(sheets, play.game.level, overview_of(canvas), density())
   var last_frame = await Window.next_frame()
   loop {
     now = await Window.next_frame()
@@ -40,18 +41,18 @@ fn animate(canvas: HTMLCanvasElement) {
     session.advance(min(now - last_frame, 100.0) / 1000.0)
     last_frame = now
     overview = overview_of(canvas)
-    if @is_backdrop_wiped or not backdrop.suits(session.game.level, overview, density()) {
+    if @is_backdrop_wiped or not backdrop.suits(play.game.level, overview, density()) {
       @is_backdrop_wiped = false
-      backdrop = Backdrop(sheets, session.game.level, overview, density())
+      backdrop = Backdrop(sheets, play.game.level, overview, density())
     }
 
-    paint_scene(canvas, backdrop, session.scene(now / 1000.0))
+    paint_scene(canvas, backdrop, play.scene(session.lesson_pointer, now / 1000.0))
   }
 }
 
 // The backdrop has to reach as far as the camera is going to see.
 fn overview_of(canvas: HTMLCanvasElement) -> Camera {
-  settled_camera(size_of(canvas), session.game).overview()
+  settled_camera(size_of(canvas), play.game).overview()
 }
 
 fn size_of(canvas: HTMLCanvasElement) -> Point {
