@@ -36,6 +36,6 @@ test "each of a sinking's slaps has a footslap's spray and sound, once, where it
     heard.append(happenings_between(before, game))
   }
 
-  slaps = game.rings.filter(ring => ring.footfall.slapping_side is not none)
+  slaps = game.rings.filter(ring => ring.footfall.is_slap())
   expect slaps.size == 3 and heard == slaps.map(ring => Happening.slap(ring.footfall.place))
 }

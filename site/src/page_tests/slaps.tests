@@ -28,7 +28,7 @@ fn wait_frames(edit game: Game, frames: Int) {
 }
 
 fn slaps_in(game: Game) -> List<Ring> {
-  game.rings.filter(ring => ring.footfall.slapping_side is not none)
+  game.rings.filter(ring => ring.footfall.is_slap())
 }
 
 // Only what's above the water is this green.

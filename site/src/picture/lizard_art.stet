@@ -54,7 +54,7 @@ pub fn kicks_in(game: Game) -> List<Kick> {
   wait = game.lizard.seconds_to_slap() else return kicks
   var later = copy game.lizard
   slap = later.step(game.crowd.pond, Controls {}, wait) else return kicks
-  if wait < kick_seconds and game.can_slap_at(slap.place, game.is_won()) {
+  if wait < kick_seconds and game.would_splash(slap) {
     kicks.push(Kick { side: later.side(), place: slap.place, lift: wait / kick_seconds })
   }
 

@@ -53,9 +53,11 @@ fn Game.is_open_water(self, place: Point) -> Bool {
     and not @caiman.has_body_at(place)
 }
 
-// A dunking only costs a paddle, so the lizard holds back a slap that would wake the caiman.
-pub fn Game.can_slap_at(self, place: Point, is_over: Bool) -> Bool {
-  @is_open_water(place) and (is_over or not @caiman.would_wake_at(place))
+// A dunking only costs a paddle, so the lizard holds back a slap that would wake the caiman. After
+// a win, nothing would.
+pub fn Game.would_splash(self, footfall: Footfall) -> Bool {
+  is_held_back = footfall.is_slap() and @caiman.would_wake_at(footfall.place) and not @is_won()
+  @is_open_water(footfall.place) and not is_held_back
 }
 
 pub fn Game.step(edit self, controls: Controls, seconds: F64) {
@@ -162,21 +164,18 @@ pub fn Game.step(edit self, controls: Controls, seconds: F64) {
   // Nothing can spoil a win, or change its time.
   claim if old @is_won() { @is_won() and identical(@seconds, old @seconds) }
 
-  is_over = @is_won()
-  if not is_over and @lizard.gait is not :ashore { @seconds += seconds }
+  if @lizard.gait is not :ashore and not @is_won() { @seconds += seconds }
   @caiman.step(seconds)
   @rings = spread(@rings, seconds)
   @stamps = aged(@stamps, seconds)
   var stamped_pad: Int? = none
   if @lizard.step(@crowd.pond, controls, seconds) is some(footfall) {
-    if @lizard.is_dunked() {
-      if @can_slap_at(footfall.place, is_over) { @rings.push(Ring { footfall }) }
-    } else if @crowd.pond.pad_at(footfall.place) is some(pad) {
+    if @would_splash(footfall) {
+      @rings.push(Ring { footfall })
+      if not @is_won() { _ = @caiman.hear(footfall.place) }
+    } else if not footfall.is_slap() and @crowd.pond.pad_at(footfall.place) is some(pad) {
       stamped_pad = pad
       @stamps.push(Stamp { pad, footfall })
-    } else if @is_open_water(footfall.place) {
-      @rings.push(Ring { footfall })
-      if not is_over { _ = @caiman.hear(footfall.place) }
     }
   }
 
@@ -185,7 +184,8 @@ pub fn Game.step(edit self, controls: Controls, seconds: F64) {
 
 spec fn Game.has_splashed_since(self, before: Game) -> Bool {
   is_by_sleeper = @caiman.is_asleep() and distance(@lizard.foot(), @caiman.snout()) < earshot
-  has_slapped = @lizard.has_slapped_since(before.lizard) and (before.is_won() or not is_by_sleeper)
+  were_all_aboard = every froglet in before.crowd.froglets { froglet.is_aboard() }
+  has_slapped = @lizard.has_slapped_since(before.lizard) and (were_all_aboard or not is_by_sleeper)
   (@lizard.has_strode_since(before.lizard) or has_slapped) and @is_open_water(@lizard.foot())
 }
 

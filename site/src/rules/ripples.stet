@@ -27,6 +27,9 @@ pub table Side | sign: F64 {
 // was, if the lizard had sunk.
 pub data Footfall { place: Point, heading: Point, slapping_side: Side? = none }
 
+// A slap is one of a sinking's three footfalls. Any other is a stride.
+pub fn Footfall.is_slap(self) -> Bool { @slapping_side is not none }
+
 pub data Ring { footfall: Footfall, age: F64 = 0.0 }
 
 pub fn Ring.radius(self) -> F64 { first_radius + spreading_speed * @age }

@@ -165,7 +165,7 @@ test "by the bank, one slap splashes, one falls on land, and a new dash doesn't 
   for _ in 0..10 { game.step(straight_on, frame) }
   expect game.lizard.gait is :sprinting and game.rings.size == 1
   for _ in 0..5 { game.step(straight_on, frame) }
-  expect game.rings.size == 2 and game.rings[1].footfall.slapping_side is none
+  expect game.rings.size == 2 and not game.rings[1].footfall.is_slap()
 }
 
 test "slaps under a pad make no ring and no stamp, and aren't made up later" {
