@@ -27,9 +27,7 @@ fn wait_frames(edit game: Game, frames: Int) {
   pass_frames(edit game, Controls {}, frames)
 }
 
-fn slaps_in(game: Game) -> List<Ring> {
-  game.rings.filter(ring => ring.footfall.is_slap())
-}
+fn slaps_in(game: Game) -> List<Ring> { game.rings.filter(ring => ring.footfall.is_slap()) }
 
 // Only what's above the water is this green.
 fn shows_foot_at(tab: BrowserTab, place: Point) -> Bool {
