@@ -1,9 +1,10 @@
-// What's worth a splash or a sound. It's read from the game, and never changes it.
+// What's worth some spray or a sound. It's read from the game, and never changes it.
 import ./rules/game { Game }
 import ./rules/plane { Point }
 
+// A splash is any foot's that starts a ring, whether it's a stride or a slap.
 pub type Happening =
-  | slap(Point)
+  | splash(Point)
   | pop(Point)
   | plop(Point)
   | settle
@@ -17,7 +18,7 @@ pub fn happenings_between(before: Game, after: Game) -> List<Happening> {
   var happenings = List<Happening>()
   for ring in after.rings {
     is_new = not before.rings.any(earlier => earlier.footfall == ring.footfall)
-    if is_new { happenings.push(:slap(ring.footfall.place)) }
+    if is_new { happenings.push(:splash(ring.footfall.place)) }
   }
 
   for stamp in after.stamps {
@@ -36,7 +37,7 @@ pub fn happenings_between(before: Game, after: Game) -> List<Happening> {
     }
   }
 
-  if before.lizard.gait is :sprinting and after.lizard.gait is :paddling(_) {
+  if before.lizard.gait is :sprinting and after.lizard.is_dunked() {
     happenings.push(:dunk(after.lizard.place))
   }
 

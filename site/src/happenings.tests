@@ -27,7 +27,7 @@ test "a stamp is heard once, loaded or not, and makes no splash" {
   expect happenings_between(after, after) == []
 }
 
-test "each of a sinking's slaps has a footslap's spray and sound, once, where its ring starts" {
+test "each of a sinking's slaps has a stride's spray and sound, once, where its ring starts" {
   steps_a_frame = each(1, 3, 5)
   var game = after_letting_go(), heard = List<Happening>()
   while game.lizard.is_dunked() {
@@ -37,5 +37,5 @@ test "each of a sinking's slaps has a footslap's spray and sound, once, where it
   }
 
   slaps = game.rings.filter(ring => ring.footfall.is_slap())
-  expect slaps.size == 3 and heard == slaps.map(ring => Happening.slap(ring.footfall.place))
+  expect slaps.size == 3 and heard == slaps.map(ring => Happening.splash(ring.footfall.place))
 }

@@ -25,7 +25,7 @@ pub action allow() {
 pub fn play(happening: Happening) {
   wobble = 1.0 + F64(Random.below(30)) / 100.0
   match happening {
-    :slap(_) => glide(210.0 * wobble, 520.0 * wobble, 0.07, 0.1)
+    :splash(_) => glide(210.0 * wobble, 520.0 * wobble, 0.07, 0.1)
     :pop(_) => glide(380.0 * wobble, 1300.0 * wobble, 0.22, 0.05)
     :plop(_) => glide(620.0 * wobble, 240, 0.09, 0.03)
     :settle => glide(300.0 * wobble, 400.0 * wobble, 0.12, 0.08, wave: :triangle)

@@ -63,12 +63,12 @@ pub fn kicks_in(game: Game) -> List<Kick> {
 
 // A raised foot is flung out to the side, and is larger for being nearer.
 pub fn paint_kick(brush: Brush, lizard: Lizard, kick: Kick) {
-  (side, height) = (kick.side.sign, (kick.lift * pi * 0.8).sin())
+  height = (kick.lift * pi * 0.8).sin()
   landing = (kick.place - lizard.place).rotate(direction(-lizard.heading))
-  foot = landing.mix(point(-10, 34.0 * side), height)
+  foot = landing.mix(point(-10, 34.0 * kick.side.sign), height)
   brush.at(lizard.place, lizard.heading, () => {
     for (color, extra) in outlined {
-      paint_leg(brush, side, foot, color, extra, size: 1.5 + 0.4 * height)
+      paint_leg(brush, kick.side, foot, color, extra, size: 1.5 + 0.4 * height)
     }
   })
 }
@@ -78,11 +78,11 @@ pub fn paint_lizard(brush: Brush, lizard: Lizard, tail: Tail, kicks: [Kick], tim
   brush.at(shadow, lizard.heading, () => brush.oval(4, 0, 34, 10, shade))
 
   // After a dunking, only its head is above the water.
-  brush.pen.global_alpha = if lizard.gait is :paddling(_) { 0.3 } else { 1.0 }
+  brush.pen.global_alpha = if lizard.is_dunked() { 0.3 } else { 1.0 }
   paint_tail(brush, tail)
   brush.at(lizard.place, lizard.heading, () => {
-    for side in [-1.0, 1.0] {
-      is_kicking = kicks.any(kick => kick.side.sign == side)
+    for side in Side.all {
+      is_kicking = kicks.any(kick => kick.side == side)
       paint_limbs(brush, side, foot_of(lizard, side, time), has_leg: not is_kicking)
     }
 
@@ -106,40 +106,40 @@ fn paint_tail(brush: Brush, tail: Tail) {
 }
 
 // A planted foot stays where its ring began, while the other one windmills round to the front.
-fn foot_of(lizard: Lizard, side: F64, time: F64) -> Point {
+fn foot_of(lizard: Lizard, side: Side, time: F64) -> Point {
   if lizard.gait is not :sprinting {
-    shuffle = if lizard.speed > 0.0 { 9.0 * side * (time * 20.0).sin() } else { 0.0 }
-    return point(shuffle - 16.0, 22.0 * side)
+    shuffle = if lizard.speed > 0.0 { 9.0 * side.sign * (time * 20.0).sin() } else { 0.0 }
+    return point(shuffle - 16.0, 22.0 * side.sign)
   }
 
-  is_planted = (side < 0.0) == lizard.is_on_left_foot
+  is_planted = side == lizard.stride_side
   if is_planted {
-    return point(-stride_length * lizard.stride, straddle * side)
+    return point(-stride_length * lizard.stride, straddle * side.sign)
   }
 
   point(
     stride_length * (lizard.stride - 1.0),
-    (straddle + 26.0 * (pi * lizard.stride).sin()) * side,
+    (straddle + 26.0 * (pi * lizard.stride).sin()) * side.sign,
   )
 }
 
 // A limb is painted twice, and the first coat is wider, for its outline.
 const outlined = [(ink, 3.4), (scales, 0.0)]
 
-fn paint_limbs(brush: Brush, side: F64, foot: Point, has_leg: Bool) {
-  hand = point(12.0 - foot.x * 0.3, 17.0 * side)
+fn paint_limbs(brush: Brush, side: Side, foot: Point, has_leg: Bool) {
+  hand = point(12.0 - foot.x * 0.3, 17.0 * side.sign)
   for (color, extra) in outlined {
     if has_leg { paint_leg(brush, side, foot, color, extra) }
-    brush.line([point(11, 5.0 * side), point(7, 13.0 * side), hand], color, 3.0 + extra)
+    brush.line([point(11, 5.0 * side.sign), point(7, 13.0 * side.sign), hand], color, 3.0 + extra)
   }
 }
 
-fn paint_leg(brush: Brush, side: F64, foot: Point, color: Str, extra: F64, size: F64 = 1.0) {
-  hip = point(-11, 5.0 * side)
-  knee = hip.mix(foot, 0.5) + point(8, 7.0 * side)
+fn paint_leg(brush: Brush, side: Side, foot: Point, color: Str, extra: F64, size: F64 = 1.0) {
+  hip = point(-11, 5.0 * side.sign)
+  knee = hip.mix(foot, 0.5) + point(8, 7.0 * side.sign)
   brush.line([hip, knee, foot], color, 5.0 + extra)
   for toe in [0.2, 1.0, 1.8] {
-    brush.line([foot, foot + direction(toe * side) * (9.0 * size)], color, 2.0 * size + extra)
+    brush.line([foot, foot + direction(toe * side.sign) * (9.0 * size)], color, 2.0 * size + extra)
   }
 }
 

@@ -3,13 +3,13 @@ import ../helpers/ponds { water_grid }
 import ../rules/levels { Level }
 import ../rules/plane { distance }
 
-test "as a foot lands, it's drawn where the rules put the footfall" (is_on_left_foot: Bool) {
-  lizard = Lizard { place: point(30, 40), heading: 2, gait: :sprinting, is_on_left_foot }
-  drawn = foot_of(lizard, if is_on_left_foot { -1.0 } else { 1.0 }, 0)
+test "as a foot lands, it's drawn where the rules put the footfall" (side: Side) {
+  lizard = Lizard { place: point(30, 40), heading: 2, gait: :sprinting, stride_side: side }
+  drawn = foot_of(lizard, side, 0)
   expect distance(lizard.place + drawn.rotate(direction(2)), lizard.foot()) < 0.001
 }
 
-test "wherever it sinks, each new ring has a foot on it, even at ten frames a second" {
+test "wherever the lizard sinks, each new ring has a foot on it, even at ten frames a second" {
   set_time_limit(2m)
   (level, steps_a_frame) = (each(Level.all), each(1, 5))
   calm = game_with(level, level.froglet_places()[..1])

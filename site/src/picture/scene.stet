@@ -91,8 +91,8 @@ pub fn paint_scene(canvas: HTMLCanvasElement, backdrop: Backdrop, scene: Scene) 
 
 fn paint_animals(brush: Brush, game: Game, tail: Tail, kicks: [Kick], time: F64) {
   // A lizard that has sunk swims under the pads and the caiman, and one that's running goes over.
-  is_sunk = game.lizard.gait is :paddling(_)
-  if is_sunk { paint_lizard(brush, game.lizard, tail, kicks, time) }
+  is_dunked = game.lizard.is_dunked()
+  if is_dunked { paint_lizard(brush, game.lizard, tail, kicks, time) }
   paint_pads(brush, game, time)
   paint_caiman(brush, game.caiman, time)
   if game.caiman.is_asleep() { paint_eyes(brush, game.caiman, game.lizard.place) }
@@ -100,7 +100,7 @@ fn paint_animals(brush: Brush, game: Game, tail: Tail, kicks: [Kick], time: F64)
 
   // An open eye mustn't be hidden behind a tower.
   if not game.caiman.is_asleep() { paint_eyes(brush, game.caiman, game.lizard.place) }
-  if not is_sunk { paint_lizard(brush, game.lizard, tail, kicks, time) }
+  if not is_dunked { paint_lizard(brush, game.lizard, tail, kicks, time) }
   if game.caiman.is_asleep() and not game.is_won() { paint_snores(brush, game.caiman, time) }
   paint_froglets(brush, game, time, froglet => froglet.is_flying())
 }

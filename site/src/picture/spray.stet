@@ -17,15 +17,15 @@ pub fn Spray.new() -> Spray { Spray {} }
 
 pub fn Spray.add(edit self, happening: Happening) {
   match happening {
-    :slap(place) => @splash(place, 6, 150)
-    :pop(place) => @splash(place, 7, 380)
-    :plop(place) => @splash(place, 6, 190)
-    :dunk(place) => @splash(place, 44, 380)
+    :splash(place) => @scatter(place, 6, 150)
+    :pop(place) => @scatter(place, 7, 380)
+    :plop(place) => @scatter(place, 6, 190)
+    :dunk(place) => @scatter(place, 44, 380)
     :settle | :stamp | :fling | :board(_) | :wake => return
   }
 }
 
-fn Spray.splash(edit self, place: Point, count: Int, leap: F64) {
+fn Spray.scatter(edit self, place: Point, count: Int, leap: F64) {
   for _ in 0..count {
     @seed += 4
     @drops.push(Drop {

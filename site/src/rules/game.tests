@@ -27,7 +27,7 @@ test "every stride on the water makes a ring, and sinking makes just three more"
   expect game.rings.size == 6  // A second's sprint is 255 long, and a stride is 40.
   expect game.seconds.is_near(1, 0.03)
   play(edit game, Controls {}, 5)
-  expect game.lizard.gait is :paddling(_)
+  expect game.lizard.is_dunked()
   play(edit game, Controls {}, 18)
   expect game.rings.size == 3
   play(edit game, Controls {}, 4)
@@ -103,7 +103,7 @@ test "a dunking costs only the paddle" {
   (aboard, seconds) = (game.crowd.count_aboard(), game.seconds)
   play(edit game, sprint_toward(origin), 2)
   play(edit game, Controls {}, 6)
-  expect game.lizard.gait is :paddling(_)
+  expect game.lizard.is_dunked()
   play(edit game, Controls {}, 100)
   expect game.crowd.count_aboard() == aboard and 1.2 < game.seconds - seconds < 2.0
 }

@@ -47,8 +47,8 @@ pub data Lizard {
   gait: Gait = :ashore,
   speed: F64 = 0.0,
   breath: F64 = 1.0,
-  stride: F64 = 0.0,              // This runs from 0 at one footfall to 1 at the next.
-  is_on_left_foot: Bool = false,  // Only a sprint changes this.
+  stride: F64 = 0.0,           // This runs from 0 at one footfall to 1 at the next.
+  stride_side: Side = :right,  // This is the foot that a sprint last put down.
   is_on_first_stride: Bool = false,
   can_set_off: Bool = true,  // Each dash takes a press of its own.
   seconds_sunk: F64 = 0.0,
@@ -70,7 +70,7 @@ pub fn Lizard.is_dunked(self) -> Bool { @gait is :paddling(_) }
 // The side whose foot came down last. Slaps go on alternating from the sprint's last foot.
 pub fn Lizard.side(self) -> Side {
   has_swapped = @is_dunked() and @slaps % 2 == 1
-  if @is_on_left_foot != has_swapped { :left } else { :right }
+  if has_swapped { @stride_side.other() } else { @stride_side }
 }
 
 // The foot that it's standing on, or has last slapped with.
@@ -88,7 +88,7 @@ pub fn Lizard.step(edit self, pond: Pond, controls: Controls, seconds: F64) -> F
   }
 
   claim (result is not none) == (@has_strode_since(old self) or @has_slapped_since(old self))
-  claim @has_strode_since(old self) == (@is_on_left_foot != old @is_on_left_foot)
+  claim @has_strode_since(old self) == (@stride_side != old @stride_side)
 
   // Each sinking starts its own count. A slap comes in the first step that reaches its time.
   claim if @is_dunked() and not old @is_dunked() { @slaps == 0 and @seconds_sunk == 0.0 }
@@ -146,7 +146,7 @@ pub fn Lizard.step(edit self, pond: Pond, controls: Controls, seconds: F64) -> F
 
 // Whether it was sprinting and still is, and has changed feet.
 pub spec fn Lizard.has_strode_since(self, before: Lizard) -> Bool {
-  before.gait is :sprinting and @gait is :sprinting and @is_on_left_foot != before.is_on_left_foot
+  before.gait is :sprinting and @gait is :sprinting and @stride_side != before.stride_side
 }
 
 // Whether it was paddling and still is, and has made one more slap.
@@ -220,7 +220,7 @@ pub fn asks_for_dash(controls: Controls, pond: Pond) -> Bool {
 fn Lizard.put_foot_down(edit self) -> Footfall {
   @stride -= 1.0
   @is_on_first_stride = false
-  @is_on_left_foot = not @is_on_left_foot
+  @stride_side = @stride_side.other()
   Footfall { place: @foot(), heading: direction(@heading) }
 }
 

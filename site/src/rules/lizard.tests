@@ -31,7 +31,7 @@ test "a lizard that slows down sinks, and paddles to the nearest bank with just 
   var lizard = Lizard(oval, pi)
   _ = run(edit lizard, straight_on, 4)
   _ = run(edit lizard, Controls {}, 5)
-  expect lizard.gait is :paddling(_)
+  expect lizard.is_dunked()
   expect run(edit lizard, straight_on, 20).size == 3
   expect lizard.gait is :ashore and distance(lizard.place, point(-516, 0)) < 1.0
 }
@@ -48,7 +48,7 @@ test "a lizard can't circle for ever, and gets its breath back on the bank" {
   _ = run(edit lizard, circling, 139)
   expect lizard.gait is :sprinting
   _ = run(edit lizard, circling, 7)
-  expect lizard.gait is :paddling(_)
+  expect lizard.is_dunked()
   _ = run(edit lizard, circling, 30)
   expect lizard.gait is :ashore and lizard.breath == 1.0
 }
@@ -99,8 +99,8 @@ test "every dash starts with a splash, from anywhere on any bank, however it's s
   by_keys: List<Steering> = [:turn(-1), :turn(0), :turn(1)]
   steerings = by_keys + water_grid(pond, 60).map(target => Steering.toward(target))
   for degrees in 0..360 by 3 {
-    for is_on_left_foot in [false, true] {
-      lizard = Lizard { ..Lizard(pond, F64(degrees) * pi / 180.0), is_on_left_foot }
+    for stride_side in Side.all {
+      lizard = Lizard { ..Lizard(pond, F64(degrees) * pi / 180.0), stride_side }
       expect steerings.filter(steering => not starts_with_splash(lizard, pond, steering, seconds))
         == []
     }
@@ -110,7 +110,7 @@ test "every dash starts with a splash, from anywhere on any bank, however it's s
 test "a foot that's due just as the lizard sinks doesn't come down" {
   var lizard = Lizard { place: origin, heading: 0, gait: :sprinting, speed: 121, stride: 0.99 }
   expect lizard.step(oval, Controls {}, 0.02) is none
-  expect lizard.gait is :paddling(_)
+  expect lizard.is_dunked()
 }
 
 test "from anywhere on any pond, a dunked lizard takes the short way ashore, in under 3 seconds" {

@@ -18,9 +18,14 @@ const head_on_cosine = -0.707
 const shortest_toss = 30.0
 const longest_toss = 300.0
 
+// One of the lizard's feet. `sign` is which way that is along y, when the lizard faces along x.
 pub table Side | sign: F64 {
   left         | -1.0
   right        | 1.0
+}
+
+pub fn Side.other(self) -> Side {
+  if self == :left { :right } else { :left }
 }
 
 // `heading` is a unit arrow, the way that the lizard was facing. `slapping_side` says which foot it

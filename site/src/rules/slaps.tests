@@ -40,7 +40,7 @@ fn paddle_ashore(
 
 fn expect_three_slaps(splashes: [Splash], sunk: Lizard, step: F64) {
   expect splashes.size == 3
-  var was_left = sunk.is_on_left_foot
+  var was_left = sunk.stride_side == :left
   for at, splash in splashes {
     (lizard, due) = (splash.lizard, [0.15, 0.3, 0.45][at])
     expect (splash.seconds - due).abs() < step
