@@ -1,56 +1,18 @@
 // Puts one frame together.
 import browser
 import ../rules/game { Game }
-import ../rules/levels { Level }
 import ../rules/plane { Point }
+import ./backdrop { Backdrop }
 import ./brush { Brush }
 import ./caiman_art { paint_caiman, paint_eyes, paint_snores }
 import ./camera { Camera }
-import ./courtyard { paint_courtyard }
 import ./finale { finale_camera, paint_face }
 import ./froglet_art { paint_froglets }
 import ./guide { paint_breath, paint_pointer, paint_route }
 import ./lizard_art { Kick, Tail, kicks_in, paint_kick, paint_lizard }
 import ./pad_art { paint_pads }
 import ./spray { Spray }
-import ./tiles { paint_tiles }
-import ./water { on_water, paint_earshot, paint_rings, pattern_of }
-
-// The hidden canvases that each backdrop in turn is painted on.
-pub data Sheets { courtyard: HTMLCanvasElement, lit: HTMLCanvasElement }
-
-pub fn Sheets.new() -> Sheets {
-  Sheets { courtyard: document.create_element("canvas"), lit: document.create_element("canvas") }
-}
-
-// The parts that are slow to paint. They're kept until the pond or their camera changes, or the
-// browser wipes them.
-pub data Backdrop {
-  level: Level,
-  camera: Camera,
-  density: F64,
-  courtyard: HTMLCanvasElement,
-  lit_tiles: CanvasPattern,
-}
-
-pub fn Backdrop.new(sheets: Sheets, level: Level, camera: Camera, density: F64) -> Backdrop {
-  courtyard = blanked(sheets.courtyard, camera.size * density)
-  paint_courtyard(Brush(courtyard, camera), level)
-  lit = blanked(sheets.lit, camera.size * density)
-  brush = Brush(lit, camera)
-  paint_tiles(brush, level, is_lit: true)
-  Backdrop { level, camera, density, courtyard, lit_tiles: pattern_of(lit, brush) }
-}
-
-pub fn Backdrop.suits(self, level: Level, camera: Camera, density: F64) -> Bool {
-  @level == level and @camera == camera and @density == density
-}
-
-fn blanked(canvas: HTMLCanvasElement, pixels: Point) -> HTMLCanvasElement {
-  canvas.width = pixels.x.ceil()
-  canvas.height = pixels.y.ceil()
-  canvas
-}
+import ./water { on_water, paint_earshot, paint_rings }
 
 // All that a frame shows. `route` may be empty, and the times are in seconds.
 pub data Scene {
@@ -70,8 +32,8 @@ pub fn paint_scene(canvas: HTMLCanvasElement, backdrop: Backdrop, scene: Scene) 
     canvas.height = backdrop.courtyard.height
   }
 
-  brush = Brush(canvas, finale_camera(backdrop.camera.size, game, scene.since_win))
-  lay_down(brush, backdrop.courtyard, backdrop.camera)
+  brush = Brush(canvas, finale_camera(backdrop.setting.camera.size, game, scene.since_win))
+  lay_down(brush, backdrop.courtyard, backdrop.setting.camera)
   on_water(brush, game.crowd.pond, () => {
     if not game.is_won() { paint_earshot(brush, game.caiman, game.lizard.place) }
     paint_route(brush, scene.route, scene.time)
