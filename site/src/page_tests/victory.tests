@@ -11,7 +11,7 @@ import ../picture/finale { finale_camera }
 import ../picture/froglet_art { rise_of }
 import ../rules/game { Game }
 import ../rules/levels { Level, Opening }
-import ../rules/plane { Point, direction, distance, point }
+import ../rules/plane { Point, distance, point }
 import ../setup { Setup }
 
 with test_tabs
@@ -30,7 +30,7 @@ test "on a sideways phone, the victory leaves his snout clear"
 fn middle_of(game: Game, index: Int, camera: Camera, wave: F64) -> Point {
   froglet = game.crowd.froglets[index]
   :aboard(perch) = froglet.doing else panic("the pond is won")
-  froglet.place + rise_of(perch, game.caiman, camera, wave).rotate(direction(-camera.turn()))
+  froglet.place + rise_of(perch, game.caiman, camera, wave)
 }
 
 // His open eyes and his snout, and each froglet at both ends of its wobble, once the camera

@@ -9,7 +9,7 @@ import ../picture/lizard_art { Tail }
 import ../rules/froglet { flight_seconds }
 import ../rules/game { Game }
 import ../rules/levels { Level }
-import ../rules/plane { direction, point }
+import ../rules/plane { point }
 
 with test_tabs
 
@@ -52,10 +52,8 @@ fn sights_in(game: Game, tail: Tail, camera: Camera) -> List<BoundingBox> {
         height = (520.0 * (1.0 - along) + 17.0 * F64(game.crowd.landing_level(index))) * along
         box_round(camera, froglet.place + camera.up() * height, 40)
       }
-      :aboard(perch) => {
-        rise = rise_of(perch, game.caiman, camera, 0).rotate(direction(-camera.turn()))
-        box_round(camera, froglet.place + rise, 30)
-      }
+      :aboard(perch) =>
+        box_round(camera, froglet.place + rise_of(perch, game.caiman, camera, 0), 30)
     })
   }
 

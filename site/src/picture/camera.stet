@@ -92,6 +92,9 @@ pub fn Camera.on_screen(self, arrow: Point) -> Point {
   arrow.normalize_or_zero().rotate(direction(@turn()))
 }
 
+// Turns an arrow from the screen's directions to the pond's, and keeps its length.
+pub fn Camera.unturned(self, arrow: Point) -> Point { arrow.rotate(direction(-@turn())) }
+
 pub fn Camera.to_pond(self, pixel: Point) -> Point {
-  ((pixel - @size / 2.0) / @scale()).rotate(direction(-@turn())) + @focus
+  @unturned((pixel - @size / 2.0) / @scale()) + @focus
 }

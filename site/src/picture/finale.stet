@@ -3,7 +3,7 @@ import browser
 import ../rules/caiman { Caiman }
 import ../rules/game { Game }
 import ../rules/levels { Face }
-import ../rules/plane { Point, direction }
+import ../rules/plane { Point }
 import ./brush { Brush, ink }
 import ./caiman_art { eye_yellow, light_hide }
 import ./camera { Camera }
@@ -23,8 +23,7 @@ pub fn settled_camera(size: Point, game: Game) -> Camera {
   for froglet in game.crowd.froglets {
     :aboard(perch) = froglet.doing else continue
     for wave in [-1.0, 1.0] {
-      rise = rise_of(perch, game.caiman, usual, wave).rotate(direction(-usual.turn()))
-      sights.push((froglet.place + rise, 22.0))
+      sights.push((froglet.place + rise_of(perch, game.caiman, usual, wave), 22.0))
     }
   }
 

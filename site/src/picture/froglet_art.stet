@@ -4,7 +4,7 @@ import math { tau }
 import ../rules/caiman { Caiman }
 import ../rules/froglet { Flight, Froglet, Perch, flight_seconds }
 import ../rules/game { Game }
-import ../rules/plane { Point, direction, distance, origin, point }
+import ../rules/plane { Point, distance, origin, point }
 import ./brush { Brush, ink, shade }
 import ./camera { Camera }
 
@@ -96,9 +96,14 @@ fn paint_sitter(brush: Brush, skin: Str, look: Point) {
   brush.curve("M-5 0.5Q0 5 5 0.5", ink, 1.2)
 }
 
-// From a seat to the middle of a froglet in its tower, with x and y as on the screen. `wave` is its
-// wobble, from -1 to 1.
+// The arrow on the pond from a seat to where the middle of a froglet in its tower is drawn. `wave`
+// is its wobble, from -1 to 1.
 pub fn rise_of(perch: Perch, caiman: Caiman, camera: Camera, wave: F64) -> Point {
+  camera.unturned(upright_rise_of(perch, caiman, camera, wave))
+}
+
+// The same with x and y as on the screen, for a brush that's upright.
+fn upright_rise_of(perch: Perch, caiman: Caiman, camera: Camera, wave: F64) -> Point {
   // When the caiman lies up and down the screen, its towers lean apart so as not to hide each
   // other. If it only ever lies across the screen, they're side by side, and a lean would cross
   // them.
@@ -118,9 +123,8 @@ fn paint_rider(brush: Brush, skin: Str, perch: Perch, game: Game, time: F64) {
   // A wave runs up each tower, and grows as it goes.
   level = F64(perch.level)
   wave = (time * (if is_smug { 2.3 } else { 16.0 }) + F64(perch.seat) * 1.9 - level * 0.45).sin()
-  rise = rise_of(perch, caiman, brush.camera, wave)
-  brush.pen.global_alpha =
-    opacity_at(seat + rise.rotate(direction(-brush.camera.turn())), game.crowd.froglets)
+  rise = upright_rise_of(perch, caiman, brush.camera, wave)
+  brush.pen.global_alpha = opacity_at(seat + brush.camera.unturned(rise), game.crowd.froglets)
   brush.pen.translate(rise.x, rise.y)
   brush.pen.rotate(wave * min(level * 0.05, 0.22))
   squash = 0.45 * (-5.0 * perch.seconds).exp() * (perch.seconds * 22.0).cos()

@@ -15,6 +15,12 @@ test "a tower fades only before a swimmer, or a sitter on a pad" {
   expect opacity_at(point(0, 50), [loose]) == 1.0 and opacity_at(origin, [rider]) == 1.0
 }
 
+test "a tower rises up the screen, whether or not the pond is turned" {
+  camera = Camera { size: each(point(1280, 800), point(390, 800)) }
+  rise = rise_of(Perch { seat: 0, level: 3 }, Level.soap_dish.caiman(), camera, 0)
+  expect rise.dot(camera.up()).is_near(5.0 + 3.0 * 17.0, 1e-9)
+}
+
 // A sitting froglet's body and haunches, about its middle.
 fn is_on_sitter(spot: Point) -> Bool {
   (spot - point(0, -1)).over(point(13, 11.5)).length() < 1.0
